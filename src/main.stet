@@ -1,0 +1,2 @@
+// menud holds keypad menu sessions. It has no commands yet.
+fn main() {}
