@@ -1,0 +1,70 @@
+// A page is a screen together with what each of its digits does. Both are made from one list of
+// choices, so they can't disagree.
+import ./screen { Screen }
+import ./words { Language }
+
+type Birr = Decimal(2)
+pub type Price = Birr where it >= 0
+
+// All that's needed to buy a bundle, so that a purchase never has to consult the menu.
+pub data Offer { product: Text, label: Text, price: Price, helper: Text }
+
+// A place in the menu. It names items by id and not by position, so it outlasts a reload.
+pub type Spot =
+  | top
+  | listing(item: Text)            // the page that lists an item
+  | inside(item: Text, page: Int)  // what choosing an item shows. Only a text uses pages after 0
+
+pub type Action = go(Spot) | speak(Language) | buy(Offer)
+
+pub type Digit = Int where 0 <= it <= 9
+pub data Choice { digit: Digit, label: Text, action: Action }
+
+pub type Page { pub readonly screen: Screen, pub readonly choices: List<Choice> }
+  // No digit has two meanings.
+  claim has_distinct_digits(@choices)
+
+fn has_distinct_digits(choices: [Choice]) -> Bool {
+  every i in 0..choices.size {
+    every j in 0..i { choices[i].digit != choices[j].digit }
+  }
+}
+
+fn Choice.line(self) -> Text { "\n{@digit}. {@label}" }
+
+// Returns none if it doesn't all fit. Nothing is ever shortened.
+pub fn Page.of(heading: Str, choices: [Choice]) -> Page? {
+  require has_distinct_digits(choices)
+
+  // The screen is the heading, and then the whole line of each choice that the page acts on.
+  claim if result is some(page) {
+    page.choices == choices and page.screen.text == heading + choices.map(Choice.line).join("")
+  }
+
+  Page { screen: try Screen.of(heading + choices.map(Choice.line).join("")), choices }
+}
+
+// Returns what a key does here. The key is whatever the customer typed.
+pub fn Page.action_for(self, key: Str) -> Action? {
+  claim every choice in @choices {
+    if is_key_for(key, choice.digit) { result == choice.action }
+  }
+
+  claim if result is not none {
+    any choice in @choices { is_key_for(key, choice.digit) }
+  }
+
+  @choices.first_where(choice => is_key_for(key, choice.digit))?.action
+}
+
+pub fn is_key_for(key: Str, digit: Digit) -> Bool {
+  key.size == 1 and Int(key[0]) == Int('0') + digit
+}
+
+test "a page shows each choice, and takes just those digits" {
+  page =
+    Page.of("Hello", [Choice { digit: 1, label: "Home", action: :go(:top) }]) else panic("it fits")
+  expect page.screen.text == "Hello\n1. Home"
+  expect page.action_for("1") == :go(:top)
+  expect page.action_for(each("", "0", "2", "11", "01", " 1", "+1", "፩")) is none
+}

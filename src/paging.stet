@@ -1,0 +1,134 @@
+// Splits a long list or a long text into pages.
+import unicode
+import ./page { Action, Choice, Page, Spot }
+import ./words { Language }
+
+// 9 and 0 always mean More and Back, which leaves 1 to 8 for a list's entries.
+const more_digit = 9
+const back_digit = 0
+const max_entries_per_page = 8
+
+// No screen has room for more words than this. It only shortens the search for a page's end.
+const max_words_per_page = 182
+
+pub data Entry { item: Text, label: Text, action: Action }
+
+// The part at this position doesn't fit, even on a page of its own.
+pub data TooLong { at: Int }
+
+// The parts that one page shows, from `start` up to `end`.
+data Span { start: Size, end: Size }
+
+// Divides `count` parts among pages, filling each page before it begins the next.
+fn split(count: Size, max_per_page: Size, fits: pure fn(Span) -> Bool) -> List<Span> {
+  require max_per_page > 0
+
+  // Every part is on exactly one page, in order, and no page is empty or overfull.
+  claim if succeeds { covers(result, count) }
+  claim if succeeds {
+    every span in result { fits(span) and span.end - span.start <= max_per_page }
+  }
+
+  var spans = List<Span>(), start: Size = 0
+  while start < count {
+    invariant covers(spans, start) and start <= count
+    invariant every span in spans { fits(span) and span.end - span.start <= max_per_page }
+
+    // This searches downward, since the last page may fit where a shorter one with More doesn't.
+    var end = min(start + max_per_page, count)
+    while not fits(Span { start, end }) {
+      end -= 1
+      if end == start { fail TooLong { at: start } }
+    }
+
+    spans.push(Span { start, end })
+    start = end
+  }
+
+  spans
+}
+
+spec fn covers(spans: [Span], count: Int) -> Bool {
+  (spans.last()?.end else 0) == count and every i, span in spans {
+    span.start < span.end <= count and span.start == if i == 0 { 0 } else { spans[i - 1].end }
+  }
+}
+
+// Returns the More and Back choices, each only if it has somewhere to go.
+pub fn navigation(language: Language, more: Spot?, back: Spot?) -> List<Choice> {
+  var choices = List<Choice>()
+  if more is some(spot) {
+    choices.push(Choice { digit: more_digit, label: language.say(:more), action: :go(spot) })
+  }
+
+  if back is some(spot) {
+    choices.push(Choice { digit: back_digit, label: language.say(:back), action: :go(spot) })
+  }
+
+  choices
+}
+
+// A list of entries under a title. Back leads from its first page to `parent`.
+pub data Listing { language: Language, title: Text, entries: List<Entry>, parent: Spot? }
+
+pub data ListPage { page: Page, items: List<Text> }
+
+fn Listing.page(self, span: Span) -> Page? {
+  var choices = List<Choice>()
+  for index, entry in @entries[span.start..span.end] {
+    choices.push(Choice { digit: index + 1, label: entry.label, action: entry.action })
+  }
+
+  more = @entries.get(span.end).map(next => Spot.listing(next.item))
+  back: Spot? = if span.start == 0 { @parent } else { :listing(@entries[span.start - 1].item) }
+  Page.of(@title, choices + navigation(@language, more, back))
+}
+
+// Each page repeats the title, and numbers its entries from 1.
+pub fn Listing.pages(self) -> List<ListPage> {
+  spans = split(@entries.size, max_entries_per_page, span => @page(span) is not none)
+  spans.map(span => ListPage {
+    page: @page(span) else panic("split only returns spans that fit"),
+    items: @entries[span.start..span.end].map(entry => copy entry.item),
+  })
+}
+
+// The text of an item, to be read a page at a time.
+pub data Article { language: Language, item: Text, text: Text }
+
+fn Article.page(self, body: Str, number: Int, has_more: Bool) -> Page? {
+  more: Spot? = if has_more { :inside(@item, number + 1) } else { none }
+  back: Spot = if number == 0 { :listing(@item) } else { :inside(@item, number - 1) }
+  Page.of(body.trim(), navigation(@language, more, back))
+}
+
+// Amharic may be written with no spaces, and then its word separator or punctuation ends a word.
+fn ends_word(character: Str) -> Bool { character.chars.all(char => char is ' ' | '\n' | '፡'..='፨') }
+
+// Returns the parts that a page may end after. They're whole words, except that a word too long
+// for any page comes as the characters that a person sees, so a letter keeps its marks.
+fn Article.parts(self) -> List<Text> {
+  var whole_words = List<Text>(), word = ""
+  for character in unicode.graphemes(@text.trim()) {
+    word.add(character)
+    if ends_word(character) { whole_words.push(replace(edit word, "")) }
+  }
+
+  if not word.is_empty() { whole_words.push(word) }
+  whole_words.flat_map(whole => {
+    if @page(whole, 0, has_more: true) is not none { return [copy whole] }
+    unicode.graphemes(whole).map(character => copy character)
+  })
+}
+
+pub fn Article.pages(self) -> List<Page> {
+  parts = @parts()
+  spans = split(parts.size, max_words_per_page, span => @page_of(parts, span, 0) is not none)
+  List.filled_by(spans.size, number => {
+    @page_of(parts, spans[number], number) else panic("a page's number takes no room")
+  })
+}
+
+fn Article.page_of(self, parts: [Text], span: Span, number: Int) -> Page? {
+  @page(parts[span.start..span.end].join(""), number, has_more: span.end < parts.size)
+}

@@ -1,0 +1,100 @@
+fn listing_of(language: Language, labels: [Text]) -> Listing {
+  entries = List.filled_by(labels.size, i => {
+    Entry { item: "item-{i}", label: labels[i], action: :go(:inside("item-{i}", 0)) }
+  })
+
+  Listing { language, title: "Data", entries, parent: :top }
+}
+
+fn screens_of(listing: Listing) -> List<Text> {
+  listing.pages().map(listed => copy listed.page.screen.text)
+}
+
+// Returns what each page shows above its More and Back.
+fn bodies_of(language: Language, text: Str) -> List<Text> {
+  Article { language, item: "terms", text }.pages().map(page => {
+    lines = page.screen.text.lines()
+    lines[..lines.size - page.choices.size].join("\n")
+  })
+}
+
+test "a page lists at most eight entries" {
+  expect screens_of(listing_of(:en, ["a", "b", "c", "d", "e", "f", "g", "h", "i"])) == [
+    "Data\n1. a\n2. b\n3. c\n4. d\n5. e\n6. f\n7. g\n8. h\n9. More\n0. Back",
+    "Data\n1. i\n0. Back",
+  ]
+}
+
+test "an Amharic entry moves to the next page if it would halve this one" {
+  long = "x".repeat(100)
+  expect screens_of(listing_of(:en, [long, "አማርኛ"]))
+    == ["Data\n1. {long}\n9. More\n0. Back", "Data\n1. አማርኛ\n0. Back"]
+}
+
+test "the last page uses the room that More would take" {
+  expect screens_of(listing_of(:en, ["x".repeat(161), "y"])).map(text => text.size) == [182]
+}
+
+test "an entry that can't fit is refused, and not shortened" {
+  expect listing_of(:am, ["ሀ", "ለ".repeat(70)]).pages() fails TooLong { at: 1 }
+}
+
+table Letter | text: Str {
+  latin      | "x"
+  escaped    | "€"
+  ethiopic   | "ሀ"
+  marked     | "ለ\u{135f}"
+  flag       | "🇪🇹"
+}
+
+type Length = Int where 1 <= it <= 12
+data Word { letter: Letter, length: Length }
+
+fn Word.text(self) -> Text { @letter.text.repeat(@length) }
+
+test "following More reads every entry once, beside the digit that opens it" (
+  language: Language,
+  labels: List<Word>,
+) {
+  pages = listing_of(language, labels.map(Word.text)).pages()
+  var seen = 0
+  for number, listed in pages {
+    for line in listed.page.screen.text.lines()[1..] {
+      (key, label) = line.cut_text(". ")
+      action = listed.page.action_for(key)
+      match key {
+        "9" => expect action == :go(:listing(pages[number + 1].items[0]))
+        "0" if number == 0 => expect action == :go(:top)
+        "0" => expect action is some(:go(:listing(item))) and pages[number - 1].items.has(item)
+        else => {
+          expect label == labels[seen].text() and action == :go(:inside("item-{seen}", 0))
+          seen += 1
+        }
+      }
+    }
+
+    expect (listed.page.action_for("9") is none) == (seen == labels.size)
+  }
+
+  expect seen == labels.size
+}
+
+test "a text keeps every word whole and in order" (language: Language, written: List<Word>) {
+  text = written.map(Word.text).join(" ")
+  expect bodies_of(language, text).join(" ") == text
+}
+
+test "Amharic without spaces breaks after its word separator" {
+  expect bodies_of(:am, "ኢትዮጵያ፡".repeat(13)) == ["ኢትዮጵያ፡".repeat(10), "ኢትዮጵያ፡".repeat(3)]
+}
+
+test "a word longer than a page breaks between the characters that a person sees" {
+  letter = each(Letter.all).text
+  bodies = bodies_of(each(Language.all), letter.repeat(400))
+  expect bodies.join("") == letter.repeat(400)
+  expect bodies.all(body => body.replace(letter, "") == "")
+}
+
+test "a character that's larger than a screen is refused" {
+  expect bodies_of(:am, "ለ" + "\u{135f}".repeat(80)) fails TooLong { at: 0 }
+}
