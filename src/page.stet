@@ -3,7 +3,7 @@
 import ./screen { Screen }
 import ./words { Language }
 
-type Birr = Decimal(2)
+pub type Birr = Decimal(2)
 pub type Price = Birr where it >= 0
 
 // All that's needed to buy a bundle, so that a purchase never has to consult the menu.

@@ -68,6 +68,11 @@ pub fn navigation(language: Language, more: Spot?, back: Spot?) -> List<Choice> 
   choices
 }
 
+// This takes Back's place on a page that's outside the menu.
+pub fn main_menu(language: Language) -> Choice {
+  Choice { digit: back_digit, label: language.say(:main_menu), action: :go(:top) }
+}
+
 // A list of entries under a title. Back leads from its first page to `parent`.
 pub data Listing { language: Language, title: Text, entries: List<Entry>, parent: Spot? }
 

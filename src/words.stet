@@ -2,9 +2,14 @@
 
 pub type Language = am | en
 
-pub table Phrase | en: Str | am: Str {
-  more           | "More"  | "ቀጣይ"
-  back           | "Back"  | "ተመለስ"
+pub table Phrase | en: Str                             | am: Str {
+  more           | "More"                              | "ቀጣይ"
+  back           | "Back"                              | "ተመለስ"
+  main_menu      | "Main menu"                         | "ዋና ማውጫ"
+  buy            | "Buy"                               | "ግዛ"
+  price          | "Price"                             | "ዋጋ"
+  birr           | "Br"                                | "ብር"
+  withdrawn      | "That choice is no longer offered." | "ይህ ምርጫ አሁን አይገኝም።"
 }
 
 pub fn Language.say(self, phrase: Phrase) -> Text {

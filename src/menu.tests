@@ -1,0 +1,51 @@
+const sample: [u8] = embed "../sample/menu.json"
+
+fn sample_with(before: Str, after: Str) -> Menu {
+  parse(sample.utf8_lossy().replace(before, after))
+}
+
+fn screen_at(language: Language, spot: Spot) -> Text {
+  parse(sample.utf8_lossy()).page(language, spot).screen.text
+}
+
+fn complaint_about(before: Str, after: Str) -> Text {
+  _ = sample_with(before, after) catch e { return "{e}" }
+  "accepted"
+}
+
+test "the same list takes more pages in Amharic" {
+  expect screen_at(:en, :listing("month-50gb")) == "Internet\n1. Monthly 50GB 1200 Br\n0. Back"
+  expect screen_at(:am, :inside("data", 0))
+    == "ኢንተርኔት\n1. ዕለታዊ 100MB 5 ብር\n2. ዕለታዊ 500MB 17.50 ብር\n9. ቀጣይ\n0. ተመለስ"
+}
+
+test "a bundle shows its price before it can be bought" {
+  expect screen_at(:en, :inside("day-500mb", 0)) == "Daily 500MB\nPrice 17.50 Br\n1. Buy\n0. Back"
+}
+
+test "a spot that's gone says so, and a page past a text's end is its first" {
+  expect screen_at(:en, :inside("gone", 0)) == "That choice is no longer offered.\n0. Main menu"
+  expect screen_at(:am, :listing("gone")) == "ይህ ምርጫ አሁን አይገኝም።\n0. ዋና ማውጫ"
+  expect screen_at(:en, :inside("help", 7)) == screen_at(:en, :inside("help", 0))
+}
+
+test "every choice leads to a page of the menu" {
+  menu = parse(sample.utf8_lossy())
+  for (language, _), at in menu.positions {
+    for choice in menu.pages[at].choices {
+      if choice.action is :go(spot) { expect menu.positions.has((language, spot)) }
+    }
+  }
+}
+
+test "a menu file is refused with its mistake" {
+  expect complaint_about("ዕለታዊ 100MB", "ሀ".repeat(60))
+    == "the am wording of day-100mb doesn't fit on a screen"
+  expect complaint_about("day-20min", "day-100mb") == "two items have the id day-100mb"
+  expect complaint_about("Daily 100MB", `Daily\n2. Free`).contains("must be one line")
+  expect complaint_about("Daily 100MB", each(`Daily\r2. Free`, `Daily\u20282. Free`, " "))
+    .contains("control character")
+  expect complaint_about("buy-bundle", each("../sh", "-x", "")).contains("must be letters")
+  expect complaint_about("17.50", each("-1", "17.505")).contains("price")
+  expect complaint_about(`"title"`, `"titel"`).contains("titel")
+}
