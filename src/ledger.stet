@@ -1,0 +1,115 @@
+// The purchases that customers have confirmed, and how far each has got. A purchase is queued,
+// then launched, then ended, and never goes back.
+import server/store
+import ./page { Offer }
+import ./words { Phrase }
+
+// A customer who has waited longer than this no longer expects to be charged.
+const max_queue_time = 1m
+const keep_ended_for = 24h
+const keep_unconfirmed_for = 24h * 30
+
+// Keypresses wait for a sweep, so one handles at most this many rows of each kind.
+pub const sweep_batch = 1000
+
+pub type Outcome =
+  | bought
+  | no_balance
+  | declined
+  | not_started
+  | unconfirmed  // The helper may or may not have charged the customer.
+
+pub type Status = queued | launched | ended(Outcome)
+
+pub table phrase_for(status: Status) -> Phrase {
+  :queued or :launched                      => :in_progress
+  :ended(:bought)                           => :bought
+  :ended(:no_balance)                       => :no_balance
+  :ended(:declined) or :ended(:not_started) => :not_bought
+  :ended(:unconfirmed)                      => :unconfirmed
+}
+
+// Statuses are grouped by how long they may last.
+type Stage = queued | launched | ended | unconfirmed
+
+table stage_of(status: Status) -> Stage {
+  :queued              => :queued
+  :launched            => :launched
+  :ended(:unconfirmed) => :unconfirmed
+  :ended(_)            => :ended
+}
+
+pub data Purchase {
+  reference: Text,  // This names it to the helper and the operator.
+  phone: Text,
+  offer: Offer,
+  status: Status,
+  since: Moment,  // when it got that status
+}
+
+pub data PurchaseIndexes { by_stage: store.Index<(Text, Moment)> }
+
+pub PurchaseIndexes is store.Indexes<Int, Purchase> {
+  fn add_keys(edit self, _number: Int, purchase: Purchase) {
+    @by_stage.add((stage_of(purchase.status).name, purchase.since))
+  }
+}
+
+// A purchase's number is that of the screen on which it was confirmed.
+pub type Ledger {
+  pub readonly purchases: store.Table<Int, Purchase, store.InMemory, PurchaseIndexes> =
+    store.Table(),
+}
+
+pub Ledger is store.Tables
+
+pub fn Ledger.new() -> Ledger { Ledger {} }
+
+pub fn Ledger.add(edit self, number: Int, phone: Str, offer: Offer, now: Moment) {
+  // The time keeps references apart even if the data folder is lost and the numbers start again.
+  reference = "{now.ms()}-{number}"
+  @purchases.insert(number, Purchase { reference, phone, offer, status: :queued, since: now })
+}
+
+pub fn Ledger.is_pending(self, number: Int) -> Bool {
+  @purchases.get(number)?.status is some(:queued | :launched)
+}
+
+// Returns the purchase that has waited longest, among those that aren't yet too late to launch.
+pub fn Ledger.next_in_line(self, now: Moment) -> Int? {
+  stage = Stage.queued.name
+  in_time = @purchases.all_by(it => it.by_stage).under(stage).from((stage, now - max_queue_time))
+  in_time.limit(1).keys().first()
+}
+
+// Returns the purchase if its helper should now be run. The caller has to save this change first.
+pub fn Ledger.launch(edit self, number: Int, now: Moment) -> Purchase? {
+  purchase = try @purchases.get(number)
+  if purchase.status is not :queued { return none }
+  launched = Purchase { ..purchase, status: :launched, since: now }
+  @purchases.put(number, launched)
+  launched
+}
+
+pub fn Ledger.end(edit self, number: Int, outcome: Outcome, now: Moment) {
+  purchase = @purchases.get(number) else return
+  @purchases.put(number, Purchase { ..purchase, status: :ended(outcome), since: now })
+}
+
+fn Ledger.older_than(self, stage: Stage, time: Moment) -> List<Int> {
+  rows = @purchases.all_by(it => it.by_stage).under(stage.name).before((stage.name, time))
+  rows.limit(sweep_batch).keys()
+}
+
+// Ends the purchases that are overdue, as after a crash, and forgets old ones. Returns whether it
+// found any.
+pub fn Ledger.sweep(edit self, max_run_time: Duration, now: Moment) -> Bool {
+  too_late = @older_than(:queued, now - max_queue_time)
+  abandoned = @older_than(:launched, now - max_run_time)
+  forgotten = @older_than(:ended, now - keep_ended_for)
+    + @older_than(:unconfirmed, now - keep_unconfirmed_for)
+  for number in too_late { @end(number, :not_started, now) }
+  for number in abandoned { @end(number, :unconfirmed, now) }
+  for number in forgotten { @purchases.remove(number) }
+  too_late.size + abandoned.size + forgotten.size > 0
+}
