@@ -1,5 +1,6 @@
 // A page is a screen together with what each of its digits does. Both are made from one list of
 // choices, so they can't disagree.
+import server/store
 import ./screen { Screen }
 import ./words { Language }
 
@@ -23,6 +24,8 @@ pub data Choice { digit: Digit, label: Text, action: Action }
 pub type Page { pub readonly screen: Screen, pub readonly choices: List<Choice> }
   // No digit has two meanings.
   claim has_distinct_digits(@choices)
+
+pub Page is store.Row
 
 fn has_distinct_digits(choices: [Choice]) -> Bool {
   every i in 0..choices.size {

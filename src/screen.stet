@@ -1,5 +1,6 @@
 // How much text fits on a phone's screen. The network carries a fixed number of bytes, so the
 // number of characters depends on the alphabet (3GPP TS 23.038).
+import server/store
 
 const max_bytes = 160
 
@@ -9,6 +10,8 @@ pub type Encoding = gsm7 | ucs2
 // Text that the network can carry in one message.
 pub type Screen { pub readonly text: Text }
   claim fits(@text)
+
+pub Screen is store.Row
 
 pub fn Screen.of(text: Str) -> Screen? {
   claim (result is not none) == fits(text)

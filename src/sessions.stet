@@ -1,0 +1,133 @@
+// What a dial or a keypress does. Nothing here waits or reads a clock.
+//
+// Each screen that's shown gets a number that's never used again, and a keypress names the screen
+// that it answers. Only a phone's latest screen takes a key, and taking one replaces it, so a
+// repeated or delayed keypress can't act a second time.
+import server/store
+import ./ledger { Ledger }
+import ./menu { Menu }
+import ./messages
+import ./page { Page, Spot }
+import ./words { Language }
+
+// What a request's answer depends on, apart from the State.
+pub data Context { menu: Frozen<Menu>, idle_timeout: Duration, now: Moment }
+
+pub data Keypress { screen: Int, key: Text }
+
+// What a session is showing, in a form that can be drawn again.
+pub type View = menu(Spot) | receipt(purchase: Int)
+
+pub data Session {
+  calls: List<Text>,      // the gateway's ids for this phone's recent calls. The last is this one
+  last_press: Keypress?,  // what led to this screen, unless the dial did
+  screen: Int,
+  view: View,
+  page: Page,  // This is a copy, so that a reload can't change what its digits mean.
+  shown_at: Moment,
+}
+
+pub data SessionIndexes { shown_at: store.Index<Moment> }
+
+pub SessionIndexes is store.Indexes<Text, Session> {
+  fn add_keys(edit self, _phone: Text, session: Session) { @shown_at.add(session.shown_at) }
+}
+
+// Sessions and languages are kept by phone number.
+pub type State {
+  pub readonly sessions: store.Table<Text, Session, store.InMemory, SessionIndexes> = store.Table(),
+  pub readonly last_screen: Int = 0,
+  languages: store.Table<Text, Language> = store.Table(),
+  pub ledger: Ledger = Ledger.new(),
+}
+
+pub State is store.Tables
+
+pub type Answer =
+  | show(screen: Int, page: Page)
+  | receipt(purchase: Int)
+  | expired
+  | stale  // The customer has moved on, so there's nothing to show for this request.
+
+// A delayed copy of an even older dial would interrupt the customer, but can't buy anything.
+const remembered_calls = 16
+
+pub fn State.language(self, phone: Str, current: Menu) -> Language {
+  @languages.get(phone) else current.default_language
+}
+
+fn Session.is_live(self, context: Context) -> Bool {
+  context.now < @shown_at + context.idle_timeout
+}
+
+fn Session.answer(self, context: Context) -> Answer {
+  if @view is :receipt(purchase) { return :receipt(purchase) }
+  if @is_live(context) { :show(@screen, @page) } else { :expired }
+}
+
+// Begins a call, which takes the place of any other that the phone has.
+pub fn State.dial(edit self, phone: Str, call: Str, context: Context) -> Answer {
+  session = @sessions.get(phone) else return @show(phone, :menu(:top), [copy call], none, context)
+  if session.calls.has(call) {
+    is_repeat = session.calls.last() == call and session.last_press is none
+    return if is_repeat { session.answer(context) } else { :stale }
+  }
+
+  calls = session.calls.last_items(remembered_calls - 1) + [copy call]
+  @show(phone, :menu(:top), calls, none, context)
+}
+
+pub fn State.press(edit self, phone: Str, press: Keypress, context: Context) -> Answer {
+  session = @sessions.get(phone) else return :expired
+  if session.last_press == press { return session.answer(context) }
+  if press.screen != session.screen or session.view is :receipt(_) { return :stale }
+  if not session.is_live(context) { return :expired }
+
+  view: View = match session.page.action_for(press.key) {
+    none => session.view
+    some(:go(spot)) => :menu(spot)
+    some(:speak(language)) => {
+      @languages.put(phone, language)
+      :menu(:top)
+    }
+    some(:buy(offer)) => {
+      @ledger.add(session.screen, phone, offer, context.now)
+      :receipt(session.screen)
+    }
+  }
+
+  @show(phone, view, session.calls, press, context)
+}
+
+fn State.show(
+  edit self,
+  phone: Str,
+  view: View,
+  calls: [Text],
+  last_press: Keypress?,
+  context: Context,
+) -> Answer {
+  page = @draw(view, @language(phone, context.menu), context.menu)
+  @last_screen += 1
+  session = Session { calls, last_press, screen: @last_screen, view, page, shown_at: context.now }
+  @sessions.put(phone, session)
+  session.answer(context)
+}
+
+pub fn State.draw(self, view: View, language: Language, current: Menu) -> Page {
+  match view {
+    :menu(spot) => current.page(language, spot)
+    :receipt(number) => {
+      purchase = @ledger.purchases.get(number) else return messages.expired(language)
+      messages.receipt(language, purchase)
+    }
+  }
+}
+
+// Forgets a batch of the sessions that have been silent since before `time`. Returns whether it
+// found any.
+pub fn State.forget_sessions(edit self, time: Moment) -> Bool {
+  silent = @sessions.all_by(it => it.shown_at).before(time).limit(ledger.sweep_batch).keys()
+  for phone in silent { @sessions.remove(phone) }
+  not silent.is_empty()
+}

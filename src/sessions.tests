@@ -1,0 +1,126 @@
+const sample: [u8] = embed "../sample/menu.json"
+const phone = "251911000001"
+
+// Returns the sample menu in English, with one edit.
+fn edited_menu(before: Str, after: Str) -> Frozen<Menu> {
+  text = sample.utf8_lossy().replace(`"default_language": "am"`, `"default_language": "en"`)
+  Frozen.of(menu.parse(text.replace(before, after)) catch e { panic("{e}") })
+}
+
+// One customer's phone, and the daemon's state.
+type Handset { state: State = State {}, context: Context, calls: Int = 0, screen: Int = 0 }
+
+fn Handset.new() -> Handset {
+  now = Moment.from_seconds(1_800_000_000)
+  Handset { context: Context { menu: edited_menu("Help", "Help"), idle_timeout: 1m, now } }
+}
+
+fn Handset.display(edit self, answer: Answer) -> Text {
+  match answer {
+    :show(screen, page) => {
+      @screen = screen
+      page.screen.text
+    }
+    :receipt(number) => @state.draw(:receipt(number), :en, @context.menu).screen.text
+    :expired => "(expired)"
+    :stale => "(stale)"
+  }
+}
+
+fn Handset.dial_as(edit self, call: Int) -> Text {
+  @display(@state.dial(phone, "call-{call}", @context))
+}
+
+fn Handset.dial(edit self) -> Text {
+  @calls += 1
+  @dial_as(@calls)
+}
+
+fn Handset.press_on(edit self, screen: Int, key: Str) -> Text {
+  @display(@state.press(phone, Keypress { screen, key }, @context))
+}
+
+// Presses each of the keys, which have spaces between them, and returns the last screen.
+fn Handset.press(edit self, keys: Str) -> Text {
+  var text = ""
+  for key in keys.words() { text = @press_on(@screen, key) }
+  text
+}
+
+fn Handset.bought(self) -> List<Text> {
+  @state.ledger.purchases.all().values().map(row => "{row.offer.product} {row.offer.price}")
+}
+
+fn after_pressing(keys: Str) -> Handset {
+  var handset = Handset.new()
+  _ = handset.dial()
+  _ = handset.press(keys)
+  handset
+}
+
+test "a customer pages to a bundle and buys it" {
+  var handset = after_pressing("1 9")
+  expect handset.press("1") == "Monthly 50GB\nPrice 1200 Br\n1. Buy\n0. Back"
+  expect handset.bought().is_empty()
+  expect handset.press("1") == "Monthly 50GB\nIn progress. Dial again for the result."
+  expect handset.bought() == ["month-50gb 1200.00"]
+}
+
+test "Back returns to the page that the customer came from" {
+  var handset = after_pressing("1 9 1")
+  expect handset.press("0").starts_with("Internet\n1. Monthly 50GB")
+  expect handset.press("0 0").starts_with("Welcome")
+}
+
+test "a key that isn't offered shows the page again" {
+  var handset = after_pressing("1 1")
+  expect handset.press(each("2", "9", "11", "*")) == "Daily 100MB\nPrice 5 Br\n1. Buy\n0. Back"
+  expect handset.bought().is_empty()
+}
+
+test "a choice of language outlasts the session" {
+  var handset = after_pressing("4 1")
+  expect handset.state.forget_sessions(handset.context.now + 1ms)
+  expect handset.dial().starts_with("እንኳን ደህና መጡ")
+}
+
+test "a repeated request gets the same answer, and an older one gets none" {
+  var handset = Handset.new()
+  expect handset.dial() == handset.dial_as(1) and handset.screen == 1
+  for screen in 1..=3 {
+    expect handset.press_on(screen, "1") == handset.press_on(screen, "1")
+    expect handset.press_on(screen, "2") == "(stale)"
+    expect handset.press_on(screen - 1, "1") == "(stale)"
+    expect handset.dial_as(1) == "(stale)"
+  }
+
+  expect handset.bought() == ["day-100mb 5.00"]
+}
+
+test "one phone can't answer another's screen" {
+  var handset = after_pressing("1 1")
+  _ = handset.state.dial("251911000002", "call-1", handset.context)
+  press = Keypress { screen: handset.screen, key: "1" }
+  expect handset.state.press("251911000002", press, handset.context) is :stale
+}
+
+test "a session expires after a minute of silence, and no sooner" {
+  var handset = after_pressing("1")
+  handset.context.now += 1m - 1ms
+  expect handset.press("1").contains("1. Buy")
+  handset.context.now += 1m
+  expect handset.press("1") == "(expired)" and handset.bought().is_empty()
+}
+
+test "after a reload, a digit doesn't choose what has taken its item's place" {
+  var handset = after_pressing("1")
+  handset.context.menu = edited_menu("100mb", "200mb")
+  expect handset.press("1") == "That choice is no longer offered.\n0. Main menu"
+}
+
+test "after a reload, Buy pays the price that was on the screen" {
+  var handset = after_pressing("1 2")
+  handset.context.menu = edited_menu("17.50", "99")
+  _ = handset.press("1")
+  expect handset.bought() == ["day-500mb 17.50"]
+}
