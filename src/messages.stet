@@ -1,6 +1,7 @@
 // The pages that don't come from the menu file.
 import ./ledger { Purchase }
-import ./page { Choice, Page }
+import ./page { Choice, Page, Spot }
+import ./paging
 import ./words { Language }
 
 pub fn expired(language: Language) -> Page { built_in(language.say(:expired), []) }
@@ -16,16 +17,32 @@ pub fn receipt(language: Language, purchase: Purchase) -> Page {
   Page.of("{purchase.offer.label}\n{news}", []) else built_in(news, [])
 }
 
+// A customer who was cut off may never have seen the receipt, and might otherwise buy again.
+pub fn last_purchase(language: Language, purchase: Purchase) -> Page {
+  title = language.say(:last_purchase)
+  news = language.say(ledger.phrase_for(purchase.status))
+  choices = [paging.main_menu(language)]
+  Page.of("{title}\n{purchase.offer.label}\n{news}", choices)
+    else built_in("{title}\n{news}", choices)
+}
+
+pub fn offer_to_resume(language: Language, spot: Spot) -> Page {
+  resume = Choice { digit: 1, label: language.say(:resume), action: :go(spot) }
+  built_in(language.say(:resume_question), [resume, paging.main_menu(language)])
+}
+
 fn built_in(text: Str, choices: [Choice]) -> Page {
   Page.of(text, choices) else panic("the daemon's own words fit on a screen")
 }
 
 test "every message fits, whatever was bought" (language: Language, purchase: Purchase) {
   expect expired(language).choices.is_empty()
+  expect offer_to_resume(language, :listing("day")).action_for("1") == :go(:listing("day"))
 
   var long_named = copy purchase
   long_named.offer.label.add("ሀ".repeat(each(0, 30, 79)))
   news = language.say(ledger.phrase_for(purchase.status))
   text = receipt(language, long_named).screen.text
+  expect last_purchase(language, long_named).screen.text.contains(news)
   expect text == news or text == "{long_named.offer.label}\n{news}"
 }

@@ -11,12 +11,21 @@ import ./page { Page, Spot }
 import ./words { Language }
 
 // What a request's answer depends on, apart from the State.
-pub data Context { menu: Frozen<Menu>, idle_timeout: Duration, now: Moment }
+pub data Context {
+  menu: Frozen<Menu>,
+  idle_timeout: Duration,
+  resume_within: Duration,
+  now: Moment,
+}
 
 pub data Keypress { screen: Int, key: Text }
 
 // What a session is showing, in a form that can be drawn again.
-pub type View = menu(Spot) | receipt(purchase: Int)
+pub type View =
+  | menu(Spot)
+  | offer_to_resume(Spot)
+  | receipt(purchase: Int)
+  | last_purchase(purchase: Int)
 
 pub data Session {
   calls: List<Text>,      // the gateway's ids for this phone's recent calls. The last is this one
@@ -74,7 +83,20 @@ pub fn State.dial(edit self, phone: Str, call: Str, context: Context) -> Answer 
   }
 
   calls = session.calls.last_items(remembered_calls - 1) + [copy call]
-  @show(phone, :menu(:top), calls, none, context)
+  @show(phone, @view_on_redial(session, context), calls, none, context)
+}
+
+// Resuming draws the page afresh from the current menu. A session that has confirmed a purchase
+// has no spot left to go back to, so it can only be told how that went.
+fn State.view_on_redial(self, session: Session, context: Context) -> View {
+  if context.now >= session.shown_at + context.resume_within { return :menu(:top) }
+  match session.view {
+    :menu(:top) => :menu(:top)
+    :menu(spot) | :offer_to_resume(spot) => :offer_to_resume(spot)
+    :receipt(number) | :last_purchase(number) => {
+      if @ledger.is_pending(number) { :receipt(number) } else { :last_purchase(number) }
+    }
+  }
 }
 
 pub fn State.press(edit self, phone: Str, press: Keypress, context: Context) -> Answer {
@@ -117,6 +139,11 @@ fn State.show(
 pub fn State.draw(self, view: View, language: Language, current: Menu) -> Page {
   match view {
     :menu(spot) => current.page(language, spot)
+    :offer_to_resume(spot) => messages.offer_to_resume(language, spot)
+    :last_purchase(number) => {
+      purchase = @ledger.purchases.get(number) else return current.page(language, :top)
+      messages.last_purchase(language, purchase)
+    }
     :receipt(number) => {
       purchase = @ledger.purchases.get(number) else return messages.expired(language)
       messages.receipt(language, purchase)

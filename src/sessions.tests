@@ -1,3 +1,5 @@
+import random
+
 const sample: [u8] = embed "../sample/menu.json"
 const phone = "251911000001"
 
@@ -12,7 +14,14 @@ type Handset { state: State = State {}, context: Context, calls: Int = 0, screen
 
 fn Handset.new() -> Handset {
   now = Moment.from_seconds(1_800_000_000)
-  Handset { context: Context { menu: edited_menu("Help", "Help"), idle_timeout: 1m, now } }
+  Handset {
+    context: Context {
+      menu: edited_menu("Help", "Help"),
+      idle_timeout: 1m,
+      resume_within: 5m,
+      now,
+    },
+  }
 }
 
 fn Handset.display(edit self, answer: Answer) -> Text {
@@ -123,4 +132,83 @@ test "after a reload, Buy pays the price that was on the screen" {
   handset.context.menu = edited_menu("17.50", "99")
   _ = handset.press("1")
   expect handset.bought() == ["day-500mb 17.50"]
+}
+
+test "a customer who redials can continue, even if they're cut off again" {
+  var handset = after_pressing("1 9")
+  for _ in 0..2 {
+    handset.context.now += 5m - 1ms
+    expect handset.dial() == "Continue where you left off?\n1. Continue\n0. Main menu"
+  }
+
+  expect handset.press("1").starts_with("Internet\n1. Monthly 50GB")
+}
+
+test "a late redial starts at the main menu" {
+  var handset = after_pressing("1 9")
+  handset.context.now += 5m
+  expect handset.dial().starts_with("Welcome")
+}
+
+test "resuming after a reload shows the new price, or that the bundle is gone" {
+  var handset = after_pressing("1 2")
+  handset.context.menu = edited_menu("17.50", "99")
+  _ = handset.dial()
+  expect handset.press("1") == "Daily 500MB\nPrice 99 Br\n1. Buy\n0. Back"
+
+  handset.context.menu = edited_menu("500mb", "600mb")
+  _ = handset.dial()
+  expect handset.press("1") == "That choice is no longer offered.\n0. Main menu"
+}
+
+test "a Buy that was delayed past a redial doesn't add to the resumed one" {
+  var handset = after_pressing("1 1")
+  cut_off_at = handset.screen
+  _ = handset.dial()
+  expect handset.press_on(cut_off_at, "1") == "(stale)" and handset.dial_as(1) == "(stale)"
+  _ = handset.press("1 1")
+  expect handset.press_on(cut_off_at, "1") == "(stale)"
+  expect handset.bought() == ["day-100mb 5.00"]
+}
+
+test "a redial after Buy tells how the purchase went, and doesn't offer it again" {
+  var handset = after_pressing("1 1 1")
+  expect handset.dial() == "Daily 100MB\nIn progress. Dial again for the result."
+  handset.state.ledger.end(handset.screen, :bought, handset.context.now)
+  expect handset.dial() == "Your last purchase:\nDaily 100MB\nPurchase complete.\n0. Main menu"
+  expect handset.press("1 1 0").starts_with("Welcome") and handset.bought().size == 1
+}
+
+// The customer in this test knows only the text on their screen.
+test "on a bad network, what's bought is just what the customer read and confirmed" (seed: u32) {
+  menus = [edited_menu("Help", "Help"), edited_menu(": 5,", ": 6,"), edited_menu("100", "200")]
+  var handset = Handset.new(), rng = random.new(seed)
+  var text = handset.dial(), sent = List<Keypress>(), confirmed = List<Text>()
+  for _ in 0..200 {
+    match rng.below(12) {
+      0 => handset.context.menu = menus[rng.below(3)]
+      1 => {
+        handset.context.now += 1m * rng.below(8)
+        text = handset.dial()
+      }
+      2 => for number in handset.state.ledger.purchases.all().keys() {
+        handset.state.ledger.end(number, :bought, handset.context.now)
+      }
+      3 => _ = handset.dial_as(max(1, handset.calls - rng.below(remembered_calls)))
+      4 => for earlier in sent { _ = handset.press_on(earlier.screen, earlier.key) }
+      else => {
+        key = ["1", "1", "1", "2", "9", "0"][rng.below(6)]
+        if key == "1" and text.strip_suffix("\n1. Buy\n0. Back") is some(offer) {
+          confirmed.push(offer)
+        }
+
+        sent.push(Keypress { screen: handset.screen, key })
+        text = handset.press(key)
+      }
+    }
+  }
+
+  offers = handset.state.ledger.purchases.all().values().map(row => copy row.offer)
+  expect offers.map(offer => "{offer.label}\nPrice {offer.price} Br".replace(".00", ""))
+    == confirmed
 }

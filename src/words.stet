@@ -2,20 +2,23 @@
 
 pub type Language = am | en
 
-pub table Phrase | en: Str                                     | am: Str {
-  more           | "More"                                      | "ቀጣይ"
-  back           | "Back"                                      | "ተመለስ"
-  main_menu      | "Main menu"                                 | "ዋና ማውጫ"
-  buy            | "Buy"                                       | "ግዛ"
-  price          | "Price"                                     | "ዋጋ"
-  birr           | "Br"                                        | "ብር"
-  withdrawn      | "That choice is no longer offered."         | "ይህ ምርጫ አሁን አይገኝም።"
-  expired        | "The session timed out. Please dial again." | "ጊዜው አልፏል። እባክዎ እንደገና ይደውሉ።"
-  in_progress    | "In progress. Dial again for the result."   | "በሂደት ላይ ነው። ውጤቱን ለማየት እንደገና ይደውሉ።"
-  bought         | "Purchase complete."                        | "ግዢው ተሳክቷል።"
-  no_balance     | "Your balance is too low."                  | "በቂ ቀሪ ሂሳብ የለዎትም።"
-  not_bought     | "Purchase failed. You were not charged."    | "ግዢው አልተሳካም። ሂሳብዎ አልተቀነሰም።"
-  unconfirmed    | "Not confirmed. Check your balance."        | "ግዢው አልተረጋገጠም። ቀሪ ሂሳብዎን ይመልከቱ።"
+pub table Phrase  | en: Str                                     | am: Str {
+  more            | "More"                                      | "ቀጣይ"
+  back            | "Back"                                      | "ተመለስ"
+  main_menu       | "Main menu"                                 | "ዋና ማውጫ"
+  buy             | "Buy"                                       | "ግዛ"
+  price           | "Price"                                     | "ዋጋ"
+  birr            | "Br"                                        | "ብር"
+  withdrawn       | "That choice is no longer offered."         | "ይህ ምርጫ አሁን አይገኝም።"
+  expired         | "The session timed out. Please dial again." | "ጊዜው አልፏል። እባክዎ እንደገና ይደውሉ።"
+  resume_question | "Continue where you left off?"              | "ካቆሙበት መቀጠል ይፈልጋሉ?"
+  resume          | "Continue"                                  | "ቀጥል"
+  last_purchase   | "Your last purchase:"                       | "የመጨረሻ ግዢዎ፦"
+  in_progress     | "In progress. Dial again for the result."   | "በሂደት ላይ ነው። ውጤቱን ለማየት እንደገና ይደውሉ።"
+  bought          | "Purchase complete."                        | "ግዢው ተሳክቷል።"
+  no_balance      | "Your balance is too low."                  | "በቂ ቀሪ ሂሳብ የለዎትም።"
+  not_bought      | "Purchase failed. You were not charged."    | "ግዢው አልተሳካም። ሂሳብዎ አልተቀነሰም።"
+  unconfirmed     | "Not confirmed. Check your balance."        | "ግዢው አልተረጋገጠም። ቀሪ ሂሳብዎን ይመልከቱ።"
 }
 
 pub fn Language.say(self, phrase: Phrase) -> Text {
