@@ -1,22 +1,71 @@
 // The command line. README.md describes each command.
 import cli
+import system
+import ./client
+import ./daemon
 import ./menu
+import ./protocol { CallId, Phone }
+import ./requests { Timeouts }
 
 // Holds keypad menu sessions for a mobile carrier.
 type Command =
+  | serve(Serve)  // run the daemon
+  | dial(Dial)    // begin a call, and print its first screen
+  | press(Press)  // answer a screen, and print the next
   | check(Check)  // check a menu file, and print each of its screens
+
+// A purchase has to stay in the ledger for longer than its session can ask about it.
+type Timeout = Duration where 1s <= it <= 12h
+
+data Serve {
+  socket: cli.File,
+  menu: cli.File,
+  data: cli.File,               // the folder to keep sessions and purchases in
+  idle_timeout: Timeout = 1m,   // how long a screen waits for a key
+  resume_within: Timeout = 5m,  // how long after its last screen a session can be resumed
+}
+
+data Dial {
+  socket: cli.File,
+  phone: Phone,
+  call: CallId,  // the gateway's id for this call
+}
+
+data Press {
+  socket: cli.File,
+  phone: Phone,
+  screen: Int,  // the number of the screen that the customer is answering
+  key: Text,    // what they typed
+}
 
 data Check { menu: cli.File }
 
 Command is cli.Cli
-Check is cli.Cli { menu as "--menu FILE" }
+Serve is cli.Cli { data as "--data FOLDER" }
+Dial is cli.Cli
+Press is cli.Cli
+Check is cli.Cli
 
-fn print_screens(file: Path) {
-  for page in menu.load(file).pages { Console.print("{page.screen.text}\n") }
+fn serve(options: Serve) -> u8 {
+  system.private_file_modes()  // The data has phone numbers in it.
+  timeouts = Timeouts { idle: options.idle_timeout, resume: options.resume_within }
+  daemon.serve(options.socket.path(), options.menu.path(), options.data.path(), timeouts)
+  0
 }
 
-fn main() {
+fn print_screens(file: Path) -> u8 {
+  for page in menu.load(file).pages { Console.print("{page.screen.text}\n") }
+  0
+}
+
+fn main() -> u8 {
   match cli.read<Command>("menud") {
+    :serve(options) => serve(options)
+    :dial(Dial { socket, phone, call }) =>
+      client.run(socket.path(), :dial(protocol.Dial { phone, call }))
+    :press(Press { socket, phone, screen, key }) => {
+      client.run(socket.path(), :press(protocol.Press { phone, screen, key }))
+    }
     :check(options) => print_screens(options.menu.path())
   }
 }

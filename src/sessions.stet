@@ -3,6 +3,7 @@
 // Each screen that's shown gets a number that's never used again, and a keypress names the screen
 // that it answers. Only a phone's latest screen takes a key, and taking one replaces it, so a
 // repeated or delayed keypress can't act a second time.
+import server/saved_state
 import server/store
 import ./ledger { Ledger }
 import ./menu { Menu }
@@ -51,6 +52,12 @@ pub type State {
 }
 
 pub State is store.Tables
+
+pub State is saved_state.Stored {
+  fn rules(_before: State, _after: State, edit _tx: saved_state.Tx) {}
+}
+
+pub const database = saved_state.Database<State>.new()
 
 pub type Answer =
   | show(screen: Int, page: Page)

@@ -1,0 +1,45 @@
+// What goes over the socket: one line of JSON for each request, and one for its reply.
+import json { Json }
+import ./screen { Encoding, Screen }
+
+pub const max_request_bytes = 4096
+
+// There's one spelling of a number, so that a phone can't have two sessions.
+pub type Phone = Text
+  where is_phone(it), "must be the digits of an international number, such as 251911000001"
+
+fn is_phone(text: Str) -> Bool {
+  1 <= text.size <= 15 and text[0] != '0' and text.bytes.all(byte => byte.is_digit())
+}
+
+pub type CallId = Text where 1 <= it.size <= 256, "must be 1 to 256 bytes"
+
+pub data Dial { phone: Phone, call: CallId }
+pub data Press { phone: Phone, screen: Int, key: Text }
+pub type Request = dial(Dial) | press(Press)
+
+pub Request is Json { tag = :member("type") }
+
+// A screen for the customer. Its number is none if it ends the call.
+pub type Display {
+  pub readonly screen: Int?,
+  pub readonly encoding: Encoding,
+  pub readonly text: Text,
+}
+  claim screen.fits(@text)
+
+pub Display is Json
+
+pub fn Display.new(number: Int?, content: Screen) -> Display {
+  Display { screen: number, encoding: content.encoding(), text: content.text }
+}
+
+pub data Problem { message: Text }
+
+pub type Reply =
+  | display(Display)
+  | stale
+  | invalid(Problem)
+  | try_again  // The request may or may not have taken effect, and is safe to repeat.
+
+pub Reply is Json { tag = :member("type") }

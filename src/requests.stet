@@ -1,0 +1,79 @@
+// Answers the gateway. A screen is only sent once the change that shows it is on disk.
+import json
+import net
+import server/listener
+import server/rules
+import ./menu { Menu }
+import ./messages
+import ./protocol { Display, Problem, Reply, Request }
+import ./sessions { Answer, Context, Keypress, database }
+
+pub data Timeouts { idle: Duration, resume: Duration }
+
+pub shared port Menus = CurrentMenu { current }
+pub type CurrentMenu { pub loaded: Frozen<Menu> }
+
+pub fn CurrentMenu.current(self) -> Frozen<Menu> { @loaded }
+
+pub fn handle_connection(edit connection: listener.Connection, timeouts: Timeouts) {
+  loop {
+    connection.mark_idle()
+    line = connection.read_line(protocol.max_request_bytes)
+    request = json.decode_strict<Request>(line) catch e {
+      return connection.send(line_for(:invalid(Problem { message: "{e}" })))
+    }
+
+    reply = respond(request, timeouts) catch e {
+      Log.line("couldn't save a session: {e}")
+      Reply.try_again
+    }
+
+    connection.send(line_for(reply))
+  }
+}
+
+pub fn send_goodbye(socket: net.Conn, reason: listener.EndReason) {
+  reply: Reply = match reason {
+    :full | :draining => :try_again
+    :too_long => :invalid(Problem { message: "the request is too long" })
+    :idle | :stopped(_) | :closed | :aborted => return
+  }
+
+  _ = Net.write(socket, line_for(reply))
+}
+
+fn line_for(reply: Reply) -> Text { "{json.encode(reply)}\n" }
+
+fn respond(request: Request, timeouts: Timeouts) -> Reply {
+  current = Menus.current()
+  (phone, answer) = database.change(rules.no_caller(), (state, tx) => {
+    context = Context {
+      menu: current,
+      idle_timeout: timeouts.idle,
+      resume_within: timeouts.resume,
+      now: tx.now,
+    }
+
+    match request {
+      :dial(dial) => (copy dial.phone, state.dial(dial.phone, dial.call, context))
+      :press(press) => {
+        keypress = Keypress { screen: press.screen, key: press.key }
+        (copy press.phone, state.press(press.phone, keypress, context))
+      }
+    }
+  })
+
+  reply_for(answer, phone, current)
+}
+
+fn reply_for(answer: Answer, phone: Str, current: Menu) -> Reply {
+  language = database.state().language(phone, current)
+  match answer {
+    :show(number, page) => :display(Display(number, page.screen))
+    :receipt(number) => {
+      :display(Display(none, database.state().draw(:receipt(number), language, current).screen))
+    }
+    :expired => :display(Display(none, messages.expired(language).screen))
+    :stale => :stale
+  }
+}
