@@ -3,6 +3,7 @@ import cli
 import system
 import ./client
 import ./daemon
+import ./helpers { Helpers }
 import ./menu
 import ./protocol { CallId, Phone }
 import ./requests { Timeouts }
@@ -20,9 +21,11 @@ type Timeout = Duration where 1s <= it <= 12h
 data Serve {
   socket: cli.File,
   menu: cli.File,
-  data: cli.File,               // the folder to keep sessions and purchases in
-  idle_timeout: Timeout = 1m,   // how long a screen waits for a key
-  resume_within: Timeout = 5m,  // how long after its last screen a session can be resumed
+  data: cli.File,                 // the folder to keep sessions and purchases in
+  helpers: cli.File,              // the folder of the commands that make purchases
+  helper_timeout: Timeout = 30s,  // how long one of those may run
+  idle_timeout: Timeout = 1m,     // how long a screen waits for a key
+  resume_within: Timeout = 5m,    // how long after its last screen a session can be resumed
 }
 
 data Dial {
@@ -41,7 +44,7 @@ data Press {
 data Check { menu: cli.File }
 
 Command is cli.Cli
-Serve is cli.Cli { data as "--data FOLDER" }
+Serve is cli.Cli { data as "--data FOLDER", helpers as "--helpers FOLDER" }
 Dial is cli.Cli
 Press is cli.Cli
 Check is cli.Cli
@@ -49,7 +52,8 @@ Check is cli.Cli
 fn serve(options: Serve) -> u8 {
   system.private_file_modes()  // The data has phone numbers in it.
   timeouts = Timeouts { idle: options.idle_timeout, resume: options.resume_within }
-  daemon.serve(options.socket.path(), options.menu.path(), options.data.path(), timeouts)
+  runner = Helpers { folder: options.helpers.path(), timeout: options.helper_timeout }
+  daemon.serve(options.socket.path(), options.menu.path(), options.data.path(), runner, timeouts)
   0
 }
 

@@ -1,4 +1,6 @@
 // These tests run the real main on a simulated machine.
+import exec { Script }
+import tasks
 import server/scenarios {
   CommandResult, main_host, power_loss, run_command, send_sigterm, start, stored_rows, wait,
   write_file,
@@ -7,17 +9,19 @@ import server/scenarios {
 const sample: [u8] = embed "../sample/menu.json"
 
 const abebe = "251911000001"
-const serve_command = "serve --socket menud.sock --menu menu.json --data data"
+const serve_command = "serve --socket menud.sock --menu menu.json --data data --helpers /helpers"
 
 with scenarios
 
-fn with_daemon(scene: fn()) {
+fn with_daemon(flags: Str = "", scene: fn()) {
   in_english = sample.replace(`"default_language": "am"`, `"default_language": "en"`)
   scenarios.run(main, autostart: false, files: [("menu.json", in_english)], () => {
-    main_host().start_service(serve_command)
+    main_host().start_service("{serve_command} {flags}")
     scene()
   })
 }
+
+fn set_helper(script: Script) { Exec.register("/helpers/buy-bundle", script) }
 
 fn cut_power_and_restart() {
   main_host().power_loss()
@@ -87,5 +91,101 @@ test "a silent session expires, and is later forgotten" {
     wait(5m)
     expect press(1, "1").stdout == timed_out and stored_rows("sessions").is_empty()
     expect number_of(dial("a")) == 2
+  })
+}
+
+table Exit   | code: Int | news: Str {
+  bought     | 0         | "Purchase complete."
+  no_balance | 200       | "Your balance is too low."
+  declined   | 201       | "Purchase failed. You were not charged."
+  broken     | 1         | "Not confirmed. Check your balance."
+}
+
+test "a helper is told what to sell, and its exit code is the receipt" {
+  with_daemon(() => {
+    exit = each(Exit.all)
+    set_helper(Script { code: exit.code })
+    expect follow(dial("a"), "1 2 1").stdout == "end - gsm7\nDaily 500MB\n{exit.news}\n"
+    expect Exec.calls.size == 1 and Exec.calls[0][2..] == [abebe, "day-500mb", "17.50"]
+  })
+}
+
+test "a helper that's missing has charged nobody" {
+  with_daemon(() => {
+    Exec.only_scripts = true
+    expect follow(dial("a"), "1 1 1").stdout.contains("You were not charged.")
+  })
+}
+
+test "a helper that hangs holds nobody else up, and isn't run again" {
+  with_daemon(() => {
+    set_helper(Script { steps: [:sleep(1h)], ignores_signals: true })
+    expect follow(dial("a"), "1 1 1").stdout.contains("In progress.")
+    expect dial("b").stdout.contains("In progress.")
+    expect dial("c", phone: "251911000002").stdout.contains("Welcome")
+    wait(30s)
+    expect dial("d").stdout.contains("Not confirmed.")
+    expect Exec.calls.size == 1 and Exec.signals.has(:kill)
+  })
+}
+
+test "a shutdown lets a running helper finish" {
+  with_daemon(() => {
+    set_helper(Script { steps: [:sleep(20s)] })
+    _ = follow(dial("a"), "1 1 1")
+    main_host().send_sigterm()
+    main_host().start()
+    expect dial("b").stdout.contains("Purchase complete.") and Exec.calls.size == 1
+  })
+}
+
+test "a purchase that a power cut interrupts is unconfirmed, and isn't run again" {
+  with_daemon(() => {
+    set_helper(Script { steps: [:sleep(20s)] })
+    _ = follow(dial("a"), "1 1 1")
+    cut_power_and_restart()
+    wait(1m)
+    expect press(3, "1").stdout.contains("Not confirmed.") and Exec.calls.size == 1
+  })
+}
+
+test "customers who each send Buy twice at once are each charged once" {
+  with_daemon(() => {
+    set_helper(Script { steps: [:sleep(1s)] })
+    phones: List<Text> = [abebe, "251911000002"]
+    screens = phones.map(phone => number_of(follow(dial("a", phone), "1 1", phone)))
+    replies =
+      simulate(only: [], () => tasks.map_index(4, i => press(screens[i % 2], "1", phones[i % 2])))
+    expect replies.all(reply => reply.stdout.contains("Purchase complete."))
+    expect Exec.calls.map(call => copy call[2]).sorted() == phones
+  })
+}
+
+test "a Buy that races a redial is charged once" {
+  with_daemon(() => {
+    set_helper(Script {})
+    _ = follow(dial("a"), "1 1")
+    _ = simulate(only: [], () => tasks.all(() => press(3, "1"), () => dial("b")))
+    expect follow(dial("c"), "1 1").stdout.contains("Purchase complete.") and Exec.calls.size == 1
+  })
+}
+
+test "whatever fails, a repeated Buy runs one helper at most, and the receipt is true" {
+  // Minutes may pass while a simulated fault clears, and the session has to outlast them.
+  with_daemon(flags: "--idle-timeout 1h", () => {
+    set_helper(Script { steps: [:sleep(1s)] })
+    _ = follow(dial("a"), "1 1")
+    simulate(() => { _ = press(3, "1") })
+    _ = press(3, "1")
+    cut_power_and_restart()
+    wait(70s)
+
+    receipt = press(3, "1").stdout
+    expect Exec.calls.size <= 1
+    match receipt.strip_prefix("end - gsm7\nDaily 100MB\n") {
+      some("Purchase complete.\n") => expect Exec.calls.size == 1
+      some("Purchase failed. You were not charged.\n") => expect Exec.calls.is_empty()
+      news => expect news == "Not confirmed. Check your balance.\n"
+    }
   })
 }

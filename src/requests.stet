@@ -3,10 +3,14 @@ import json
 import net
 import server/listener
 import server/rules
+import ./helpers
 import ./menu { Menu }
 import ./messages
 import ./protocol { Display, Problem, Reply, Request }
 import ./sessions { Answer, Context, Keypress, database }
+
+// The network drops a call whose screen is late, so a slow purchase is shown as in progress.
+const receipt_wait = 3s
 
 pub data Timeouts { idle: Duration, resume: Duration }
 
@@ -71,6 +75,7 @@ fn reply_for(answer: Answer, phone: Str, current: Menu) -> Reply {
   match answer {
     :show(number, page) => :display(Display(number, page.screen))
     :receipt(number) => {
+      helpers.wait_for(number, receipt_wait)
       :display(Display(none, database.state().draw(:receipt(number), language, current).screen))
     }
     :expired => :display(Display(none, messages.expired(language).screen))

@@ -1,0 +1,95 @@
+// Runs the helper command of each queued purchase.
+import backoff
+import exec
+import tasks
+import server/rules
+import ./ledger { Outcome, Purchase }
+import ./sessions { database }
+
+const max_running = 64
+
+// A purchase is normally announced. This finds one whose request ended just after it was saved.
+const poll_interval = 10s
+
+const purchase_queued = tasks.Notify.new()
+const purchase_ended = tasks.Notify.new()
+
+pub data Helpers { folder: Path, timeout: Duration }
+
+// A launched purchase that's older than this has no helper left to end it. The extra time is for
+// stopping a helper and saving its outcome.
+pub fn Helpers.max_run_time(self) -> Duration { @timeout + 15s }
+
+// Tells a worker about a purchase, and gives it a short time to end.
+pub fn wait_for(number: Int, timeout: Duration) {
+  purchase_queued.wake_one()
+  _ = purchase_ended.derive(number)
+    .wait_until(timeout, () => not database.state().ledger.is_pending(number))
+}
+
+// Works until it's canceled, and then lets the running helpers finish.
+pub fn Helpers.keep_running(self) {
+  tasks.each_index(max_running, _ => {
+    while not tasks.is_canceled() {
+      has_work = purchase_queued.wait_until(poll_interval, () => {
+        database.state().ledger.next_in_line(Clock.now()) is not none
+      })
+
+      if not has_work or tasks.is_canceled() { continue }
+      tasks.uncanceled(forever, () => @process_next()) catch e {
+        Log.line("couldn't save a purchase: {e}")
+        _ = tasks.sleep(1s)
+      }
+    }
+  })
+}
+
+// The launch is on disk before the helper starts. So a crash may leave a purchase unconfirmed, but
+// can't have it run again.
+fn Helpers.process_next(self) {
+  (number, purchase) = save_launch() else return
+  outcome = @run(purchase)
+  Log.line("purchase {purchase.reference} of {purchase.offer.product}: {outcome}")
+  backoff.retry_any_failure(() => database.change(rules.no_caller(), (state, tx) => {
+    tx.allow_when_full()
+    state.ledger.end(number, outcome, tx.now)
+  }))
+
+  purchase_ended.derive(number).wake_all()
+}
+
+fn save_launch() -> (Int, Purchase)? {
+  database.change(rules.no_caller(), (state, tx) => {
+    number = try state.ledger.next_in_line(tx.now)
+    some((number, try state.ledger.launch(number, tx.now)))
+  })
+}
+
+fn Helpers.run(self, purchase: Purchase) -> Outcome {
+  Purchase { reference, phone, offer, .. } = purchase
+  program: Path = "{@folder}/{offer.helper}"
+  arguments: List<Text> = [reference, phone, offer.product, offer.price.text()]
+
+  // A helper may be a script, and nothing that it starts may go on to charge after it has ended.
+  options = exec.Start { output: :discard, error: :inherit, group: :tree(0s) }
+  result = exec.run(
+    exec.any_program(program.display(), arguments),
+    options,
+    timeout: @timeout,
+  ) catch e {
+    Log.line("purchase {reference}: {e}")
+    e.result
+  }
+
+  outcome_of(result.status)
+}
+
+// A customer is only told that they weren't charged if that's certain. A script that breaks halfway
+// usually exits with 1 or 2, so those don't count as refusals.
+table outcome_of(status: exec.ExitStatus) -> Outcome {
+  :exited(0)   => :bought
+  :exited(200) => :no_balance
+  :exited(201) => :declined
+  :failed(:missing) or :failed(:denied) or :not_runnable => :not_started
+  else         => :unconfirmed
+}
