@@ -1,6 +1,9 @@
 // Starts the daemon, and runs its background work.
+import cores
 import error
+import io
 import net
+import settings
 import tasks
 import server/listener
 import server/rules
@@ -10,6 +13,7 @@ import ./menu
 import ./requests { CurrentMenu, Menus, Timeouts }
 import ./sessions { database }
 
+const reload_check_interval = 2s
 const sweep_interval = 5s
 
 pub fn serve(socket: Path, menu_file: Path, data: Path, runner: Helpers, timeouts: Timeouts) {
@@ -25,12 +29,31 @@ pub fn serve(socket: Path, menu_file: Path, data: Path, runner: Helpers, timeout
           connection => requests.handle_connection(edit connection, timeouts),
           requests.send_goodbye,
           background: () => {
-            _ = tasks.all(() => runner.keep_running(), () => keep_sweeping(runner, timeouts))
+            _ = tasks.all(
+              () => runner.keep_running(),
+              () => keep_reloading(menu_file),
+              () => keep_sweeping(runner, timeouts),
+            )
           },
         )
       )
     if not has_listened { fail error.other("can't listen on the socket") }
   }
+}
+
+// Reloads the menu at SIGHUP, or when its file changes. A bad file leaves the old menu in use.
+fn keep_reloading(menu_file: Path) {
+  settings.on_reload(
+    [menu_file],
+    reload_check_interval,
+    _ => {
+      text = io.read_text(menu_file)
+
+      // Another thread lays out the pages, so that keypresses don't wait for a large menu.
+      cores.compute(() => menu.parse(text)) else fail error.other("the reload was interrupted")
+    },
+    loaded => Menus.replace(Frozen.of(loaded)),
+  )
 }
 
 fn keep_sweeping(runner: Helpers, timeouts: Timeouts) {

@@ -2,8 +2,8 @@
 import exec { Script }
 import tasks
 import server/scenarios {
-  CommandResult, main_host, power_loss, run_command, send_sigterm, start, stored_rows, wait,
-  write_file,
+  CommandResult, checkpoint, main_host, power_loss, read_file, run_command, send_sigterm, start,
+  stored_rows, wait, write_file,
 }
 
 const sample: [u8] = embed "../sample/menu.json"
@@ -187,5 +187,32 @@ test "whatever fails, a repeated Buy runs one helper at most, and the receipt is
       some("Purchase failed. You were not charged.\n") => expect Exec.calls.is_empty()
       news => expect news == "Not confirmed. Check your balance.\n"
     }
+  })
+}
+
+fn edit_menu(before: Str, after: Str) {
+  write_file(
+    "menu.json",
+    (read_file("menu.json") else panic("there's a menu")).replace(before, after),
+  )
+  wait(5s)
+}
+
+test "a caller resumes in a menu that has been reloaded" {
+  with_daemon(() => {
+    _ = follow(dial("a"), "1 2")
+    edit_menu("17.50", "19")
+    expect follow(dial("b"), "1").stdout.contains("Daily 500MB\nPrice 19 Br")
+  })
+}
+
+test "a bad menu file leaves the old menu in use until it's mended" {
+  with_daemon(() => {
+    since = checkpoint()
+    edit_menu("Voice", "x".repeat(200))
+    expect since.was_logged("the en wording of voice doesn't fit on a screen")
+    expect dial("a").stdout.contains("2. Voice")
+    edit_menu("x".repeat(200), "Calls")
+    expect dial("b").stdout.contains("2. Calls")
   })
 }

@@ -14,10 +14,12 @@ const receipt_wait = 3s
 
 pub data Timeouts { idle: Duration, resume: Duration }
 
-pub shared port Menus = CurrentMenu { current }
+pub shared port Menus = CurrentMenu { current, replace }
 pub type CurrentMenu { pub loaded: Frozen<Menu> }
 
 pub fn CurrentMenu.current(self) -> Frozen<Menu> { @loaded }
+
+pub fn CurrentMenu.replace(edit self, take loaded: Frozen<Menu>) { @loaded = loaded }
 
 pub fn handle_connection(edit connection: listener.Connection, timeouts: Timeouts) {
   loop {
