@@ -18,6 +18,10 @@ pub fn run(socket: Path, request: Request) -> u8 {
       Console.print("{next} {display.encoding.name}\n{display.text}")
       0
     }
+    :purchases(purchases) => {
+      for row in purchases.rows { Console.print(row.join(" ")) }
+      0
+    }
     :try_again => io.report(1, "menud: the daemon couldn't answer, so send the request again")
     :invalid(problem) => io.report(2, "menud: {problem.message}")
     :stale => io.report(3, "menud: the session has moved past this request")

@@ -66,18 +66,13 @@ fn save_launch() -> (Int, Purchase)? {
 }
 
 fn Helpers.run(self, purchase: Purchase) -> Outcome {
-  Purchase { reference, phone, offer, .. } = purchase
-  program: Path = "{@folder}/{offer.helper}"
-  arguments: List<Text> = [reference, phone, offer.product, offer.price.text()]
+  program: Path = "{@folder}/{purchase.offer.helper}"
+  command = exec.any_program(program.display(), purchase.arguments())
 
   // A helper may be a script, and nothing that it starts may go on to charge after it has ended.
   options = exec.Start { output: :discard, error: :inherit, group: :tree(0s) }
-  result = exec.run(
-    exec.any_program(program.display(), arguments),
-    options,
-    timeout: @timeout,
-  ) catch e {
-    Log.line("purchase {reference}: {e}")
+  result = exec.run(command, options, timeout: @timeout) catch e {
+    Log.line("purchase {purchase.reference}: {e}")
     e.result
   }
 

@@ -47,6 +47,11 @@ pub data Purchase {
   since: Moment,  // when it got that status
 }
 
+// The words that describe a purchase to its helper, and to the operator.
+pub fn Purchase.arguments(self) -> List<Text> {
+  [@reference, @phone, @offer.product, @offer.price.text()]
+}
+
 pub data PurchaseIndexes { by_stage: store.Index<(Text, Moment)> }
 
 pub PurchaseIndexes is store.Indexes<Int, Purchase> {
@@ -94,6 +99,11 @@ pub fn Ledger.launch(edit self, number: Int, now: Moment) -> Purchase? {
 pub fn Ledger.end(edit self, number: Int, outcome: Outcome, now: Moment) {
   purchase = @purchases.get(number) else return
   @purchases.put(number, Purchase { ..purchase, status: :ended(outcome), since: now })
+}
+
+// Returns the purchases for the operator to look up in the billing system, oldest first.
+pub fn Ledger.unconfirmed(self) -> List<Purchase> {
+  @purchases.all_by(it => it.by_stage).under(Stage.unconfirmed.name).values()
 }
 
 fn Ledger.older_than(self, stage: Stage, time: Moment) -> List<Int> {

@@ -10,10 +10,11 @@ import ./requests { Timeouts }
 
 // Holds keypad menu sessions for a mobile carrier.
 type Command =
-  | serve(Serve)  // run the daemon
-  | dial(Dial)    // begin a call, and print its first screen
-  | press(Press)  // answer a screen, and print the next
-  | check(Check)  // check a menu file, and print each of its screens
+  | serve(Serve)              // run the daemon
+  | dial(Dial)                // begin a call, and print its first screen
+  | press(Press)              // answer a screen, and print the next
+  | unconfirmed(Unconfirmed)  // list the purchases that may or may not have been charged
+  | check(Check)              // check a menu file, and print each of its screens
 
 // A purchase has to stay in the ledger for longer than its session can ask about it.
 type Timeout = Duration where 1s <= it <= 12h
@@ -41,12 +42,14 @@ data Press {
   key: Text,    // what they typed
 }
 
+data Unconfirmed { socket: cli.File }
 data Check { menu: cli.File }
 
 Command is cli.Cli
 Serve is cli.Cli { data as "--data FOLDER", helpers as "--helpers FOLDER" }
 Dial is cli.Cli
 Press is cli.Cli
+Unconfirmed is cli.Cli
 Check is cli.Cli
 
 fn serve(options: Serve) -> u8 {
@@ -70,6 +73,7 @@ fn main() -> u8 {
     :press(Press { socket, phone, screen, key }) => {
       client.run(socket.path(), :press(protocol.Press { phone, screen, key }))
     }
+    :unconfirmed(options) => client.run(options.socket.path(), :unconfirmed)
     :check(options) => print_screens(options.menu.path())
   }
 }

@@ -107,6 +107,7 @@ test "a helper is told what to sell, and its exit code is the receipt" {
     set_helper(Script { code: exit.code })
     expect follow(dial("a"), "1 2 1").stdout == "end - gsm7\nDaily 500MB\n{exit.news}\n"
     expect Exec.calls.size == 1 and Exec.calls[0][2..] == [abebe, "day-500mb", "17.50"]
+    expect run_command("unconfirmed --socket menud.sock").stdout.is_empty() == (exit is not :broken)
   })
 }
 
@@ -146,6 +147,8 @@ test "a purchase that a power cut interrupts is unconfirmed, and isn't run again
     cut_power_and_restart()
     wait(1m)
     expect press(3, "1").stdout.contains("Not confirmed.") and Exec.calls.size == 1
+    expect run_command("unconfirmed --socket menud.sock").stdout
+      == Exec.calls[0][1..].join(" ") + "\n"
   })
 }
 

@@ -16,7 +16,7 @@ pub type CallId = Text where 1 <= it.size <= 256, "must be 1 to 256 bytes"
 
 pub data Dial { phone: Phone, call: CallId }
 pub data Press { phone: Phone, screen: Int, key: Text }
-pub type Request = dial(Dial) | press(Press)
+pub type Request = dial(Dial) | press(Press) | unconfirmed
 
 pub Request is Json { tag = :member("type") }
 
@@ -36,8 +36,12 @@ pub fn Display.new(number: Int?, content: Screen) -> Display {
 
 pub data Problem { message: Text }
 
+// Each row is the arguments that a helper was given.
+pub data Purchases { rows: List<List<Text>> }
+
 pub type Reply =
   | display(Display)
+  | purchases(Purchases)
   | stale
   | invalid(Problem)
   | try_again  // The request may or may not have taken effect, and is safe to repeat.

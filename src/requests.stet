@@ -6,7 +6,7 @@ import server/rules
 import ./helpers
 import ./menu { Menu }
 import ./messages
-import ./protocol { Display, Problem, Reply, Request }
+import ./protocol { Display, Problem, Purchases, Reply, Request }
 import ./sessions { Answer, Context, Keypress, database }
 
 // The network drops a call whose screen is late, so a slow purchase is shown as in progress.
@@ -50,26 +50,34 @@ pub fn send_goodbye(socket: net.Conn, reason: listener.EndReason) {
 
 fn line_for(reply: Reply) -> Text { "{json.encode(reply)}\n" }
 
+fn Timeouts.context(self, current: Frozen<Menu>, now: Moment) -> Context {
+  Context { menu: current, idle_timeout: @idle, resume_within: @resume, now }
+}
+
 fn respond(request: Request, timeouts: Timeouts) -> Reply {
   current = Menus.current()
-  (phone, answer) = database.change(rules.no_caller(), (state, tx) => {
-    context = Context {
-      menu: current,
-      idle_timeout: timeouts.idle,
-      resume_within: timeouts.resume,
-      now: tx.now,
-    }
+  match request {
+    :dial(dial) => {
+      answer = database.change(rules.no_caller(), (state, tx) => {
+        state.dial(dial.phone, dial.call, timeouts.context(current, tx.now))
+      })
 
-    match request {
-      :dial(dial) => (copy dial.phone, state.dial(dial.phone, dial.call, context))
-      :press(press) => {
-        keypress = Keypress { screen: press.screen, key: press.key }
-        (copy press.phone, state.press(press.phone, keypress, context))
-      }
+      reply_for(answer, dial.phone, current)
     }
-  })
+    :press(press) => {
+      keypress = Keypress { screen: press.screen, key: press.key }
+      answer = database.change(rules.no_caller(), (state, tx) => {
+        state.press(press.phone, keypress, timeouts.context(current, tx.now))
+      })
 
-  reply_for(answer, phone, current)
+      reply_for(answer, press.phone, current)
+    }
+    :unconfirmed => {
+      :purchases(Purchases {
+        rows: database.state().ledger.unconfirmed().map(purchase => purchase.arguments()),
+      })
+    }
+  }
 }
 
 fn reply_for(answer: Answer, phone: Str, current: Menu) -> Reply {
