@@ -3,6 +3,7 @@ import backoff
 import exec
 import tasks
 import server/rules
+import server/saved_state
 import ./ledger { Outcome, Purchase }
 import ./sessions { database }
 
@@ -47,6 +48,12 @@ pub fn Helpers.keep_running(self) {
 // The launch is on disk before the helper starts. So a crash may leave a purchase unconfirmed, but
 // can't have it run again.
 fn Helpers.process_next(self) {
+  claim before Helpers.run(_, purchase) {
+    last save_launch returned saved and saved is some((_, launched)) and launched == purchase
+  }
+
+  claim exec.run.calls.size <= 1
+
   (number, purchase) = save_launch() else return
   outcome = @run(purchase)
   Log.line("purchase {purchase.reference} of {purchase.offer.product}: {outcome}")
@@ -59,6 +66,8 @@ fn Helpers.process_next(self) {
 }
 
 fn save_launch() -> (Int, Purchase)? {
+  claim if succeeds { saved_state.Database.change returned _ }
+
   database.change(rules.no_caller(), (state, tx) => {
     number = try state.ledger.next_in_line(tx.now)
     some((number, try state.ledger.launch(number, tx.now)))

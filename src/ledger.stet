@@ -89,6 +89,11 @@ pub fn Ledger.next_in_line(self, now: Moment) -> Int? {
 
 // Returns the purchase if its helper should now be run. The caller has to save this change first.
 pub fn Ledger.launch(edit self, number: Int, now: Moment) -> Purchase? {
+  claim (result is not none) == ((old @purchases).row(number)?.status == :queued)
+  claim if result is some(launched) {
+    launched.status is :launched and @purchases.row(number) == launched
+  }
+
   purchase = try @purchases.get(number)
   if purchase.status is not :queued { return none }
   launched = Purchase { ..purchase, status: :launched, since: now }

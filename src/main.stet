@@ -8,6 +8,9 @@ import ./menu
 import ./protocol { CallId, Phone }
 import ./requests { Timeouts }
 
+// There is no way to start a helper but the one that first saves its launch.
+claim never uses programs except [helpers.Helpers.process_next]
+
 // Holds keypad menu sessions for a mobile carrier.
 type Command =
   | serve(Serve)              // run the daemon

@@ -79,6 +79,16 @@ pub data Listing { language: Language, title: Text, entries: List<Entry>, parent
 pub data ListPage { page: Page, items: List<Text> }
 
 fn Listing.page(self, span: Span) -> Page? {
+  // Each entry keeps its whole label and its own action.
+  claim if result is some(page) {
+    every index in 0..span.end - span.start {
+      page.choices.get(index) is some(choice)
+        and @entries.get(span.start + index) is some(entry)
+        and choice.label == entry.label
+        and choice.action == entry.action
+    }
+  }
+
   var choices = List<Choice>()
   for index, entry in @entries[span.start..span.end] {
     choices.push(Choice { digit: index + 1, label: entry.label, action: entry.action })

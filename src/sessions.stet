@@ -54,7 +54,41 @@ pub type State {
 pub State is store.Tables
 
 pub State is saved_state.Stored {
-  fn rules(_before: State, _after: State, edit _tx: saved_state.Tx) {}
+  fn rules(before: State, after: State, edit tx: saved_state.Tx) {
+    purchases = after.ledger.purchases
+    is_confirmed = purchases.all_changes(before.ledger.purchases, (number, was, now) => {
+      purchase = now else return true
+      was is not none
+        or (before.sessions.get(purchase.phone) is some(session)
+          and session.screen == number
+          and session.page.choices.any(choice => choice.action == :buy(purchase.offer))
+          and after.sessions.get(purchase.phone) is some(next)
+          and next.screen > before.last_screen)
+    })
+
+    kept_confirmed = tx.keeps_rule("a new purchase uses up a screen that offered it", is_confirmed)
+    proved require kept_confirmed
+
+    moves_forward = purchases.all_changes(before.ledger.purchases, (_, was, now) => {
+      (some(earlier), some(later)) = (was, now) else return true
+      later.phone == earlier.phone
+        and later.offer == earlier.offer
+        and (later.status is not :queued or earlier.status is :queued)
+    })
+
+    kept_moves_forward =
+      tx.keeps_rule("a purchase keeps its terms, and is never queued again", moves_forward)
+    proved require kept_moves_forward
+
+    numbers_are_new = after.last_screen >= before.last_screen
+      and after.sessions.all_changes(before.sessions, (_, _, now) => {
+        session = now else return true
+        before.last_screen < session.screen <= after.last_screen
+      })
+
+    kept_numbers_are_new = tx.keeps_rule("a screen's number is never used again", numbers_are_new)
+    proved require kept_numbers_are_new
+  }
 }
 
 pub const database = saved_state.Database<State>.new()
@@ -81,8 +115,40 @@ fn Session.answer(self, context: Context) -> Answer {
   if @is_live(context) { :show(@screen, @page) } else { :expired }
 }
 
+// The page that's sent to the customer is the one that their next key is looked up in.
+spec fn State.is_showing(self, phone: Str, answer: Answer) -> Bool {
+  :show(screen, page) = answer else return true
+  @sessions.row(phone) is some(session) and session.screen == screen and session.page == page
+}
+
+spec fn State.page_answered(self, phone: Str, press: Keypress, context: Context) -> Page? {
+  session = try @sessions.row(phone)
+  is_in_time = context.now < session.shown_at + context.idle_timeout
+  if session.screen == press.screen and is_in_time and session.view is not :receipt(_) {
+    session.page
+  } else {
+    none
+  }
+}
+
 // Begins a call, which takes the place of any other that the phone has.
 pub fn State.dial(edit self, phone: Str, call: Str, context: Context) -> Answer {
+  claim @is_showing(phone, result)
+
+  // A repeated dial changes nothing.
+  claim if (old @sessions).row(phone) is some(was) and was.calls.has(call) {
+    identical(self, old self)
+  }
+
+  // A customer who redials soon is offered the spot that they had reached.
+  claim if (old @sessions).row(phone) is some(was)
+      and not was.calls.has(call)
+      and context.now < was.shown_at + context.resume_within
+      and was.view is :menu(spot)
+      and spot is not :top {
+    @sessions.row(phone) is some(now) and now.page.action_for("1") == :go(spot)
+  }
+
   session = @sessions.get(phone) else return @show(phone, :menu(:top), [copy call], none, context)
   if session.calls.has(call) {
     is_repeat = session.calls.last() == call and session.last_press is none
@@ -107,9 +173,36 @@ fn State.view_on_redial(self, session: Session, context: Context) -> View {
 }
 
 pub fn State.press(edit self, phone: Str, press: Keypress, context: Context) -> Answer {
+  claim @is_showing(phone, result)
+
+  // A key that's late, or for any screen but the phone's latest, changes nothing.
+  claim if (old self).page_answered(phone, press, context) is none { identical(self, old self) }
+
+  // Otherwise it does what that page said, whatever the menu is now.
+  claim if (old self).page_answered(phone, press, context) is some(page) {
+    @sessions.row(phone) is some(now) and match page.action_for(press.key) {
+      none => now.view == (old @sessions).row(phone)?.view
+      some(:go(spot)) => now.view == :menu(spot)
+      some(:speak(language)) => @languages.row(phone) == language
+      some(:buy(offer)) => {
+        @ledger.purchases.row(press.screen) is some(made)
+          and made.offer == offer
+          and made.phone == phone
+      }
+    }
+  }
+
+  // Only the key for Buy buys anything.
+  claim identical(@ledger, old @ledger)
+    or ((old self).page_answered(phone, press, context) is some(page)
+      and page.action_for(press.key) is some(:buy(_)))
+
   session = @sessions.get(phone) else return :expired
-  if session.last_press == press { return session.answer(context) }
-  if press.screen != session.screen or session.view is :receipt(_) { return :stale }
+  if press.screen != session.screen {
+    return if session.last_press == press { session.answer(context) } else { :stale }
+  }
+
+  if session.view is :receipt(_) { return :stale }
   if not session.is_live(context) { return :expired }
 
   view: View = match session.page.action_for(press.key) {
