@@ -5,7 +5,7 @@ import io
 import json
 import system
 import ./menu_file { Bundle, Item, Items, Label, MenuFile }
-import ./page { Action, Choice, Offer, Page, Price, Spot }
+import ./page { Action, Choice, Offer, Page, Price, Spot, start_of }
 import ./paging { Article, Entry, Listing }
 import ./words { Language }
 
@@ -19,53 +19,64 @@ pub fn load(file: Path) -> Menu fails error.Error | io.Error { parse(io.read_tex
 
 pub fn parse(text: Str) -> Menu fails error.Error {
   file = json.decode_strict<MenuFile>(text) catch e { fail error.other("{e}") }
+  var ids = Set<Text>()
+  check_unique_ids(file.items, edit ids)
+
   var menu = Menu { default_language: file.default_language }
-  for language in Language.all { menu.add_list(language, file.title, file.items, owner: none) }
+  for language in Language.all {
+    menu.add_list(language, none, file.title, file.items, parent: none)
+  }
+
   menu
 }
 
-// Returns the page at a spot. If a reload has removed it, the customer is told so, and isn't sent
-// to whatever took its place.
+fn check_unique_ids(items: [Item], edit seen: Set<Text>) fails error.Error {
+  for item in items {
+    if not seen.add(item.id()) { fail error.other("two items have the id {item.id()}") }
+    if item is :menu(submenu) { check_unique_ids(submenu.items, edit seen) }
+  }
+}
+
+// Returns the page at a spot. If a reload has removed it, its list or text starts again. If that's
+// gone too, the customer is told so, and isn't sent to whatever took its place.
 pub fn Menu.page(self, language: Language, spot: Spot) -> Page {
-  // A text may have become shorter.
-  start: Spot = if spot is :inside(item, _) { :inside(item, 0) } else { spot }
-  position = @positions.get((language, spot)) else @positions.get((language, start))
+  position = @positions.get((language, spot)) else @positions.get((language, spot.first_page()))
   if position is some(at) { return @pages[at] }
   Page.of(language.say(:withdrawn), [paging.main_menu(language)]) else panic("a phrase fits")
 }
 
-// `owner` is the id of the item that opens this list, which the main menu lacks.
-fn Menu.add_list(edit self, language: Language, title: Label, items: Items, owner: Str?)
-    fails error.Error {
-  listing = Listing {
-    language,
-    title: title.text_in(language),
-    entries: items.map(item => entry_for(language, item)),
-    parent: owner.map(id => Spot.listing(id)),
-  }
-
+// The main menu has no `id` and no `parent`.
+fn Menu.add_list(
+  edit self,
+  language: Language,
+  id: Text?,
+  title: Label,
+  items: Items,
+  parent: Spot?,
+) fails error.Error {
+  entries = items.map(item => entry_for(language, item))
+  listing = Listing { language, id, title: title.text_in(language), entries, parent }
   pages = listing.pages() catch e { fail too_long(language, items[e.at].id()) }
-  entrance: Spot = if owner is some(id) { :inside(id, 0) } else { :top }
-  @positions[(language, entrance)] = @pages.size
+  @positions[(language, start_of(id))] = @pages.size
   for listed in pages {
-    for id in listed.items {
-      if @positions.has((language, :listing(id))) { fail error.other("two items have the id {id}") }
-      @positions[(language, :listing(id))] = @pages.size
-    }
-
+    for item in listed.items { @positions[(language, :listing(id, item))] = @pages.size }
     @pages.push(listed.page)
   }
 
-  for item in items { @add_contents(language, item) }
+  for item in items {
+    @add_contents(language, item, parent: :listing(id, item.id()))
+  }
 }
 
 // Adds the pages that choosing an item leads to.
-fn Menu.add_contents(edit self, language: Language, item: Item) fails error.Error {
+fn Menu.add_contents(edit self, language: Language, item: Item, parent: Spot) fails error.Error {
   pages: List<Page> = match item {
-    :menu(submenu) => return @add_list(language, submenu.label, submenu.items, owner: submenu.id)
-    :bundle(bundle) => [confirmation(language, bundle) else fail too_long(language, bundle.id)]
+    :menu(submenu) => return @add_list(language, submenu.id, submenu.label, submenu.items, parent)
+    :bundle(bundle) => [
+      confirmation(language, bundle, parent) else fail too_long(language, bundle.id),
+    ]
     :text(notice) => {
-      article = Article { language, item: notice.id, text: notice.text.text_in(language) }
+      article = Article { language, item: notice.id, text: notice.text.text_in(language), parent }
       article.pages() catch _ { fail too_long(language, notice.id) }
     }
     :language(_) => []
@@ -95,7 +106,7 @@ fn entry_for(language: Language, item: Item) -> Entry {
 }
 
 // This is the only kind of page on which a digit buys something.
-fn confirmation(language: Language, bundle: Bundle) -> Page? {
+fn confirmation(language: Language, bundle: Bundle, parent: Spot) -> Page? {
   offer = Offer {
     product: bundle.id,
     label: bundle.label.text_in(language),
@@ -105,7 +116,7 @@ fn confirmation(language: Language, bundle: Bundle) -> Page? {
 
   heading = "{offer.label}\n{language.say(:price)} {amount(language, offer.price)}"
   buy = Choice { digit: 1, label: language.say(:buy), action: :buy(offer) }
-  Page.of(heading, [buy] + paging.navigation(language, more: none, back: :listing(bundle.id)))
+  Page.of(heading, [buy] + paging.navigation(language, more: none, back: parent))
 }
 
 fn amount(language: Language, price: Price) -> Text {

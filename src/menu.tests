@@ -14,7 +14,8 @@ fn complaint_about(before: Str, after: Str) -> Text {
 }
 
 test "the same list takes more pages in Amharic" {
-  expect screen_at(:en, :listing("month-50gb")) == "Internet\n1. Monthly 50GB 1200 Br\n0. Back"
+  expect screen_at(:en, :listing("data", "month-50gb"))
+    == "Internet\n1. Monthly 50GB 1200 Br\n0. Back"
   expect screen_at(:am, :inside("data", 0))
     == "ኢንተርኔት\n1. ዕለታዊ 100MB 5 ብር\n2. ዕለታዊ 500MB 17.50 ብር\n9. ቀጣይ\n0. ተመለስ"
 }
@@ -25,7 +26,7 @@ test "a bundle shows its price before it can be bought" {
 
 test "a spot that's gone says so, and a page past a text's end is its first" {
   expect screen_at(:en, :inside("gone", 0)) == "That choice is no longer offered.\n0. Main menu"
-  expect screen_at(:am, :listing("gone")) == "ይህ ምርጫ አሁን አይገኝም።\n0. ዋና ማውጫ"
+  expect screen_at(:am, :listing("gone", "day-100mb")) == "ይህ ምርጫ አሁን አይገኝም።\n0. ዋና ማውጫ"
   expect screen_at(:en, :inside("help", 7)) == screen_at(:en, :inside("help", 0))
 }
 

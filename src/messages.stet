@@ -37,7 +37,7 @@ fn built_in(text: Str, choices: [Choice]) -> Page {
 
 test "every message fits, whatever was bought" (language: Language, purchase: Purchase) {
   expect expired(language).choices.is_empty()
-  expect offer_to_resume(language, :listing("day")).action_for("1") == :go(:listing("day"))
+  expect offer_to_resume(language, :inside("day", 0)).action_for("1") == :go(:inside("day", 0))
 
   var long_named = copy purchase
   long_named.offer.label.add("ሀ".repeat(each(0, 30, 79)))

@@ -13,8 +13,22 @@ pub data Offer { product: Text, label: Text, price: Price, helper: Text }
 // A place in the menu. It names items by id and not by position, so it outlasts a reload.
 pub type Spot =
   | top
-  | listing(item: Text)            // the page that lists an item
+  // the page of a list that has an item. The main menu has no id
+  | listing(list: Text?, item: Text)
   | inside(item: Text, page: Int)  // what choosing an item shows. Only a text uses pages after 0
+
+pub fn start_of(list: Text?) -> Spot {
+  if list is some(id) { :inside(id, 0) } else { :top }
+}
+
+// Returns the first page of the list or the text that this spot is in.
+pub fn Spot.first_page(self) -> Spot {
+  match self {
+    :top => :top
+    :listing(list, _) => start_of(list)
+    :inside(item, _) => :inside(item, 0)
+  }
+}
 
 pub type Action = go(Spot) | speak(Language) | buy(Offer)
 

@@ -74,7 +74,7 @@ pub fn main_menu(language: Language) -> Choice {
 }
 
 // A list of entries under a title. Back leads from its first page to `parent`.
-pub data Listing { language: Language, title: Text, entries: List<Entry>, parent: Spot? }
+pub data Listing { language: Language, id: Text?, title: Text, entries: List<Entry>, parent: Spot? }
 
 pub data ListPage { page: Page, items: List<Text> }
 
@@ -94,8 +94,8 @@ fn Listing.page(self, span: Span) -> Page? {
     choices.push(Choice { digit: index + 1, label: entry.label, action: entry.action })
   }
 
-  more = @entries.get(span.end).map(next => Spot.listing(next.item))
-  back: Spot? = if span.start == 0 { @parent } else { :listing(@entries[span.start - 1].item) }
+  more = @entries.get(span.end).map(next => Spot.listing(@id, next.item))
+  back: Spot? = if span.start == 0 { @parent } else { :listing(@id, @entries[span.start - 1].item) }
   Page.of(@title, choices + navigation(@language, more, back))
 }
 
@@ -109,11 +109,11 @@ pub fn Listing.pages(self) -> List<ListPage> {
 }
 
 // The text of an item, to be read a page at a time.
-pub data Article { language: Language, item: Text, text: Text }
+pub data Article { language: Language, item: Text, text: Text, parent: Spot }
 
 fn Article.page(self, body: Str, number: Int, has_more: Bool) -> Page? {
   more: Spot? = if has_more { :inside(@item, number + 1) } else { none }
-  back: Spot = if number == 0 { :listing(@item) } else { :inside(@item, number - 1) }
+  back: Spot = if number == 0 { @parent } else { :inside(@item, number - 1) }
   Page.of(body.trim(), navigation(@language, more, back))
 }
 

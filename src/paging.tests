@@ -3,7 +3,7 @@ fn listing_of(language: Language, labels: [Text]) -> Listing {
     Entry { item: "item-{i}", label: labels[i], action: :go(:inside("item-{i}", 0)) }
   })
 
-  Listing { language, title: "Data", entries, parent: :top }
+  Listing { language, id: "data", title: "Data", entries, parent: :top }
 }
 
 fn screens_of(listing: Listing) -> List<Text> {
@@ -12,7 +12,7 @@ fn screens_of(listing: Listing) -> List<Text> {
 
 // Returns what each page shows above its More and Back.
 fn bodies_of(language: Language, text: Str) -> List<Text> {
-  Article { language, item: "terms", text }.pages().map(page => {
+  Article { language, item: "terms", text, parent: :top }.pages().map(page => {
     lines = page.screen.text.lines()
     lines[..lines.size - page.choices.size].join("\n")
   })
@@ -63,9 +63,10 @@ test "following More reads every entry once, beside the digit that opens it" (
       (key, label) = line.cut_text(". ")
       action = listed.page.action_for(key)
       match key {
-        "9" => expect action == :go(:listing(pages[number + 1].items[0]))
+        "9" => expect action == :go(:listing("data", pages[number + 1].items[0]))
         "0" if number == 0 => expect action == :go(:top)
-        "0" => expect action is some(:go(:listing(item))) and pages[number - 1].items.has(item)
+        "0" => expect action is some(:go(:listing(some("data"), item)))
+          and pages[number - 1].items.has(item)
         else => {
           expect label == labels[seen].text() and action == :go(:inside("item-{seen}", 0))
           seen += 1

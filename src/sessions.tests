@@ -127,6 +127,13 @@ test "after a reload, a digit doesn't choose what has taken its item's place" {
   expect handset.press("1") == "That choice is no longer offered.\n0. Main menu"
 }
 
+test "after a reload, More and Back stay in their list though the item they led to has gone" {
+  (keys, item, key) = each(("1", "month-50gb", "9"), ("1 1", "day-100mb", "0"))
+  var handset = after_pressing(keys)
+  handset.context.menu = edited_menu(item, "another")
+  expect handset.press(key).starts_with("Internet\n1. Daily 100MB")
+}
+
 test "after a reload, Buy pays the price that was on the screen" {
   var handset = after_pressing("1 2")
   handset.context.menu = edited_menu("17.50", "99")
