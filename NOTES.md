@@ -1,7 +1,7 @@
 # Notes
 
 ## Open questions for the owner
-- **What is a screen's limit?** SPEC.md gives no number. This takes USSD's 160 bytes: 182 characters of the GSM alphabet, or 80 once a screen has any other character, as every Amharic one does. If your network carries less, lower `max_bytes` in src/screen.stet.
+- **What is a screen's limit?** SPEC.md gives no number. This takes USSD's 160 bytes: 182 characters of the GSM alphabet, or 80 once a screen has any other character, as every Amharic one does. If your network carries less, lower `max_bytes` in src/screen.stet, at a time when no sessions are saved, since a saved screen that no longer fits can't be read back.
 - **A reload reprices or withdraws a bundle while a customer is looking at its "1 Buy" screen. What does 1 do?** It buys at the price on the screen, since a digit means what the screen said. The helper is told that price, and may decline.
 - **A helper is cut off, so nobody knows whether it charged. Should it run again?** It doesn't. The customer is told to check their balance, and the purchase is listed for the operator.
 - **Is the built-in Amharic right?** No native speaker has read src/words.stet or the sample menu.
@@ -13,3 +13,18 @@
 4. I'm never charged twice for one purchase, whatever is repeated, resumed or restarted.
 5. Nothing is bought unless I confirmed it, at the price that I saw.
 6. If I redial soon I can carry on where I was, and a session that I left silent takes no more keys.
+
+## Other rules
+- A page numbers up to eight entries from 1. 9 is More, and 0 is Back or Main menu.
+- A key that the screen doesn't offer shows the same place again.
+- A text breaks between words. A word longer than a page breaks between the characters that a person sees.
+- A menu file is refused if a choice can't fit on a page by itself. A receipt leaves out a bundle's name that doesn't fit.
+- A phone has one session, and a new call ends the one before. A repeated dial is recognized among the session's last 16 calls.
+- A phone's choice of language is kept for good.
+- Resuming shows the current menu and prices. If a reload has removed the customer's page, its list starts again, and if the list or the bundle is gone, they're told so.
+- A purchase ends the call. If it takes over 3 seconds, the customer is told that it's in progress.
+- A redial soon after a purchase shows how it went, and offers no menu while it's in progress. Choosing the same bundle again from the menu is a new purchase.
+- Up to 64 helpers run at once. A purchase that can't start within a minute fails without a charge.
+- After a crash, an interrupted purchase shows as in progress until 15 seconds past its helper's timeout.
+- A purchase is kept for a day after it ends, or 30 days if it's unconfirmed.
+- Timeouts follow the machine's date, so that they carry across restarts.
