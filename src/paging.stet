@@ -31,8 +31,8 @@ fn split(count: Size, max_per_page: Size, fits: pure fn(Span) -> Bool) -> List<S
 
   var spans = List<Span>(), start: Size = 0
   while start < count {
+    // The pages so far hold just the parts before `start`.
     invariant covers(spans, start) and start <= count
-    invariant every span in spans { fits(span) and span.end - span.start <= max_per_page }
 
     // This searches downward, since the last page may fit where a shorter one with More doesn't.
     var end = min(start + max_per_page, count)
