@@ -27,6 +27,8 @@ pub type Display {
   pub readonly text: Text,
 }
   claim screen.fits(@text)
+  // The gateway sends the text in the encoding that the reply names.
+  claim screen.can_send(@text, @encoding)
 
 pub Display is Json
 

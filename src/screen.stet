@@ -20,10 +20,46 @@ pub fn Screen.of(text: Str) -> Screen? {
   if fits(text) { Screen { text } } else { none }
 }
 
-pub fn Screen.encoding(self) -> Encoding { encoding_of(@text) }
+pub fn Screen.encoding(self) -> Encoding {
+  claim can_send(@text, result)
+
+  encoding_of(@text)
+}
+
+// The limit as the standard gives it, in characters. It shares nothing with the code below.
+pub spec fn can_send(text: Str, encoding: Encoding) -> Bool {
+  chars = text.char_list()
+  match encoding {
+    :gsm7 => chars.all(char => is_basic(char) or is_escaped(char)) and gsm_length(chars) <= 182
+    :ucs2 => ucs2_length(chars) <= 80
+  }
+}
+
+spec fn gsm_length(chars: [Char]) -> Int {
+  chars.sum(char => if is_escaped(char) { 2 } else { 1 })
+}
+
+spec fn ucs2_length(chars: [Char]) -> Int {
+  chars.sum(char => if Int(char) > 0xFFFF { 2 } else { 1 })
+}
+
+// The default alphabet, in the order of its codes.
+spec fn is_basic(char: Char) -> Bool {
+  char is '@' | '£' | '$' | '¥' | 'è' | 'é' | 'ù' | 'ì' | 'ò' | 'Ç' | '\n' | 'Ø' | 'ø' | '\r'
+    or char is 'Å' | 'å' | 'Δ' | '_' | 'Φ' | 'Γ' | 'Λ' | 'Ω' | 'Π' | 'Ψ' | 'Σ' | 'Θ' | 'Ξ'
+    or char is 'Æ' | 'æ' | 'ß' | 'É' | ' '..='#' | '¤' | '%'..='?' | '¡' | 'A'..='Z'
+    or char is 'Ä' | 'Ö' | 'Ñ' | 'Ü' | '§' | '¿' | 'a'..='z' | 'ä' | 'ö' | 'ñ' | 'ü' | 'à'
+}
+
+// The extension table, apart from its page break, which no menu may have.
+spec fn is_escaped(char: Char) -> Bool {
+  char is '^' | '{' | '}' | '\\' | '[' | '~' | ']' | '|' | '€'
+}
 
 // Returns how many 7-bit units a character takes, or 0 if the GSM alphabet lacks it.
 fn septets(char: Char) -> Int {
+  claim result == if is_escaped(char) { 2 } else if is_basic(char) { 1 } else { 0 }
+
   match char {
     '^' | '{' | '}' | '\\' | '[' | ']' | '~' | '|' | '€' => 2
     ' '..='Z' | 'a'..='z' | '_' | '\n' | '\r' => 1
@@ -47,6 +83,8 @@ fn bits(char: Char, encoding: Encoding) -> Int {
 }
 
 pub fn fits(text: Str) -> Bool {
+  claim result == (can_send(text, :gsm7) or can_send(text, :ucs2))
+
   // These say the limit in characters, as a check on the counting of bits.
   claim if result { text.char_list().size <= 182 }
   claim if result and text.char_list().any(char => char is 'ሀ'..='፼') {
@@ -54,5 +92,9 @@ pub fn fits(text: Str) -> Bool {
   }
 
   encoding = encoding_of(text)
+  spec chars = text.char_list()
+  spec size = chars.sum(char => bits(char, encoding))
+  prove if encoding is :gsm7 { size == 7 * gsm_length(chars) <= 14 * ucs2_length(chars) }
+  prove if encoding is :ucs2 { size == 16 * ucs2_length(chars) }
   text.char_list().sum(char => bits(char, encoding)) <= 8 * max_bytes
 }
