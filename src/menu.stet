@@ -70,22 +70,24 @@ fn Menu.add_list(
 
 // Adds the pages that choosing an item leads to.
 fn Menu.add_contents(edit self, language: Language, item: Item, parent: Spot) fails error.Error {
-  pages: List<Page> = match item {
-    :menu(submenu) => return @add_list(language, submenu.id, submenu.label, submenu.items, parent)
-    :bundle(bundle) => [
-      confirmation(language, bundle, parent) else fail too_long(language, bundle.id),
-    ]
-    :text(notice) => {
-      article = Article { language, item: notice.id, text: notice.text.text_in(language), parent }
-      article.pages() catch _ { fail too_long(language, notice.id) }
+  match item {
+    :menu(submenu) => @add_list(language, submenu.id, submenu.label, submenu.items, parent)
+    :bundle(bundle) => {
+      page = confirmation(language, bundle, parent) else fail too_long(language, bundle.id)
+      @add_page(language, :inside(bundle.id, 0), page)
     }
-    :language(_) => []
+    :text(notice) => {
+      article = Article(language, notice.id, notice.text.text_in(language), parent)
+      pages = article.pages() catch _ { fail too_long(language, notice.id) }
+      for number, page in take pages { @add_page(language, article.spot(number), page) }
+    }
+    :language(_) => {}
   }
+}
 
-  for number, page in take pages {
-    @positions[(language, :inside(item.id(), number))] = @pages.size
-    @pages.push(page)
-  }
+fn Menu.add_page(edit self, language: Language, spot: Spot, take page: Page) {
+  @positions[(language, spot)] = @pages.size
+  @pages.push(page)
 }
 
 fn entry_for(language: Language, item: Item) -> Entry {

@@ -10,12 +10,18 @@ pub type Price = Birr where it >= 0
 // All that's needed to buy a bundle, so that a purchase never has to consult the menu.
 pub data Offer { product: Text, label: Text, price: Price, helper: Text }
 
+// A hash of a part of the menu, which tells whether a reload has changed that part.
+pub type Fingerprint = u64
+
 // A place in the menu. It names items by id and not by position, so it outlasts a reload.
 pub type Spot =
   | top
   // the page of a list that has an item. The main menu has no id
   | listing(list: Text?, item: Text)
-  | inside(item: Text, page: Int)  // what choosing an item shows. Only a text uses pages after 0
+  // what choosing an item shows. The page is 0, except in a session that an earlier release saved
+  | inside(item: Text, page: Int)
+  // a later page of a text. Its number only means something while the text is unchanged
+  | text_page(item: Text, page: Int, edition: Fingerprint)
 
 pub fn start_of(list: Text?) -> Spot {
   if list is some(id) { :inside(id, 0) } else { :top }
@@ -26,7 +32,7 @@ pub fn Spot.first_page(self) -> Spot {
   match self {
     :top => :top
     :listing(list, _) => start_of(list)
-    :inside(item, _) => :inside(item, 0)
+    :inside(item, _) | :text_page(item, _, _) => :inside(item, 0)
   }
 }
 

@@ -1,6 +1,7 @@
 // Splits a long list or a long text into pages.
+import fnv
 import unicode
-import ./page { Action, Choice, Page, Spot }
+import ./page { Action, Choice, Fingerprint, Page, Spot }
 import ./words { Language }
 
 // 9 and 0 always mean More and Back, which leaves 1 to 8 for a list's entries.
@@ -109,11 +110,20 @@ pub fn Listing.pages(self) -> List<ListPage> {
 }
 
 // The text of an item, to be read a page at a time.
-pub data Article { language: Language, item: Text, text: Text, parent: Spot }
+pub type Article { language: Language, item: Text, text: Text, parent: Spot, edition: Fingerprint }
+
+pub fn Article.new(language: Language, item: Str, text: Str, parent: Spot) -> Article {
+  // The language counts too, since the size of More and Back decides where a page ends.
+  Article { language, item, text, parent, edition: fnv.hash_64("{language.name} {text}") }
+}
+
+pub fn Article.spot(self, number: Int) -> Spot {
+  if number == 0 { :inside(@item, 0) } else { :text_page(@item, number, @edition) }
+}
 
 fn Article.page(self, body: Str, number: Int, has_more: Bool) -> Page? {
-  more: Spot? = if has_more { :inside(@item, number + 1) } else { none }
-  back: Spot = if number == 0 { @parent } else { :inside(@item, number - 1) }
+  more: Spot? = if has_more { @spot(number + 1) } else { none }
+  back: Spot = if number == 0 { @parent } else { @spot(number - 1) }
   Page.of(body.trim(), navigation(@language, more, back))
 }
 

@@ -12,7 +12,7 @@ fn screens_of(listing: Listing) -> List<Text> {
 
 // Returns what each page shows above its More and Back.
 fn bodies_of(language: Language, text: Str) -> List<Text> {
-  Article { language, item: "terms", text, parent: :top }.pages().map(page => {
+  Article(language, "terms", text, parent: :top).pages().map(page => {
     lines = page.screen.text.lines()
     lines[..lines.size - page.choices.size].join("\n")
   })

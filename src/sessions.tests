@@ -1,3 +1,4 @@
+import json
 import random
 
 const sample: [u8] = embed "../sample/menu.json"
@@ -218,4 +219,78 @@ test "on a bad network, what's bought is just what the customer read and confirm
   offers = handset.state.ledger.purchases.all().values().map(row => copy row.offer)
   expect offers.map(offer => "{offer.label}\nPrice {offer.price} Br".replace(".00", ""))
     == confirmed
+}
+
+// Returns a menu of one item, whose own fields are given as JSON.
+fn menu_of(fields: Str, language: Language = :en) -> Frozen<Menu> {
+  item = `{"id": "only", "label": ` + wording("Only") + ", {fields}}"
+  text = `{"default_language": "` + language.name + `", "title": ` + wording("Welcome")
+  Frozen.of(menu.parse(text + `, "items": [` + item + "]}") catch e { panic("{e}") })
+}
+
+fn wording(text: Text) -> Text {
+  `{"am": ` + json.encode(text) + `, "en": ` + json.encode(text) + "}"
+}
+
+fn menu_with_text(written: [Text], language: Language = :en) -> Frozen<Menu> {
+  menu_of(`"type": "text", "text": ` + wording(written.join(" ")), language)
+}
+
+fn numbered_words(count: Size) -> List<Text> { List.filled_by(count, i => "word{i}") }
+
+// Opens the menu's first item, and presses More until it's on the page with this number.
+fn Handset.open_at(edit self, page: Size) -> List<Text> {
+  _ = @dial()
+  var screens: List<Text> = [@press("1")]
+  for _ in 0..page { screens.push(@press("9")) }
+  screens
+}
+
+// Presses the keys, and then More for as long as it's offered. Returns each screen.
+fn Handset.read_on(edit self, keys: Str) -> List<Text> {
+  var screens: List<Text> = [@press(keys)]
+  while screens[screens.size - 1].contains("\n9. ") { screens.push(@press("9")) }
+  screens
+}
+
+fn words_on(screens: [Text]) -> List<Text> {
+  screens.flat_map(text => text.lines()[0].words().map(word => copy word))
+}
+
+test "a text that's edited while it's being read starts again, so no word is skipped" {
+  written = numbered_words(100)
+  var handset = Handset.new()
+  handset.context.menu = menu_with_text(written)
+  _ = handset.open_at(2)
+
+  edited = each(written[10..], numbered_words(9) + written, written.reversed(), written[..5])
+  handset.context.menu = menu_with_text(edited)
+  keys = each("9", "0", "7", "1")
+  if keys == "1" { _ = handset.dial() }
+  expect words_on(handset.read_on(keys)) == edited
+}
+
+test "a text starts again if a reload changes the language, which moves its page breaks" {
+  written = numbered_words(100)
+  var handset = Handset.new()
+  handset.context.menu = menu_with_text(written, :am)
+  _ = handset.open_at(1)
+  handset.context.menu = menu_with_text(written, :en)
+  expect words_on(handset.read_on("9")) == written
+}
+
+test "a reload that leaves a text alone keeps the reader's place" {
+  var handset = after_pressing("3")
+  second = handset.press("9")
+  first = handset.press("0")
+  handset.context.menu = edited_menu("Voice", "Calls")
+  expect handset.press("9") == second and second != first
+}
+
+test "Back retraces a text's pages, and then leaves it" {
+  var handset = Handset.new()
+  handset.context.menu = menu_with_text(numbered_words(100), each(Language.all))
+  screens = handset.open_at(3)
+  for earlier in reverse screens[..3] { expect handset.press("0") == earlier }
+  expect handset.press("0").starts_with("Welcome")
 }
