@@ -5,7 +5,7 @@ import io
 import json
 import system
 import ./menu_file { Bundle, Item, Items, Label, MenuFile }
-import ./page { Action, Choice, Offer, Page, Price, Spot, start_of }
+import ./page { Action, Choice, Neighbors, Offer, Page, Price, Spot, start_of }
 import ./paging { Article, Entry, Listing }
 import ./words { Language }
 
@@ -13,6 +13,7 @@ pub type Menu {
   pub readonly default_language: Language,
   pub readonly pages: List<Page> = [],
   positions: Map<(Language, Spot), Size> = Map(),
+  neighbors: Map<Text, Neighbors> = Map(),
 }
 
 pub fn load(file: Path) -> Menu fails error.Error | io.Error { parse(io.read_text(file)) }
@@ -40,9 +41,15 @@ fn check_unique_ids(items: [Item], edit seen: Set<Text>) fails error.Error {
 // Returns the page at a spot. If a reload has removed it, its list or text starts again. If that's
 // gone too, the customer is told so, and isn't sent to whatever took its place.
 pub fn Menu.page(self, language: Language, spot: Spot) -> Page {
-  position = @positions.get((language, spot)) else @positions.get((language, spot.first_page()))
+  position = @position(language, spot) else @position(language, spot.first_page())
   if position is some(at) { return @pages[at] }
   Page.of(language.say(:withdrawn), [paging.main_menu(language)]) else panic("a phrase fits")
+}
+
+fn Menu.position(self, language: Language, spot: Spot) -> Size? {
+  :list_page(list, item, neighbors) = spot else return @positions.get((language, spot))
+  if not neighbors.share_a_side(try @neighbors.get(item)) { return none }
+  @positions.get((language, :listing(list, item)))
 }
 
 // The main menu has no `id` and no `parent`.
@@ -54,7 +61,9 @@ fn Menu.add_list(
   items: Items,
   parent: Spot?,
 ) fails error.Error {
-  entries = items.map(item => entry_for(language, item))
+  neighbors = paging.neighbors_of(items.map(item => copy item.id()))
+  entries = List.filled_by(items.size, at => entry_for(language, items[at], neighbors[at]))
+  for entry in entries { @neighbors[entry.item] = entry.neighbors }
   listing = Listing { language, id, title: title.text_in(language), entries, parent }
   pages = listing.pages() catch e { fail too_long(language, items[e.at].id()) }
   @positions[(language, start_of(id))] = @pages.size
@@ -90,7 +99,7 @@ fn Menu.add_page(edit self, language: Language, spot: Spot, take page: Page) {
   @pages.push(page)
 }
 
-fn entry_for(language: Language, item: Item) -> Entry {
+fn entry_for(language: Language, item: Item, neighbors: Neighbors) -> Entry {
   label: Text = match item {
     :menu(submenu) => submenu.label.text_in(language)
     :bundle(bundle) => "{bundle.label.text_in(language)} {amount(language, bundle.price)}"
@@ -104,7 +113,7 @@ fn entry_for(language: Language, item: Item) -> Entry {
     :go(:inside(item.id(), 0))
   }
 
-  Entry { item: item.id(), label, action }
+  Entry { item: item.id(), label, action, neighbors }
 }
 
 // This is the only kind of page on which a digit buys something.

@@ -34,7 +34,7 @@ test "every choice leads to a page of the menu" {
   menu = parse(sample.utf8_lossy())
   for (language, _), at in menu.positions {
     for choice in menu.pages[at].choices {
-      if choice.action is :go(spot) { expect menu.positions.has((language, spot)) }
+      if choice.action is :go(spot) { expect menu.position(language, spot) is not none }
     }
   }
 }

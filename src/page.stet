@@ -13,6 +13,14 @@ pub data Offer { product: Text, label: Text, price: Price, helper: Text }
 // A hash of a part of the menu, which tells whether a reload has changed that part.
 pub type Fingerprint = u64
 
+// The ids of the entries on each side of one in its list.
+pub data Neighbors { earlier: Fingerprint, later: Fingerprint }
+
+// If either side is as it was, no entry has moved from ahead of this one to behind it.
+pub fn Neighbors.share_a_side(self, other: Neighbors) -> Bool {
+  @earlier == other.earlier or @later == other.later
+}
+
 // A place in the menu. It names items by id and not by position, so it outlasts a reload.
 pub type Spot =
   | top
@@ -20,6 +28,8 @@ pub type Spot =
   | listing(list: Text?, item: Text)
   // what choosing an item shows. The page is 0, except in a session that an earlier release saved
   | inside(item: Text, page: Int)
+  // the page of a list that More or Back leads to, unless that could now skip an entry
+  | list_page(list: Text?, item: Text, neighbors: Neighbors)
   // a later page of a text. Its number only means something while the text is unchanged
   | text_page(item: Text, page: Int, edition: Fingerprint)
 
@@ -31,7 +41,7 @@ pub fn start_of(list: Text?) -> Spot {
 pub fn Spot.first_page(self) -> Spot {
   match self {
     :top => :top
-    :listing(list, _) => start_of(list)
+    :listing(list, _) | :list_page(list, _, _) => start_of(list)
     :inside(item, _) | :text_page(item, _, _) => :inside(item, 0)
   }
 }

@@ -1,7 +1,7 @@
 // Splits a long list or a long text into pages.
 import fnv
 import unicode
-import ./page { Action, Choice, Fingerprint, Page, Spot }
+import ./page { Action, Choice, Fingerprint, Neighbors, Page, Spot }
 import ./words { Language }
 
 // 9 and 0 always mean More and Back, which leaves 1 to 8 for a list's entries.
@@ -12,7 +12,18 @@ const max_entries_per_page = 8
 // No screen has room for more words than this. It only shortens the search for a page's end.
 const max_words_per_page = 182
 
-pub data Entry { item: Text, label: Text, action: Action }
+pub data Entry { item: Text, label: Text, action: Action, neighbors: Neighbors }
+
+// Returns the neighbors of each of a list's items.
+pub fn neighbors_of(ids: [Text]) -> List<Neighbors> {
+  var all = List.filled(ids.size, Neighbors { earlier: 0, later: 0 })
+  for at in 1..ids.size {
+    all[at].earlier = fnv.hash_64("{ids[at - 1]} ", all[at - 1].earlier)
+  }
+
+  for at in reverse 1..ids.size { all[at - 1].later = fnv.hash_64("{ids[at]} ", all[at].later) }
+  all
+}
 
 // The part at this position doesn't fit, even on a page of its own.
 pub data TooLong { at: Int }
@@ -79,6 +90,8 @@ pub data Listing { language: Language, id: Text?, title: Text, entries: List<Ent
 
 pub data ListPage { page: Page, items: List<Text> }
 
+fn Listing.spot(self, entry: Entry) -> Spot { :list_page(@id, entry.item, entry.neighbors) }
+
 fn Listing.page(self, span: Span) -> Page? {
   // Each entry keeps its whole label and its own action.
   claim if result is some(page) {
@@ -95,8 +108,8 @@ fn Listing.page(self, span: Span) -> Page? {
     choices.push(Choice { digit: index + 1, label: entry.label, action: entry.action })
   }
 
-  more = @entries.get(span.end).map(next => Spot.listing(@id, next.item))
-  back: Spot? = if span.start == 0 { @parent } else { :listing(@id, @entries[span.start - 1].item) }
+  more = @entries.get(span.end).map(next => @spot(next))
+  back: Spot? = if span.start == 0 { @parent } else { @spot(@entries[span.start - 1]) }
   Page.of(@title, choices + navigation(@language, more, back))
 }
 

@@ -1,6 +1,13 @@
 fn listing_of(language: Language, labels: [Text]) -> Listing {
+  ids = List.filled_by(labels.size, i => "item-{i}")
+  neighbors = neighbors_of(ids)
   entries = List.filled_by(labels.size, i => {
-    Entry { item: "item-{i}", label: labels[i], action: :go(:inside("item-{i}", 0)) }
+    Entry {
+      item: ids[i],
+      label: labels[i],
+      action: :go(:inside(ids[i], 0)),
+      neighbors: neighbors[i],
+    }
   })
 
   Listing { language, id: "data", title: "Data", entries, parent: :top }
@@ -56,16 +63,18 @@ test "following More reads every entry once, beside the digit that opens it" (
   language: Language,
   labels: List<Word>,
 ) {
-  pages = listing_of(language, labels.map(Word.text)).pages()
+  listing = listing_of(language, labels.map(Word.text))
+  pages = listing.pages()
   var seen = 0
   for number, listed in pages {
     for line in listed.page.screen.text.lines()[1..] {
       (key, label) = line.cut_text(". ")
       action = listed.page.action_for(key)
       match key {
-        "9" => expect action == :go(:listing("data", pages[number + 1].items[0]))
+        "9" => expect action
+          == :go(:list_page("data", pages[number + 1].items[0], listing.entries[seen].neighbors))
         "0" if number == 0 => expect action == :go(:top)
-        "0" => expect action is some(:go(:listing(some("data"), item)))
+        "0" => expect action is some(:go(:list_page(some("data"), item, _)))
           and pages[number - 1].items.has(item)
         else => {
           expect label == labels[seen].text() and action == :go(:inside("item-{seen}", 0))

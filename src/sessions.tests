@@ -294,3 +294,93 @@ test "Back retraces a text's pages, and then leaves it" {
   for earlier in reverse screens[..3] { expect handset.press("0") == earlier }
   expect handset.press("0").starts_with("Welcome")
 }
+
+// Returns a menu with a list that has a bundle for each letter, three to a page in English.
+fn menu_with_list(letters: Str, language: Language = :en) -> Frozen<Menu> {
+  bundles = letters.char_list().map(letter => {
+    label = wording("{letter}".repeat(if language is :en { 40 } else { 12 }))
+    `{"type": "bundle", "price": 5, "helper": "buy", "id": "`
+      + "{letter}"
+      + `", "label": `
+      + label
+      + "}"
+  })
+
+  menu_of(`"type": "menu", "items": [` + bundles.join(", ") + "]", language)
+}
+
+fn letters_on(screen: Text) -> Text {
+  entries = screen.lines()[1..].filter(line => line[0] is '1'..='8')
+  entries.map(line => copy line[3..4]).join("")
+}
+
+// The customer is on the page with d, e and f when the list is reloaded, and then presses the keys.
+fn pages_after_reload(letters: Str, keys: Str) -> Text {
+  var handset = Handset.new()
+  handset.context.menu = menu_with_list("abcdefghijkl")
+  _ = handset.open_at(1)
+  handset.context.menu = menu_with_list(letters)
+  if keys.starts_with("1") { _ = handset.dial() }
+  handset.read_on(keys).map(letters_on).join(" ")
+}
+
+test pages_after_reload {
+  // An edit on one side of the customer keeps their place, for More, for Back and for resuming.
+  "xyzabcdefghijkl", "9" => "ghi jkl"
+  "xabcdefghijkl", "9"   => "fgh ijk l"
+  "cdefghijkl", "9"      => "fgh ijk l"
+  "fedcbaghijkl", "9"    => "ghi jkl"
+  "abcdefglkx", "9"      => "glk x"
+  "xyzabcdefghijkl", "0" => "abc def ghi jkl"
+  "bcdefghijkl", "0"     => "bcd efg hij kl"
+  "xyzabcdefghijkl", "1" => "def ghi jkl"
+  "cbadefghijkl", "1"    => "def ghi jkl"
+  // An entry that has moved past them starts the list again.
+  "abcdefhijklg", "9"    => "abc def hij klg"
+  "lbcdefghijka", "9"    => "lbc def ghi jka"
+  "abdefghijklc", "0"    => "abd efg hij klc"
+  "abcefghijkld", "1"    => "abc efg hij kld"
+}
+
+test "however a list is reloaded, paging to its end shows each entry that it had throughout" (
+  language: Language,
+  seed: u32,
+) {
+  var rng = random.new(seed), handset = Handset.new()
+  var letters = "abcdefghijkl".char_list(), spare = "mnopqrstuvwx".char_list()
+  var throughout = copy letters
+  handset.context.menu = menu_with_list("abcdefghijkl", language)
+  var screen = copy handset.open_at(0)[0], seen = letters_on(screen)
+  while screen.contains("\n9. ") {
+    is_first_page = letters_on(screen).starts_with("{letters[0]}")
+
+    // This removes an entry, adds one or moves one.
+    for _ in 0..rng.below(3) {
+      taken = if rng.below(3) == 0 {
+        spare.pop()
+      } else {
+        some(letters.remove(rng.below(letters.size)))
+      }
+
+      if taken is some(letter) and (letters.is_empty() or rng.below(3) > 0) {
+        letters.insert(rng.below(letters.size + 1), letter)
+      }
+
+      throughout.retain(letter => letters.has(letter))
+    }
+
+    handset.context.menu = menu_with_list(letters.map(letter => "{letter}").join(""), language)
+    screen = match rng.below(6) {
+      0 => {
+        _ = handset.dial()
+        handset.press("1")
+      }
+      1 if not is_first_page => handset.press("0")
+      else => handset.press("9")
+    }
+
+    seen.add(letters_on(screen))
+  }
+
+  expect throughout.all(letter => seen.contains("{letter}"))
+}
