@@ -26,7 +26,7 @@
 - A phone's choice of language is kept for good.
 - Resuming shows the current menu and prices. If a reload has removed the customer's page, its list starts again, and if the list or the bundle is gone, they're told so.
 - A purchase ends the call. If it takes over 3 seconds, the customer is told that it's in progress.
-- A redial soon after a purchase shows how it went, and offers no menu while it's in progress. Choosing the same bundle again from the menu is a new purchase.
+- A redial offers no menu while a purchase is in progress, however long that takes. The time to resume then counts from the purchase's end, and a redial within it shows how the purchase went. Choosing the same bundle again from the menu is a new purchase.
 - Up to 64 helpers run at once. A purchase that can't start within a minute fails without a charge.
 - After a crash, an interrupted purchase shows as in progress until 15 seconds past its helper's timeout.
 - A purchase is kept for a day after it ends, or 30 days if it's unconfirmed.

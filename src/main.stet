@@ -29,7 +29,7 @@ data Serve {
   helpers: cli.File,              // the folder of the commands that make purchases
   helper_timeout: Timeout = 30s,  // how long one of those may run
   idle_timeout: Timeout = 1m,     // how long a screen waits for a key
-  resume_within: Timeout = 5m,    // how long after its last screen a session can be resumed
+  resume_within: Timeout = 5m,    // how long after its last activity a session can be resumed
 }
 
 data Dial {

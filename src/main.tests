@@ -82,6 +82,30 @@ test "a session outlasts a power cut" {
   })
 }
 
+test "a caller resumes their place after a restart, until five minutes have passed" {
+  with_daemon(() => {
+    reached = follow(dial("a"), each("1 9", "1 2", "3 9")).stdout.lines()[1..].join("\n")
+    if each(true, false) { main_host().send_sigterm() } else { main_host().power_loss() }
+    wait(4m)
+    main_host().start()
+    wait(45s)
+    expect follow(dial("b"), "1").stdout.lines()[1..].join("\n") == reached
+
+    main_host().power_loss()
+    wait(5m)
+    main_host().start()
+    expect dial("c").stdout.contains("Welcome")
+  })
+}
+
+test "a screen that waits longer than the time to resume isn't forgotten" {
+  with_daemon(flags: "--idle-timeout 10m --resume-within 1m", () => {
+    shown = follow(dial("a"), "2")
+    wait(9m)
+    expect follow(shown, "1").stdout.contains("Daily 20 min\nPrice 5 Br")
+  })
+}
+
 test "a silent session expires, and is later forgotten" {
   with_daemon(() => {
     timed_out = "end - gsm7\nThe session timed out. Please dial again.\n"
@@ -127,6 +151,19 @@ test "a helper that hangs holds nobody else up, and isn't run again" {
     wait(30s)
     expect dial("d").stdout.contains("Not confirmed.")
     expect Exec.calls.size == 1 and Exec.signals.has(:kill)
+  })
+}
+
+test "a helper that outlasts the time to resume keeps the menu shut, and its result is told" {
+  with_daemon(flags: "--helper-timeout 10m --resume-within 1m", () => {
+    set_helper(Script { steps: [:sleep(5m)] })
+    _ = follow(dial("a"), "1 1 1")
+    wait(3m)
+    if each(true, false) { expect dial("b").stdout.contains("In progress.") }
+    wait(150s)
+    expect dial("c").stdout.contains("Purchase complete.") and Exec.calls.size == 1
+    wait(70s)
+    expect stored_rows("sessions").is_empty()
   })
 }
 

@@ -159,10 +159,19 @@ pub fn State.dial(edit self, phone: Str, call: Str, context: Context) -> Answer 
   @show(phone, @view_on_redial(session, context), calls, none, context)
 }
 
+// A purchase keeps its session active until it ends. Its customer was told to dial again for the
+// result, and might buy again if they were shown the menu instead.
+fn State.was_active_after(self, session: Session, time: Moment) -> Bool {
+  if session.shown_at > time { return true }
+  :receipt(number) = session.view else return false
+  @ledger.is_pending(number)
+    or (@ledger.purchases.get(number) is some(ended) and ended.since > time)
+}
+
 // Resuming draws the page afresh from the current menu. A session that has confirmed a purchase
 // has no spot left to go back to, so it can only be told how that went.
 fn State.view_on_redial(self, session: Session, context: Context) -> View {
-  if context.now >= session.shown_at + context.resume_within { return :menu(:top) }
+  if not @was_active_after(session, context.now - context.resume_within) { return :menu(:top) }
   match session.view {
     :menu(:top) => :menu(:top)
     :menu(spot) | :offer_to_resume(spot) => :offer_to_resume(spot)
@@ -251,10 +260,17 @@ pub fn State.draw(self, view: View, language: Language, current: Menu) -> Page {
   }
 }
 
-// Forgets a batch of the sessions that have been silent since before `time`. Returns whether it
-// found any.
+// Forgets a batch of the sessions that haven't been active since before `time`. Returns whether it
+// forgot any.
 pub fn State.forget_sessions(edit self, time: Moment) -> Bool {
   silent = @sessions.all_by(it => it.shown_at).before(time).limit(ledger.sweep_batch).keys()
-  for phone in silent { @sessions.remove(phone) }
-  not silent.is_empty()
+  var has_forgotten = false
+  for phone in silent {
+    session = @sessions.get(phone) else continue
+    if @was_active_after(session, time) { continue }
+    @sessions.remove(phone)
+    has_forgotten = true
+  }
+
+  has_forgotten
 }

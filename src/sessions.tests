@@ -187,6 +187,19 @@ test "a redial after Buy tells how the purchase went, and doesn't offer it again
   expect handset.press("1 1 0").starts_with("Welcome") and handset.bought().size == 1
 }
 
+test "the time to resume counts from when a purchase ends" {
+  var handset = after_pressing("1 1 1")
+  handset.context.now += 1h
+  _ = handset.state.ledger.launch(3, handset.context.now)
+  expect not handset.state.forget_sessions(handset.context.now)
+  handset.state.ledger.end(3, :bought, handset.context.now)
+
+  (delay, first_line) = each((5m - 1ms, "Your last purchase:"), (5m, "Welcome"))
+  handset.context.now += delay
+  if each(true, false) { _ = handset.state.forget_sessions(handset.context.now - 5m) }
+  expect handset.dial().lines()[0] == first_line
+}
+
 // The customer in this test knows only the text on their screen.
 test "on a bad network, what's bought is just what the customer read and confirmed" (seed: u32) {
   menus = [edited_menu("Help", "Help"), edited_menu(": 5,", ": 6,"), edited_menu("100", "200")]
