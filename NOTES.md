@@ -29,5 +29,6 @@
 - A redial offers no menu while a purchase is in progress, however long that takes. The time to resume then counts from the purchase's end, and a redial within it shows how the purchase went. Choosing the same bundle again from the menu is a new purchase.
 - Up to 64 helpers run at once. A purchase that can't start within a minute fails without a charge.
 - After a crash, an interrupted purchase shows as in progress until 15 seconds past its helper's timeout.
+- A purchase's outcome is final, except that a helper which reports late settles an unconfirmed one.
 - A purchase is kept for a day after it ends, or 30 days if it's unconfirmed.
 - Timeouts follow the machine's date, so that they carry across restarts.

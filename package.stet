@@ -9,3 +9,5 @@ limits src/main.stet
   // A list can't say "a program in the --helpers folder". menu_file.Name keeps them inside it.
   may run anything
   only src/helpers may use programs
+  // The rules about saved data are proved for every change, and each change is really saved.
+  nobody may use saved_state.Tx.skip_proof, saved_state.Tx.rollback, saved_state.Tx.dry_run

@@ -5,7 +5,7 @@ import tasks
 import server/rules
 import server/saved_state
 import ./ledger { Outcome, Purchase }
-import ./sessions { database }
+import ./sessions { State, database }
 
 const max_running = 64
 
@@ -54,6 +54,12 @@ fn Helpers.process_next(self) {
 
   claim exec.run.calls.size <= 1
 
+  // The outcome that's saved is this helper's, for the purchase that was launched.
+  claim before ledger.Ledger.end(_, number, outcome, _) {
+    (any save_launch() returned saved { saved is some((launched, _)) and launched == number })
+      and any Helpers.run(_, _) returned reported { reported == outcome }
+  }
+
   (number, purchase) = save_launch() else return
   outcome = @run(purchase)
   Log.line("purchase {purchase.reference} of {purchase.offer.product}: {outcome}")
@@ -66,9 +72,25 @@ fn Helpers.process_next(self) {
 }
 
 fn save_launch() -> (Int, Purchase)? {
-  claim if succeeds { saved_state.Database.change returned _ }
+  // It makes one change, and returns that change's result once it's saved.
+  claim saved_state.Database.change.calls.size <= 1
+  claim if succeeds {
+    any saved_state.Database<State>.change<(Int, Purchase)?>(_, _) returned saved {
+      saved == result
+    }
+  }
 
   database.change(rules.no_caller(), (state, tx) => {
+    // That change found this purchase queued, left it launched, and wasn't discarded.
+    claim if succeeds and result is some((number, launched)) {
+      (old state).ledger.purchases.row(number) is some(queued)
+        and queued.status is :queued
+        and launched == Purchase { ..queued, status: :launched, since: tx.now }
+        and state.ledger.purchases.row(number) == launched
+    }
+
+    claim if tx.saves_nothing() { (old tx).saves_nothing() }
+
     number = try state.ledger.next_in_line(tx.now)
     some((number, try state.ledger.launch(number, tx.now)))
   })

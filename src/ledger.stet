@@ -101,9 +101,23 @@ pub fn Ledger.launch(edit self, number: Int, now: Moment) -> Purchase? {
   launched
 }
 
+// An outcome is final, except that a helper which reports late settles an unconfirmed purchase.
 pub fn Ledger.end(edit self, number: Int, outcome: Outcome, now: Moment) {
+  claim @purchases.differs_only_at(old @purchases, number)
+  claim if (old @purchases).row(number)?.status == :launched {
+    @purchases.row(number)?.status == :ended(outcome)
+  }
+
   purchase = @purchases.get(number) else return
-  @purchases.put(number, Purchase { ..purchase, status: :ended(outcome), since: now })
+  is_news = match purchase.status {
+    :queued => outcome is :not_started
+    :launched => true
+    :ended(earlier) => earlier is :unconfirmed and outcome is not :unconfirmed
+  }
+
+  if is_news {
+    @purchases.put(number, Purchase { ..purchase, status: :ended(outcome), since: now })
+  }
 }
 
 // Returns the purchases for the operator to look up in the billing system, oldest first.
@@ -112,6 +126,10 @@ pub fn Ledger.unconfirmed(self) -> List<Purchase> {
 }
 
 fn Ledger.older_than(self, stage: Stage, time: Moment) -> List<Int> {
+  claim every number in result {
+    @purchases.row(number) is some(found) and stage_of(found.status) == stage and found.since < time
+  }
+
   rows = @purchases.all_by(it => it.by_stage).under(stage.name).before((stage.name, time))
   rows.limit(sweep_batch).keys()
 }
@@ -119,12 +137,49 @@ fn Ledger.older_than(self, stage: Stage, time: Moment) -> List<Int> {
 // Ends the purchases that are overdue, as after a crash, and forgets old ones. Returns whether it
 // found any.
 pub fn Ledger.sweep(edit self, max_run_time: Duration, now: Moment) -> Bool {
+  claim @is_sweep_of(old self, max_run_time, now)
+
   too_late = @older_than(:queued, now - max_queue_time)
   abandoned = @older_than(:launched, now - max_run_time)
   forgotten = @older_than(:ended, now - keep_ended_for)
     + @older_than(:unconfirmed, now - keep_unconfirmed_for)
-  for number in too_late { @end(number, :not_started, now) }
-  for number in abandoned { @end(number, :unconfirmed, now) }
-  for number in forgotten { @purchases.remove(number) }
+  for number in too_late {
+    invariant @is_sweep_of(old self, max_run_time, now)
+
+    @end(number, :not_started, now)
+  }
+
+  for number in abandoned {
+    invariant @is_sweep_of(old self, max_run_time, now)
+
+    @end(number, :unconfirmed, now)
+  }
+
+  for number in forgotten {
+    invariant @is_sweep_of(old self, max_run_time, now)
+
+    @purchases.remove(number)
+  }
+
   too_late.size + abandoned.size + forgotten.size > 0
+}
+
+// What a sweep may do to each purchase. Above all, it never says "not charged" of one whose helper
+// may have run.
+spec fn Ledger.is_sweep_of(self, earlier: Ledger, max_run_time: Duration, now: Moment) -> Bool {
+  every number: Int {
+    was = earlier.purchases.row(number)
+    swept = @purchases.row(number)
+    swept == was
+      or (was is some(row) and match row.status {
+        :queued => row.since < now - 1m and swept == row.ended_as(:not_started, now)
+        :launched => row.since < now - max_run_time and swept == row.ended_as(:unconfirmed, now)
+        :ended(:unconfirmed) => row.since < now - 24h * 30 and swept is none
+        :ended(_) => row.since < now - 24h and swept is none
+      })
+  }
+}
+
+spec fn Purchase.ended_as(self, outcome: Outcome, now: Moment) -> Purchase {
+  Purchase { ..self, status: :ended(outcome), since: now }
 }

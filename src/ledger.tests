@@ -40,7 +40,22 @@ test "a launch that's never heard from is unconfirmed, and is kept for 30 days" 
 
 test "a purchase that has ended is kept for a day" {
   var ledger = with_purchases([1])
+  _ = ledger.launch(1, noon)
   ledger.end(1, :bought, noon)
   expect not ledger.sweep(30s, noon + 24h) and ledger.status(1) == :ended(:bought)
   expect ledger.sweep(30s, noon + 25h) and ledger.status(1) is none
+}
+
+test "an outcome is final, unless it's unconfirmed" (first: Outcome, second: Outcome) {
+  var ledger = with_purchases([1])
+  _ = ledger.launch(1, noon)
+  ledger.end(1, first, noon)
+  ledger.end(1, second, noon + 1s)
+  expect ledger.status(1) == :ended(if first is :unconfirmed { second } else { first })
+}
+
+test "a purchase that was never launched can't have been bought" {
+  var ledger = with_purchases([1])
+  ledger.end(1, each(:bought, :no_balance, :declined, :unconfirmed), noon)
+  expect ledger.status(1) == :queued
 }

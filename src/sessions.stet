@@ -5,7 +5,7 @@
 // repeated or delayed keypress can't act a second time.
 import server/saved_state
 import server/store
-import ./ledger { Ledger }
+import ./ledger { Ledger, Purchase, Status }
 import ./menu { Menu }
 import ./messages
 import ./page { Page, Spot }
@@ -70,15 +70,25 @@ pub State is saved_state.Stored {
     proved require kept_confirmed
 
     moves_forward = purchases.all_changes(before.ledger.purchases, (_, was, now) => {
-      (some(earlier), some(later)) = (was, now) else return true
-      later.phone == earlier.phone
-        and later.offer == earlier.offer
-        and (later.status is not :queued or earlier.status is :queued)
+      later = now else return true
+      earlier = was else return later.status is :queued
+      later == earlier
+        or (later == Purchase { ..earlier, status: later.status, since: tx.now }
+          and may_follow(earlier.status, later.status))
     })
 
     kept_moves_forward =
-      tx.keeps_rule("a purchase keeps its terms, and is never queued again", moves_forward)
+      tx.keeps_rule("a purchase keeps its terms, and only moves forward", moves_forward)
     proved require kept_moves_forward
+
+    removed_late = purchases.all_changes(before.ledger.purchases, (_, was, now) => {
+      (some(removed), none) = (was, now) else return true
+      :ended(outcome) = removed.status else return false
+      removed.since < tx.now - if outcome is :unconfirmed { 24h * 30 } else { 24h }
+    })
+
+    kept_removed_late = tx.keeps_rule("a purchase is kept until long after it ends", removed_late)
+    proved require kept_removed_late
 
     numbers_are_new = after.last_screen >= before.last_screen
       and after.sessions.all_changes(before.sessions, (_, _, now) => {
@@ -89,6 +99,15 @@ pub State is saved_state.Stored {
     kept_numbers_are_new = tx.keeps_rule("a screen's number is never used again", numbers_are_new)
     proved require kept_numbers_are_new
   }
+}
+
+// Only the rules use this, so that a slip in the ledger isn't in them too.
+table may_follow(earlier: Status, later: Status) -> Bool {
+  :queued              | :launched or :ended(:not_started) => true
+  :launched            | :ended(_)                         => true
+  :ended(:unconfirmed) | :ended(:unconfirmed)              => false
+  :ended(:unconfirmed) | :ended(_)                         => true
+  _                    | _                                 => false
 }
 
 pub const database = saved_state.Database<State>.new()
@@ -143,7 +162,7 @@ pub fn State.dial(edit self, phone: Str, call: Str, context: Context) -> Answer 
   // A customer who redials soon is offered the spot that they had reached.
   claim if (old @sessions).row(phone) is some(was)
       and not was.calls.has(call)
-      and context.now < was.shown_at + context.resume_within
+      and was.shown_at > context.now - context.resume_within
       and was.view is :menu(spot)
       and spot is not :top {
     @sessions.row(phone) is some(now) and now.page.action_for("1") == :go(spot)

@@ -182,6 +182,7 @@ test "a Buy that was delayed past a redial doesn't add to the resumed one" {
 test "a redial after Buy tells how the purchase went, and doesn't offer it again" {
   var handset = after_pressing("1 1 1")
   expect handset.dial() == "Daily 100MB\nIn progress. Dial again for the result."
+  _ = handset.state.ledger.launch(handset.screen, handset.context.now)
   handset.state.ledger.end(handset.screen, :bought, handset.context.now)
   expect handset.dial() == "Your last purchase:\nDaily 100MB\nPurchase complete.\n0. Main menu"
   expect handset.press("1 1 0").starts_with("Welcome") and handset.bought().size == 1
@@ -213,6 +214,7 @@ test "on a bad network, what's bought is just what the customer read and confirm
         text = handset.dial()
       }
       2 => for number in handset.state.ledger.purchases.all().keys() {
+        _ = handset.state.ledger.launch(number, handset.context.now)
         handset.state.ledger.end(number, :bought, handset.context.now)
       }
       3 => _ = handset.dial_as(max(1, handset.calls - rng.below(remembered_calls)))
@@ -396,4 +398,82 @@ test "however a list is reloaded, paging to its end shows each entry that it had
   }
 
   expect throughout.all(letter => seen.contains("{letter}"))
+}
+
+// The tests below break the store's rules on purpose. The daemon never does, so nothing else would
+// notice if one were loosened.
+
+// Returns the rule that's broken by going from one state to the other, at the second one's time.
+fn broken_rule(before: Handset, after: Handset) -> Text? {
+  var tx = saved_state.fake_tx("", after.context.now)
+  saved_state.run_rules(before.state, after.state, edit tx)
+  tx.broken_rule.map(problem => "{problem.text()}")
+}
+
+// Returns a handset that has confirmed a purchase with these keys, which has reached this status.
+fn with_purchase(status: Status, keys: Str = "1 1 1") -> Handset {
+  var handset = after_pressing(keys)
+  if status is not :queued { _ = handset.state.ledger.launch(3, handset.context.now) }
+  if status is :ended(outcome) { handset.state.ledger.end(3, outcome, handset.context.now) }
+  handset
+}
+
+fn may_become(earlier: Status, later: Status) -> Bool {
+  broken_rule(with_purchase(earlier), with_purchase(later)) is none
+}
+
+test may_become {
+  :queued, :launched                    => true
+  :queued, :ended(:not_started)         => true
+  :queued, :ended(:bought)              => false
+  :launched, :queued                    => false
+  :launched, :ended(:declined)          => true
+  :ended(:bought), :launched            => false
+  :ended(:bought), :ended(:not_started) => false
+  :ended(:not_started), :queued         => false
+  :ended(:declined), :ended(:bought)    => false
+  :ended(:unconfirmed), :launched       => false
+  :ended(:unconfirmed), :ended(:bought) => true
+}
+
+test "the store refuses a change to a purchase's terms, or a status that's backdated" {
+  refusal = "a purchase keeps its terms, and only moves forward"
+  expect broken_rule(with_purchase(:queued), with_purchase(:launched, "1 2 1")) == refusal
+
+  var backdated = with_purchase(:launched)
+  backdated.context.now += 1s
+  expect broken_rule(with_purchase(:queued), backdated) == refusal
+}
+
+fn may_remove(status: Status, age: Duration) -> Bool {
+  before = with_purchase(status)
+  var after = copy before
+  after.state.ledger = Ledger.new()
+  after.context.now += age
+  broken_rule(before, after) is none
+}
+
+test may_remove {
+  :queued, 24h * 99                   => false
+  :launched, 24h * 99                 => false
+  :ended(:bought), 24h                => false
+  :ended(:bought), 24h + 1s           => true
+  :ended(:unconfirmed), 24h * 30      => false
+  :ended(:unconfirmed), 24h * 30 + 1s => true
+}
+
+test "the store refuses a purchase that wasn't offered, or that leaves its screen in use" {
+  refusal = "a new purchase uses up a screen that offered it"
+  offered = after_pressing("1 1")
+  expect broken_rule(offered, after_pressing("1 1 1")) is none
+  expect broken_rule(offered, after_pressing("1 2 1")) == refusal
+
+  var unused = copy offered
+  unused.state.ledger = after_pressing("1 1 1").state.ledger
+  expect broken_rule(offered, unused) == refusal
+}
+
+test "the store refuses a screen's number that has been used" {
+  expect broken_rule(after_pressing("1 1"), after_pressing(each("1", "1 2")))
+    == "a screen's number is never used again"
 }
