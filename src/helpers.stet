@@ -97,6 +97,17 @@ fn save_launch() -> (Int, Purchase)? {
 }
 
 fn Helpers.run(self, purchase: Purchase) -> Outcome {
+  // A helper is told this purchase's phone, bundle and price. An empty command never starts.
+  claim before exec.run(command, _, _, _, _, _) {
+    words = command.words()
+    command.encoded() == ""
+      or (words.size == 5
+        and words[1] == purchase.reference
+        and words[2] == purchase.phone
+        and words[3] == purchase.offer.product
+        and words[4] == purchase.offer.price.text())
+  }
+
   program: Path = "{@folder}/{purchase.offer.helper}"
   command = exec.any_program(program.display(), purchase.arguments())
 

@@ -118,6 +118,8 @@ fn entry_for(language: Language, item: Item, neighbors: Neighbors) -> Entry {
 
 // This is the only kind of page on which a digit buys something.
 fn confirmation(language: Language, bundle: Bundle, parent: Spot) -> Page? {
+  claim if result is some(page) { is_buy_page(page, language, bundle) }
+
   offer = Offer {
     product: bundle.id,
     label: bundle.label.text_in(language),
@@ -131,9 +133,33 @@ fn confirmation(language: Language, bundle: Bundle, parent: Spot) -> Page? {
 }
 
 fn amount(language: Language, price: Price) -> Text {
+  claim result == amount_words(language, price)
+
   "{price.text().trim_suffix(".00")} {language.say(:birr)}"
 }
 
 fn too_long(language: Language, item: Str) -> error.Error {
   error.other("the {language.name} wording of {item} doesn't fit on a screen")
+}
+
+// The page names the bundle and its price, and 1 buys just that. Its only other key goes back.
+spec fn is_buy_page(page: Page, language: Language, bundle: Bundle) -> Bool {
+  [buy, back] = page.choices else return false
+  :buy(offer) = buy.action else return false
+  (offer.product, offer.price, offer.helper) == (bundle.id, bundle.price, bundle.helper)
+    and offer.label == bundle.label.text_in(language)
+    and page.has_heading(
+      offer.label + "\n" + language.say(:price) + " " + amount_words(language, offer.price)
+    )
+    and buy.digit == 1
+    and buy.label == language.say(:buy)
+    and back.action is :go(_)
+}
+
+// A price is written exactly, with its cents only if it has any.
+spec fn amount_words(language: Language, price: Price) -> [u8] {
+  figures = fixed_point_text(price.units, 2)
+  (if price.units % 100 == 0 { signed_decimal(price.units / 100) } else { figures })
+    + " "
+    + language.say(:birr)
 }

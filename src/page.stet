@@ -63,36 +63,49 @@ fn has_distinct_digits(choices: [Choice]) -> Bool {
   }
 }
 
-fn Choice.line(self) -> Text { "\n{@digit}. {@label}" }
+// The claims describe a key and a line by these, which the code doesn't use. So the digit that a
+// line shows is the key that's taken for it.
+pub spec fn key_of(digit: Digit) -> [u8] { [u8(Int('0') + digit)] }
+
+pub spec fn line_of(choice: Choice) -> [u8] { "\n" + key_of(choice.digit) + ". " + choice.label }
+
+// The screen is the heading, and then the whole line of each choice that the page acts on.
+pub spec fn Page.has_heading(self, heading: [u8]) -> Bool {
+  @screen.text == heading + @choices.flat_map(choice => line_of(choice))
+}
+
+fn Choice.line(self) -> Text {
+  claim result == line_of(self)
+
+  "\n{@digit}. {@label}"
+}
 
 // Returns none if it doesn't all fit. Nothing is ever shortened.
 pub fn Page.of(heading: Str, choices: [Choice]) -> Page? {
   require has_distinct_digits(choices)
 
-  // The screen is the heading, and then the whole line of each choice that the page acts on.
-  claim if result is some(page) {
-    page.choices == choices and page.screen.text == heading + choices.map(Choice.line).join("")
-  }
+  claim if result is some(page) { page.choices == choices and page.has_heading(heading) }
 
-  Page { screen: try Screen.of(heading + choices.map(Choice.line).join("")), choices }
+  lines = choices.map(Choice.line)
+  prove lines.join("") == lines.flat_map(line => line.bytes)
+  proof flat_map_same(lines, line => line.bytes, choices, choice => line_of(choice))
+  Page { screen: try Screen.of(heading + lines.join("")), choices }
 }
 
 // Returns what a key does here. The key is whatever the customer typed.
 pub fn Page.action_for(self, key: Str) -> Action? {
   claim every choice in @choices {
-    if is_key_for(key, choice.digit) { result == choice.action }
+    if key == key_of(choice.digit) { result == choice.action }
   }
 
   claim if result is not none {
-    any choice in @choices { is_key_for(key, choice.digit) }
+    any choice in @choices { key == key_of(choice.digit) }
   }
 
   @choices.first_where(choice => is_key_for(key, choice.digit))?.action
 }
 
-pub fn is_key_for(key: Str, digit: Digit) -> Bool {
-  key.size == 1 and Int(key[0]) == Int('0') + digit
-}
+fn is_key_for(key: Str, digit: Digit) -> Bool { key.size == 1 and Int(key[0]) == Int('0') + digit }
 
 test "a page shows each choice, and takes just those digits" {
   page =
