@@ -68,7 +68,10 @@ fn Menu.add_list(
   pages = listing.pages() catch e { fail too_long(language, items[e.at].id()) }
   @positions[(language, start_of(id))] = @pages.size
   for listed in pages {
-    for item in listed.items { @positions[(language, :listing(id, item))] = @pages.size }
+    for entry in entries[listed.span.start..listed.span.end] {
+      @positions[(language, :listing(id, entry.item))] = @pages.size
+    }
+
     @pages.push(listed.page)
   }
 

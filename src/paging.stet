@@ -29,7 +29,7 @@ pub fn neighbors_of(ids: [Text]) -> List<Neighbors> {
 pub data TooLong { at: Int }
 
 // The parts that one page shows, from `start` up to `end`.
-data Span { start: Size, end: Size }
+pub data Span { start: Size, end: Size }
 
 // Divides `count` parts among pages, filling each page before it begins the next.
 fn split(count: Size, max_per_page: Size, fits: pure fn(Span) -> Bool) -> List<Span> {
@@ -60,14 +60,31 @@ fn split(count: Size, max_per_page: Size, fits: pure fn(Span) -> Bool) -> List<S
   spans
 }
 
-spec fn covers(spans: [Span], count: Int) -> Bool {
+pub spec fn covers(spans: [Span], count: Int) -> Bool {
   (spans.last()?.end else 0) == count and every i, span in spans {
     span.start < span.end <= count and span.start == if i == 0 { 0 } else { spans[i - 1].end }
   }
 }
 
+// The choices are 9 for More and then 0 for Back, each just if it has somewhere to go.
+pub spec fn navigates(choices: [Choice], language: Language, more: Spot?, back: Spot?) -> Bool {
+  choices.size == (if more is none { 0 } else { 1 }) + (if back is none { 0 } else { 1 })
+    and (if more is some(spot) { leads_to(choices[0], 9, language.say(:more), spot) } else { true })
+    and (if back is some(spot) {
+      leads_to(choices[choices.size - 1], 0, language.say(:back), spot)
+    } else {
+      true
+    })
+}
+
+spec fn leads_to(choice: Choice, digit: Int, label: [u8], spot: Spot) -> Bool {
+  choice.digit == digit and choice.label == label and choice.action == :go(spot)
+}
+
 // Returns the More and Back choices, each only if it has somewhere to go.
 pub fn navigation(language: Language, more: Spot?, back: Spot?) -> List<Choice> {
+  claim navigates(result, language, more, back)
+
   var choices = List<Choice>()
   if more is some(spot) {
     choices.push(Choice { digit: more_digit, label: language.say(:more), action: :go(spot) })
@@ -88,20 +105,39 @@ pub fn main_menu(language: Language) -> Choice {
 // A list of entries under a title. Back leads from its first page to `parent`.
 pub data Listing { language: Language, id: Text?, title: Text, entries: List<Entry>, parent: Spot? }
 
-pub data ListPage { page: Page, items: List<Text> }
+pub data ListPage { page: Page, span: Span }
+
+// The page has the title, and then these entries, each with its whole label and its own action.
+// More leads to the entry after them, and Back to the one before, or else out of the list.
+pub spec fn Listing.is_page(self, page: Page, span: Span) -> Bool {
+  count = span.end - span.start
+  span.start < span.end <= @entries.size
+    and count <= page.choices.size
+    and page.has_heading(@title)
+    and (every index in 0..count {
+      choice = page.choices[index]
+      entry = @entries[span.start + index]
+      choice.digit == index + 1 and choice.label == entry.label and choice.action == entry.action
+    })
+    and navigates(
+      page.choices[count..],
+      @language,
+      more: if span.end < @entries.size { @spot_of(span.end) } else { none },
+      back: if span.start > 0 { @spot_of(span.start - 1) } else { @parent },
+    )
+}
+
+spec fn Listing.spot_of(self, at: Int) -> Spot? {
+  entry = try @entries.get(at)
+  some(:list_page(@id, entry.item, entry.neighbors))
+}
 
 fn Listing.spot(self, entry: Entry) -> Spot { :list_page(@id, entry.item, entry.neighbors) }
 
 fn Listing.page(self, span: Span) -> Page? {
-  // Each entry keeps its whole label and its own action.
-  claim if result is some(page) {
-    every index in 0..span.end - span.start {
-      page.choices.get(index) is some(choice)
-        and @entries.get(span.start + index) is some(entry)
-        and choice.label == entry.label
-        and choice.action == entry.action
-    }
-  }
+  require span.start < span.end
+
+  claim if result is some(page) { @is_page(page, span) }
 
   var choices = List<Choice>()
   for index, entry in @entries[span.start..span.end] {
@@ -115,10 +151,16 @@ fn Listing.page(self, span: Span) -> Page? {
 
 // Each page repeats the title, and numbers its entries from 1.
 pub fn Listing.pages(self) -> List<ListPage> {
+  // Every entry is on exactly one page, in order.
+  claim if succeeds { covers(result.map(listed => listed.span), @entries.size) }
+  claim if succeeds {
+    every listed in result { @is_page(listed.page, listed.span) }
+  }
+
   spans = split(@entries.size, max_entries_per_page, span => @page(span) is not none)
   spans.map(span => ListPage {
     page: @page(span) else panic("split only returns spans that fit"),
-    items: @entries[span.start..span.end].map(entry => copy entry.item),
+    span,
   })
 }
 
@@ -160,6 +202,18 @@ fn Article.parts(self) -> List<Text> {
 }
 
 pub fn Article.pages(self) -> List<Page> {
+  // More and Back lead to the pages on each side, and Back from the first leaves the text.
+  claim if succeeds {
+    every number, page in result {
+      navigates(
+        page.choices,
+        @language,
+        more: if number + 1 < result.size { @spot(number + 1) } else { none },
+        back: if number > 0 { @spot(number - 1) } else { @parent },
+      )
+    }
+  }
+
   parts = @parts()
   spans = split(parts.size, max_words_per_page, span => @page_of(parts, span, 0) is not none)
   List.filled_by(spans.size, number => {

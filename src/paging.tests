@@ -72,10 +72,10 @@ test "following More reads every entry once, beside the digit that opens it" (
       action = listed.page.action_for(key)
       match key {
         "9" => expect action
-          == :go(:list_page("data", pages[number + 1].items[0], listing.entries[seen].neighbors))
+          == :go(:list_page("data", "item-{seen}", listing.entries[seen].neighbors))
         "0" if number == 0 => expect action == :go(:top)
         "0" => expect action is some(:go(:list_page(some("data"), item, _)))
-          and pages[number - 1].items.has(item)
+          and item == "item-{pages[number - 1].span.end - 1}"
         else => {
           expect label == labels[seen].text() and action == :go(:inside("item-{seen}", 0))
           seen += 1
