@@ -4,6 +4,7 @@ import error
 import io
 import json
 import system
+import ./meaning
 import ./menu_file { Bundle, Item, Items, Label, MenuFile }
 import ./page { Action, Choice, Neighbors, Offer, Page, Price, Spot, start_of }
 import ./paging { Article, Entry, Listing }
@@ -15,6 +16,12 @@ pub type Menu {
   positions: Map<(Language, Spot), Size> = Map(),
   neighbors: Map<Text, Neighbors> = Map(),
 }
+  claim every _, at in @positions { at < @pages.size }
+
+// The page that has been laid out for just this spot.
+spec fn Menu.page_at(self, language: Language, spot: Spot) -> Page? {
+  @pages.get(try @positions.get((language, spot)))
+}
 
 pub fn load(file: Path) -> Menu fails error.Error | io.Error { parse(io.read_text(file)) }
 
@@ -22,13 +29,29 @@ pub fn parse(text: Str) -> Menu fails error.Error {
   file = json.decode_strict<MenuFile>(text) catch e { fail error.other("{e}") }
   var ids = Set<Text>()
   check_unique_ids(file.items, edit ids)
+  lay_out(file)
+}
+
+fn lay_out(file: MenuFile) -> Menu fails error.Error {
+  // Each spot's page is the one that the file describes.
+  claim if succeeds { result.follows(file) }
 
   var menu = Menu { default_language: file.default_language }
   for language in Language.all {
+    invariant menu.follows(file)
+
     menu.add_list(language, none, file.title, file.items, parent: none)
   }
 
   menu
+}
+
+spec fn Menu.follows(self, file: MenuFile) -> Bool {
+  every language: Language {
+    every spot: Spot {
+      if @page_at(language, spot) is some(page) { meaning.is_page_at(page, language, spot, file) }
+    }
+  }
 }
 
 fn check_unique_ids(items: [Item], edit seen: Set<Text>) fails error.Error {
@@ -41,9 +64,35 @@ fn check_unique_ids(items: [Item], edit seen: Set<Text>) fails error.Error {
 // Returns the page at a spot. If a reload has removed it, its list or text starts again. If that's
 // gone too, the customer is told so, and isn't sent to whatever took its place.
 pub fn Menu.page(self, language: Language, spot: Spot) -> Page {
+  claim match @page_for(language, spot) else @page_at(language, start_around(spot)) {
+    some(page) => result == page
+    none => result.has_heading(language.say(:withdrawn))
+      and result.choices is [only]
+      and only.action == :go(:top)
+  }
+
   position = @position(language, spot) else @position(language, spot.first_page())
   if position is some(at) { return @pages[at] }
   Page.of(language.say(:withdrawn), [paging.main_menu(language)]) else panic("a phrase fits")
+}
+
+// More and Back lead to their entry's page as long as one side of that entry is unchanged.
+spec fn Menu.page_for(self, language: Language, spot: Spot) -> Page? {
+  :list_page(list, item, was) = spot else return @page_at(language, spot)
+  now = try @neighbors.get(item)
+  if now.earlier == was.earlier or now.later == was.later {
+    @page_at(language, :listing(list, item))
+  } else {
+    none
+  }
+}
+
+spec fn start_around(spot: Spot) -> Spot {
+  match spot {
+    :top | :listing(none, _) | :list_page(none, _, _) => :top
+    :listing(some(id), _) | :list_page(some(id), _, _) | :inside(id, _) | :text_page(id, _, _) =>
+      :inside(id, 0)
+  }
 }
 
 fn Menu.position(self, language: Language, spot: Spot) -> Size? {
@@ -52,7 +101,23 @@ fn Menu.position(self, language: Language, spot: Spot) -> Size? {
   @positions.get((language, :listing(list, item)))
 }
 
-// The main menu has no `id` and no `parent`.
+// Each spot whose page has changed is in this language, and has a page that's right for it.
+spec fn Menu.only_gained(
+  self,
+  earlier: Menu,
+  language: Language,
+  is_right: fn(Page, Spot) -> Bool,
+) -> Bool {
+  every asked: Language {
+    every spot: Spot {
+      if @page_at(asked, spot) is some(page) {
+        earlier.page_at(asked, spot) == page or (asked == language and is_right(page, spot))
+      }
+    }
+  }
+}
+
+// Adds a list and all that's under it. The main menu has no `id` and no `parent`.
 fn Menu.add_list(
   edit self,
   language: Language,
@@ -61,48 +126,110 @@ fn Menu.add_list(
   items: Items,
   parent: Spot?,
 ) fails error.Error {
+  claim @only_gained(
+    old self,
+    language,
+    (page, spot) => meaning.is_page_under(page, language, spot, id, title, items),
+  )
+
+  @add_list_pages(language, id, title, items, parent)
+  for item in items {
+    invariant @only_gained(
+      old self,
+      language,
+      (page, spot) => meaning.is_page_under(page, language, spot, id, title, items),
+    )
+
+    @add_contents(language, item, parent: :listing(id, item.id()))
+  }
+}
+
+fn Menu.add_list_pages(
+  edit self,
+  language: Language,
+  id: Text?,
+  title: Label,
+  items: Items,
+  parent: Spot?,
+) fails error.Error {
+  claim @only_gained(
+    old self,
+    language,
+    (page, spot) => meaning.is_list_page(page, language, spot, id, title, items),
+  )
+
   neighbors = paging.neighbors_of(items.map(item => copy item.id()))
   entries = List.filled_by(items.size, at => entry_for(language, items[at], neighbors[at]))
   for entry in entries { @neighbors[entry.item] = entry.neighbors }
   listing = Listing { language, id, title: title.text_in(language), entries, parent }
   pages = listing.pages() catch e { fail too_long(language, items[e.at].id()) }
-  @positions[(language, start_of(id))] = @pages.size
   for listed in pages {
-    for entry in entries[listed.span.start..listed.span.end] {
-      @positions[(language, :listing(id, entry.item))] = @pages.size
-    }
+    invariant @only_gained(
+      old self,
+      language,
+      (page, spot) => meaning.is_list_page(page, language, spot, id, title, items),
+    )
 
-    @pages.push(listed.page)
-  }
-
-  for item in items {
-    @add_contents(language, item, parent: :listing(id, item.id()))
+    var spots =
+      entries[listed.span.start..listed.span.end].map(entry => Spot.listing(id, entry.item))
+    if listed.span.start == 0 { spots.push(start_of(id)) }
+    prove meaning.lists(listed.page.choices, language, items, listed.span)
+    prove every spot in spots { meaning.is_spot_in(spot, id, items, listed.span) }
+    @add_page(language, spots, listed.page)
   }
 }
 
 // Adds the pages that choosing an item leads to.
 fn Menu.add_contents(edit self, language: Language, item: Item, parent: Spot) fails error.Error {
+  claim @only_gained(
+    old self,
+    language,
+    (shown, spot) => meaning.is_page_within(shown, language, spot, item),
+  )
+
   match item {
     :menu(submenu) => @add_list(language, submenu.id, submenu.label, submenu.items, parent)
     :bundle(bundle) => {
       page = confirmation(language, bundle, parent) else fail too_long(language, bundle.id)
-      @add_page(language, :inside(bundle.id, 0), page)
+      @add_page(language, [:inside(bundle.id, 0)], page)
     }
     :text(notice) => {
       article = Article(language, notice.id, notice.text.text_in(language), parent)
       pages = article.pages() catch _ { fail too_long(language, notice.id) }
-      for number, page in take pages { @add_page(language, article.spot(number), page) }
+      for number, page in take pages {
+        invariant @only_gained(
+          old self,
+          language,
+          (shown, spot) => meaning.is_page_within(shown, language, spot, item),
+        )
+
+        @add_page(language, [article.spot(number)], page)
+      }
     }
     :language(_) => {}
   }
 }
 
-fn Menu.add_page(edit self, language: Language, spot: Spot, take page: Page) {
-  @positions[(language, spot)] = @pages.size
+fn Menu.add_page(edit self, language: Language, spots: [Spot], take page: Page) {
+  claim every asked: Language {
+    every spot: Spot {
+      @page_at(asked, spot)
+        == if asked == language and spots.has(spot) {
+          some(page)
+        } else {
+          (old self).page_at(asked, spot)
+        }
+    }
+  }
+
   @pages.push(page)
+  for spot in spots { @positions[(language, spot)] = @pages.size - 1 }
 }
 
 fn entry_for(language: Language, item: Item, neighbors: Neighbors) -> Entry {
+  claim result.item == item.id()
+    and meaning.is_entry_for(result.label, result.action, language, item)
+
   label: Text = match item {
     :menu(submenu) => submenu.label.text_in(language)
     :bundle(bundle) => "{bundle.label.text_in(language)} {amount(language, bundle.price)}"
@@ -121,7 +248,7 @@ fn entry_for(language: Language, item: Item, neighbors: Neighbors) -> Entry {
 
 // This is the only kind of page on which a digit buys something.
 fn confirmation(language: Language, bundle: Bundle, parent: Spot) -> Page? {
-  claim if result is some(page) { is_buy_page(page, language, bundle) }
+  claim if result is some(page) { meaning.is_buy_page(page, language, bundle) }
 
   offer = Offer {
     product: bundle.id,
@@ -136,33 +263,11 @@ fn confirmation(language: Language, bundle: Bundle, parent: Spot) -> Page? {
 }
 
 fn amount(language: Language, price: Price) -> Text {
-  claim result == amount_words(language, price)
+  claim result == meaning.amount(language, price)
 
   "{price.text().trim_suffix(".00")} {language.say(:birr)}"
 }
 
 fn too_long(language: Language, item: Str) -> error.Error {
   error.other("the {language.name} wording of {item} doesn't fit on a screen")
-}
-
-// The page names the bundle and its price, and 1 buys just that. Its only other key goes back.
-spec fn is_buy_page(page: Page, language: Language, bundle: Bundle) -> Bool {
-  [buy, back] = page.choices else return false
-  :buy(offer) = buy.action else return false
-  (offer.product, offer.price, offer.helper) == (bundle.id, bundle.price, bundle.helper)
-    and offer.label == bundle.label.text_in(language)
-    and page.has_heading(
-      offer.label + "\n" + language.say(:price) + " " + amount_words(language, offer.price)
-    )
-    and buy.digit == 1
-    and buy.label == language.say(:buy)
-    and back.action is :go(_)
-}
-
-// A price is written exactly, with its cents only if it has any.
-spec fn amount_words(language: Language, price: Price) -> [u8] {
-  figures = fixed_point_text(price.units, 2)
-  (if price.units % 100 == 0 { signed_decimal(price.units / 100) } else { figures })
-    + " "
-    + language.say(:birr)
 }

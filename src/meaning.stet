@@ -1,0 +1,123 @@
+// What a menu file says that each page should be. Only claims use this, and it calls none of the
+// code that lays pages out.
+import ./menu_file { Bundle, Item, Label, MenuFile, Translated }
+import ./page { Action, Choice, Page, Price, Spot }
+import ./paging { Span }
+import ./words { Language }
+
+// Whether the file has a list or an item that gives this page to this spot.
+pub spec fn is_page_at(page: Page, language: Language, spot: Spot, file: MenuFile) -> Bool {
+  is_page_under(page, language, spot, none, file.title, file.items)
+}
+
+pub spec fn is_page_under(
+  page: Page,
+  language: Language,
+  spot: Spot,
+  list: Text?,
+  title: Label,
+  items: [Item],
+) -> Bool {
+  is_list_page(page, language, spot, list, title, items)
+    or any item in items { is_page_within(page, language, spot, item) }
+}
+
+pub spec fn is_page_within(page: Page, language: Language, spot: Spot, item: Item) -> Bool {
+  match item {
+    :menu(submenu) => is_list_page(page, language, spot, submenu.id, submenu.label, submenu.items)
+      or any inner in submenu.items { is_page_within(page, language, spot, inner) }
+    :bundle(bundle) => spot == :inside(bundle.id, 0) and is_buy_page(page, language, bundle)
+    :text(notice) =>
+      spot is :inside(id, _) | :text_page(id, _, _) and id == notice.id and only_moves(page.choices)
+    :language(_) => false
+  }
+}
+
+// The page has some of the list's items, including the one that the spot names, or else the first.
+pub spec fn is_list_page(
+  page: Page,
+  language: Language,
+  spot: Spot,
+  list: Text?,
+  title: Label,
+  items: [Item],
+) -> Bool {
+  page.has_heading(wording(title, language)) and any span: Span {
+    lists(page.choices, language, items, span) and is_spot_in(spot, list, items, span)
+  }
+}
+
+pub spec fn is_spot_in(spot: Spot, list: Text?, items: [Item], span: Span) -> Bool {
+  match spot {
+    :top => list is none and span.start == 0
+    :inside(id, number) => list == id and number == 0 and span.start == 0
+    :listing(id, item) => list == id
+      and any at in span.start..min(span.end, items.size) { id_of(items[at]) == item }
+    :list_page(_, _, _) | :text_page(_, _, _) => false
+  }
+}
+
+// The choices are these items, numbered from 1, and then any More and Back.
+pub spec fn lists(choices: [Choice], language: Language, items: [Item], span: Span) -> Bool {
+  count = span.end - span.start
+  span.start < span.end <= items.size
+    and count <= choices.size
+    and only_moves(choices[count..])
+    and every index in 0..count {
+      choice = choices[index]
+      choice.digit == index + 1
+        and is_entry_for(choice.label, choice.action, language, items[span.start + index])
+    }
+}
+
+// The label and the action are both this item's.
+pub spec fn is_entry_for(label: [u8], action: Action, language: Language, item: Item) -> Bool {
+  match item {
+    :menu(submenu) =>
+      label == wording(submenu.label, language) and action == :go(:inside(submenu.id, 0))
+    :bundle(bundle) => label
+        == wording(bundle.label, language) + " " + amount(language, bundle.price)
+      and action == :go(:inside(bundle.id, 0))
+    :text(notice) =>
+      label == wording(notice.label, language) and action == :go(:inside(notice.id, 0))
+    :language(switch) =>
+      label == wording(switch.label, language) and action == :speak(switch.language)
+  }
+}
+
+// The page names the bundle and its price, and 1 buys just that.
+pub spec fn is_buy_page(page: Page, language: Language, bundle: Bundle) -> Bool {
+  [buy, back] = page.choices else return false
+  :buy(offer) = buy.action else return false
+  price_line = language.say(:price) + " " + amount(language, offer.price)
+  (offer.product, offer.price, offer.helper) == (bundle.id, bundle.price, bundle.helper)
+    and offer.label == wording(bundle.label, language)
+    and page.has_heading(offer.label + "\n" + price_line)
+    and buy.digit == 1
+    and buy.label == language.say(:buy)
+    and back.action is :go(_)
+}
+
+// A price is written exactly, with its cents only if it has any.
+pub spec fn amount(language: Language, price: Price) -> [u8] {
+  cents = price.units
+  figures = if cents % 100 == 0 { signed_decimal(cents / 100) } else { fixed_point_text(cents, 2) }
+  figures + " " + language.say(:birr)
+}
+
+pub spec fn only_moves(choices: [Choice]) -> Bool {
+  every choice in choices { choice.action is :go(_) }
+}
+
+spec fn wording(text: Translated, language: Language) -> [u8] {
+  if language is :am { text.am } else { text.en }
+}
+
+spec fn id_of(item: Item) -> [u8] {
+  match item {
+    :menu(submenu) => submenu.id
+    :bundle(bundle) => bundle.id
+    :text(notice) => notice.id
+    :language(switch) => switch.id
+  }
+}
