@@ -1,5 +1,6 @@
 // The pages that don't come from the menu file.
 import ./ledger { Purchase }
+import ./meaning
 import ./page { Choice, Page, Spot }
 import ./paging
 import ./words { Language }
@@ -19,6 +20,8 @@ pub fn receipt(language: Language, purchase: Purchase) -> Page {
 
 // A customer who was cut off may never have seen the receipt, and might otherwise buy again.
 pub fn last_purchase(language: Language, purchase: Purchase) -> Page {
+  claim meaning.only_moves(result.choices)
+
   title = language.say(:last_purchase)
   news = language.say(ledger.phrase_for(purchase.status))
   choices = [paging.main_menu(language)]
@@ -27,6 +30,8 @@ pub fn last_purchase(language: Language, purchase: Purchase) -> Page {
 }
 
 pub fn offer_to_resume(language: Language, spot: Spot) -> Page {
+  claim result.action_for("1") == :go(spot) and meaning.only_moves(result.choices)
+
   resume = Choice { digit: 1, label: language.say(:resume), action: :go(spot) }
   built_in(language.say(:resume_question), [resume, paging.main_menu(language)])
 }

@@ -81,6 +81,11 @@ fn respond(request: Request, timeouts: Timeouts) -> Reply {
 }
 
 fn reply_for(answer: Answer, phone: Str, current: Menu) -> Reply {
+  // The gateway is sent the page that the session saved, under that page's number.
+  claim if answer is :show(number, page) {
+    result is :display(sent) and sent.screen == number and sent.text == page.screen.text
+  }
+
   language = database.state().language(phone, current)
   match answer {
     :show(number, page) => :display(Display(number, page.screen))

@@ -6,6 +6,7 @@
 import server/saved_state
 import server/store
 import ./ledger { Ledger, Purchase, Status }
+import ./meaning
 import ./menu { Menu }
 import ./messages
 import ./page { Page, Spot }
@@ -140,6 +141,53 @@ spec fn State.is_showing(self, phone: Str, answer: Answer) -> Bool {
   @sessions.row(phone) is some(session) and session.screen == screen and session.page == page
 }
 
+// The phone's session has just moved to this view, and the answer shows that view's page. Only a
+// page of the menu can offer anything to buy.
+spec fn State.has_shown(self, phone: Str, view: View, answer: Answer, context: Context) -> Bool {
+  session = @sessions.row(phone) else return false
+  language = @languages.row(phone) else context.menu.default_language
+  is_its_page = match view {
+    :menu(spot) => session.page == context.menu.page(language, spot)
+    :offer_to_resume(spot) =>
+      session.page.action_for("1") == :go(spot) and meaning.only_moves(session.page.choices)
+    :receipt(_) => session.page.choices.is_empty()
+    :last_purchase(number) => match @ledger.purchases.row(number) {
+      some(purchase) => session.page == messages.last_purchase(language, purchase)
+        and meaning.only_moves(session.page.choices)
+      none => session.page == context.menu.page(language, :top)
+    }
+  }
+
+  // With no time to answer, a screen would expire as it was shown.
+  is_answered = match view {
+    :receipt(number) => answer == :receipt(number)
+    else => answer == :show(session.screen, session.page)
+      or context.now + context.idle_timeout <= context.now
+  }
+
+  session.view == view and session.shown_at == context.now and is_its_page and is_answered
+}
+
+// The session has shown a screen after this time, or its purchase hadn't ended by then.
+spec fn State.is_recent(self, session: Session, time: Moment) -> Bool {
+  session.shown_at > time
+    or (session.view is :receipt(number)
+      and @ledger.purchases.row(number) is some(purchase)
+      and (purchase.status is not :ended(_) or purchase.since > time))
+}
+
+spec fn State.resumed_view(self, was: Session, context: Context) -> View {
+  if not @is_recent(was, context.now - context.resume_within) { return :menu(:top) }
+  match was.view {
+    :menu(spot) => if spot is :top { :menu(:top) } else { :offer_to_resume(spot) }
+    :offer_to_resume(_) => was.view
+    :receipt(number) | :last_purchase(number) => match @ledger.purchases.row(number)?.status {
+      some(:queued | :launched) => :receipt(number)
+      some(:ended(_)) | none => :last_purchase(number)
+    }
+  }
+}
+
 spec fn State.page_answered(self, phone: Str, press: Keypress, context: Context) -> Page? {
   session = try @sessions.row(phone)
   is_in_time = context.now < session.shown_at + context.idle_timeout
@@ -159,14 +207,22 @@ pub fn State.dial(edit self, phone: Str, call: Str, context: Context) -> Answer 
     identical(self, old self)
   }
 
-  // A customer who redials soon is offered the spot that they had reached.
-  claim if (old @sessions).row(phone) is some(was)
-      and not was.calls.has(call)
-      and was.shown_at > context.now - context.resume_within
-      and was.view is :menu(spot)
-      and spot is not :top {
-    @sessions.row(phone) is some(now) and now.page.action_for("1") == :go(spot)
+  // A new call that comes in time offers the spot that was reached, even after other redials, or
+  // else tells of the purchase that was made. Any other starts at the main menu.
+  claim match (old @sessions).row(phone) {
+    none => @has_shown(phone, :menu(:top), result, context)
+    some(was) => was.calls.has(call)
+      or @has_shown(phone, (old self).resumed_view(was, context), result, context)
   }
+
+  // However late it comes, it gives no way to buy while the customer's purchase is in progress.
+  claim if (old @sessions).row(phone)?.view is some(:receipt(number))
+      and @ledger.purchases.row(number)?.status is some(:queued | :launched) {
+    result is not :show(_, _) and @sessions.row(phone)?.view == :receipt(number)
+  }
+
+  // It buys nothing, and leaves other phones alone.
+  claim identical(@ledger, old @ledger) and @sessions.differs_only_at(old @sessions, phone)
 
   session = @sessions.get(phone) else return @show(phone, :menu(:top), [copy call], none, context)
   if session.calls.has(call) {
@@ -208,17 +264,24 @@ pub fn State.press(edit self, phone: Str, press: Keypress, context: Context) -> 
 
   // Otherwise it does what that page said, whatever the menu is now.
   claim if (old self).page_answered(phone, press, context) is some(page) {
-    @sessions.row(phone) is some(now) and match page.action_for(press.key) {
-      none => now.view == (old @sessions).row(phone)?.view
-      some(:go(spot)) => now.view == :menu(spot)
-      some(:speak(language)) => @languages.row(phone) == language
+    match page.action_for(press.key) {
+      none =>
+        (old @sessions).row(phone) is some(was) and @has_shown(phone, was.view, result, context)
+      some(:go(spot)) => @has_shown(phone, :menu(spot), result, context)
+      some(:speak(language)) =>
+        @languages.row(phone) == language and @has_shown(phone, :menu(:top), result, context)
       some(:buy(offer)) => {
         @ledger.purchases.row(press.screen) is some(made)
           and made.offer == offer
           and made.phone == phone
+          and @has_shown(phone, :receipt(press.screen), result, context)
       }
     }
   }
+
+  // It leaves other phones alone.
+  claim @sessions.differs_only_at(old @sessions, phone)
+    and @languages.differs_only_at(old @languages, phone)
 
   // Only the key for Buy buys anything.
   claim identical(@ledger, old @ledger)
@@ -282,6 +345,13 @@ pub fn State.draw(self, view: View, language: Language, current: Menu) -> Page {
 // Forgets a batch of the sessions that haven't been active since before `time`. Returns whether it
 // forgot any.
 pub fn State.forget_sessions(edit self, time: Moment) -> Bool {
+  // It never forgets one that's newer, or whose purchase is in progress.
+  claim every phone: Text {
+    if (old @sessions).row(phone) is some(was) and (old self).is_recent(was, time) {
+      @sessions.row(phone) == was
+    }
+  }
+
   silent = @sessions.all_by(it => it.shown_at).before(time).limit(ledger.sweep_batch).keys()
   var has_forgotten = false
   for phone in silent {
