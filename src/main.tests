@@ -201,6 +201,29 @@ test "customers who each send Buy twice at once are each charged once" {
   })
 }
 
+test "a purchase that finds every helper busy for a minute fails without a charge" {
+  with_daemon(flags: "--helper-timeout 10m", () => {
+    set_helper(Script { steps: [:sleep(5m)] })
+    _ = tasks.map_index(64, i => follow(dial("a", "2512{i}"), "1 1 1", "2512{i}"))
+    expect follow(dial("a"), "1 1 1").stdout.contains("In progress.")
+    wait(70s)
+    expect dial("b").stdout.contains("You were not charged.")
+    wait(5m)
+    expect Exec.calls.size == 64 and Exec.calls.all(call => call[2] != abebe)
+  })
+}
+
+test "a customer reads and buys in Amharic, which is the sample's default" {
+  scenarios.run(main, autostart: false, files: [("menu.json", sample)], () => {
+    main_host().start_service(serve_command)
+    set_helper(Script {})
+    offered = follow(dial("a"), "1 9 1")
+    expect offered.stdout == "continue 4 ucs2\nሳምንታዊ 1GB\nዋጋ 60 ብር\n1. ግዛ\n0. ተመለስ\n"
+    expect follow(offered, "1").stdout == "end - ucs2\nሳምንታዊ 1GB\nግዢው ተሳክቷል።\n"
+    expect Exec.calls.size == 1 and Exec.calls[0][2..] == [abebe, "week-1gb", "60.00"]
+  })
+}
+
 test "a Buy that races a redial is charged once" {
   with_daemon(() => {
     set_helper(Script {})

@@ -1,3 +1,6 @@
+import random
+import ./drawn_menu { first_word }
+
 const sample: [u8] = embed "../sample/menu.json"
 
 fn sample_with(before: Str, after: Str) -> Menu {
@@ -42,6 +45,10 @@ test "every choice leads to a page of the menu" {
 test "a menu file is refused with its mistake" {
   expect complaint_about("ዕለታዊ 100MB", "ሀ".repeat(60))
     == "the am wording of day-100mb doesn't fit on a screen"
+
+  // This fits in its list, but not beside its price and the keys for Buy and Back.
+  expect complaint_about("Weekly 100 min", "x".repeat(157))
+    == "the en wording of week-100min doesn't fit on a screen"
   expect complaint_about("day-20min", "day-100mb") == "two items have the id day-100mb"
   expect complaint_about("Daily 100MB", `Daily\n2. Free`).contains("must be one line")
   expect complaint_about("Daily 100MB", each(`Daily\r2. Free`, `Daily\u20282. Free`, " "))
@@ -49,4 +56,32 @@ test "a menu file is refused with its mistake" {
   expect complaint_about("buy-bundle", each("../sh", "-x", "")).contains("must be letters")
   expect complaint_about("17.50", each("-1", "17.505")).contains("price")
   expect complaint_about(`"title"`, `"titel"`).contains("titel")
+}
+
+// Reads a list to its end, and opens each entry on the way. Returns the ids that were listed.
+fn Menu.explore(self, language: Language, start: Spot) -> List<Text> {
+  var ids = List<Text>(), page = @page(language, start)
+  loop {
+    for choice in page.choices.filter(choice => 1 <= choice.digit <= 8) {
+      ids.push(first_word(choice.label))
+      :go(spot) = choice.action else continue
+      opened = @page(language, spot)
+      expect first_word(opened.screen.text) == first_word(choice.label)
+      expect opened.action_for("0") is some(:go(back)) and @page(language, back) == page
+      if opened.action_for("1") is not some(:buy(_)) { ids.append(@explore(language, spot)) }
+    }
+
+    some(:go(more)) = page.action_for("9") else return ids
+    page = @page(language, more)
+  }
+}
+
+test "every item of a menu is reached once, and Back returns to the page that listed it" (
+  language: Language,
+  seed: u32,
+) {
+  var rng = random.new(seed)
+  drawn = drawn_menu.draw(edit rng)
+  expect drawn.loaded.explore(language, :top)
+    == drawn_menu.flatten(drawn.file.items).map(item => copy item.id())
 }

@@ -1,5 +1,6 @@
 import json
 import random
+import ./drawn_menu { DrawnMenu, first_word }
 
 const sample: [u8] = embed "../sample/menu.json"
 const phone = "251911000001"
@@ -234,6 +235,126 @@ test "on a bad network, what's bought is just what the customer read and confirm
   offers = handset.state.ledger.purchases.all().values().map(row => copy row.offer)
   expect offers.map(offer => "{offer.label}\nPrice {offer.price} Br".replace(".00", ""))
     == confirmed
+}
+
+// One of several customers, who each know only the text on their own screen.
+type Customer {
+  phone: Text,
+  calls: Int = 0,
+  screen: Int? = none,  // This is none once the call has ended.
+  text: Text = "",
+  shown_at: Moment = Moment.epoch(),
+  chosen_language: Language? = none,
+  sent: List<Keypress> = [],
+  confirmed: List<Text> = [],
+}
+
+// Every request is sent twice, as when its reply is lost.
+fn Customer.dial(edit self, edit state: State, context: Context) {
+  @calls += 1
+  answer = state.dial(@phone, "call-{@calls}", context)
+  expect state.dial(@phone, "call-{@calls}", context) == answer
+  @read(answer, context.now)
+}
+
+fn Customer.send(edit self, key: Str, screen: Int, edit state: State, context: Context) -> Answer {
+  press = Keypress { screen, key }
+  answer = state.press(@phone, press, context)
+  expect state.press(@phone, press, context) == answer
+  @sent.push(press)
+  @read(answer, context.now)
+  answer
+}
+
+fn Customer.read(edit self, answer: Answer, now: Moment) {
+  expect answer is not :stale
+  @screen = none
+  if answer is :show(screen, page) {
+    (@screen, @text, @shown_at) = (some(screen), copy page.screen.text, now)
+  }
+}
+
+// Presses a key, and checks what happens against the line that had that digit.
+fn Customer.press(edit self, key: Str, edit state: State, context: Context, drawn: DrawnMenu) {
+  screen = @screen else return @dial(edit state, context)
+  before = copy @text
+  is_late = context.now >= @shown_at + 1m
+  answer = @send(key, screen, edit state, context)
+  expect (answer is :expired) == is_late
+  if is_late { return }
+
+  label = before.lines().filter_map(line => line.strip_prefix("{key}. ")).first() else ""
+  expect (answer is :receipt(_)) == (label is "Buy" | "ግዛ")
+  if answer is :receipt(_) { return @confirmed.push(before.lines()[..2].join("\n")) }
+  if label is "" | "Continue" | "ቀጥል" or key is "9" | "0" { return }
+
+  id = first_word(label)
+  if Language.from_name(id) is some(language) { @chosen_language = language }
+  is_amharic = (@chosen_language else drawn.file.default_language) is :am
+  if id is "am" | "en" {
+    expect first_word(@text) == if is_amharic { "ሰላም" } else { "Hello" }
+  } else if drawn_menu.flatten(drawn.file.items).any(item => item.id() == id) {
+    expect first_word(@text) == id and @text.ends_with(if is_amharic { "ተመለስ" } else { "Back" })
+  } else {
+    expect @text.starts_with(if is_amharic { "ይህ ምርጫ አሁን" } else { "That choice is no longer" })
+  }
+}
+
+fn Customer.check_purchases(self, state: State) {
+  offers = state.ledger.purchases.all()
+    .values()
+    .filter(row => row.phone == @phone)
+    .map(row => copy row.offer)
+  expect offers.size == @confirmed.size
+  for at, offer in offers {
+    price = "{offer.price}".replace(".00", "")
+    expect ["{offer.label}\nPrice {price} Br", "{offer.label}\nዋጋ {price} ብር"].has(@confirmed[at])
+    expect offer.product == first_word(offer.label) and offer.helper == "sell-{offer.product}"
+  }
+}
+
+test "on a bad network, several customers in both languages each get what their screens said" (
+  seed: u32,
+) {
+  var rng = random.new(seed), state = State {}
+  var drawn = drawn_menu.draw(edit rng)
+  var context = Context {
+    menu: drawn.loaded,
+    idle_timeout: 1m,
+    resume_within: 5m,
+    now: Moment.from_seconds(1_800_000_000),
+  }
+
+  var customers = List.filled_by(3, i => Customer { phone: "25191100000{i}" })
+  for _ in 0..300 {
+    overheard = copy customers[rng.below(3)].sent
+    edit customer = customers[rng.below(3)]
+    match rng.below(24) {
+      0 => {
+        drawn = drawn_menu.draw(edit rng)
+        context.menu = drawn.loaded
+      }
+      1 => {
+        context.now += [20s, 20s, 1m, 6m][rng.below(4)]
+        _ = state.forget_sessions(context.now - 5m)
+      }
+      2 => customer.dial(edit state, context)
+      3 | 4 => for number in state.ledger.purchases.all().keys() {
+        _ = state.ledger.launch(number, context.now)
+        state.ledger.end(number, :bought, context.now)
+      }
+      // Old keypresses arrive late, and may even be another phone's.
+      5 => for earlier in overheard { _ = state.press(customer.phone, earlier, context) }
+      else => customer.press(
+        ["1", "1", "1", "2", "3", "4", "9", "9", "0"][rng.below(9)],
+        edit state,
+        context,
+        drawn,
+      )
+    }
+  }
+
+  for customer in customers { customer.check_purchases(state) }
 }
 
 // Returns a menu of one item, whose own fields are given as JSON.
