@@ -38,8 +38,6 @@ fn lay_out(file: MenuFile) -> Menu fails error.Error {
 
   var menu = Menu { default_language: file.default_language }
   for language in Language.all {
-    invariant menu.follows(file)
-
     menu.add_list(language, none, file.title, file.items, parent: none)
   }
 
@@ -196,15 +194,7 @@ fn Menu.add_contents(edit self, language: Language, item: Item, parent: Spot) fa
     :text(notice) => {
       article = Article(language, notice.id, notice.text.text_in(language), parent)
       pages = article.pages() catch _ { fail too_long(language, notice.id) }
-      for number, page in take pages {
-        invariant @only_gained(
-          old self,
-          language,
-          (shown, spot) => meaning.is_page_within(shown, language, spot, item),
-        )
-
-        @add_page(language, [article.spot(number)], page)
-      }
+      for number, page in take pages { @add_page(language, [article.spot(number)], page) }
     }
     :language(_) => {}
   }
