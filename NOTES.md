@@ -4,6 +4,7 @@
 - **What is a screen's limit?** SPEC.md gives no number. This takes USSD's 160 bytes: 182 characters of the GSM alphabet, or 80 once a screen has any other character, as every Amharic one does. If your network carries less, lower `max_bytes` and the limits in `can_send` in src/screen.stet, at a time when no sessions are saved, since a saved screen that no longer fits can't be read back.
 - **A reload reprices or withdraws a bundle while a customer is looking at its "1 Buy" screen. What does 1 do?** It buys at the price on the screen, since a digit means what the screen said. The helper is told that price, and may decline.
 - **A helper is cut off, so nobody knows whether it charged. Should it run again?** It doesn't. The customer is told to check their balance, and the purchase is listed for the operator.
+- **A reload changes a list or a text that a customer is partway through. Should they keep their place (rule 6), or miss nothing (rule 2)?** Where both can't be promised, they miss nothing, and it starts again. The rules below say when.
 - **Is the built-in Amharic right?** No native speaker has read src/words.stet or the sample menu.
 
 ## Rules that must always hold

@@ -25,7 +25,7 @@ Once it prints `ready`, play the gateway:
     9. ቀጣይ
     0. ተመለስ
 
-`serve --help` lists the timeouts. By default a screen waits a minute for a key, and can be resumed for five. SIGTERM stops the daemon once its running helpers have finished.
+`serve --help` lists the timeouts. By default a screen waits a minute for a key, and can be resumed for five, counted from the end of its purchase if it made one. SIGTERM stops the daemon once its running helpers have finished.
 
 ## The gateway
 Run `dial` with a new `--call` id for each call. Then run `press` for each key, with the number of the screen that the customer is answering. The first line of output is `continue NUMBER ENCODING` or `end - ENCODING`, and the rest is the screen, to be sent in that encoding (`gsm7` or `ucs2`) without its final newline.
@@ -48,13 +48,13 @@ The daemon reloads the file when it changes, or at SIGHUP. A bad file is logged,
 A bundle's `helper` names a program in the `--helpers` folder, which is run as `HELPER REFERENCE PHONE BUNDLE_ID PRICE`. It exits with 0 if it made the sale, 200 if the balance is too low, or 201 if it declined without charging. Any other ending, including a timeout or a crash of the daemon, leaves the purchase *unconfirmed*, and it isn't run again. `tmp/main unconfirmed --socket tmp/menud.sock` lists those, to look up in the billing system.
 
 ## What's proved, and what's only tested
-The proofs take it that the store and the listener work as documented.
+The proofs take it that the store, the listener and the starting of programs work as documented, and they cover the calls that return. The rules about saved data (`State.rules` in src/sessions.stet) are proved for every change, and are also checked as each is saved. src/meaning.stet says what a menu file's pages should be.
 
 | Rule in NOTES.md | Proved | Only tested |
 |-|-|-|
-| 1. Screens fit | Every screen in a reply is at most 160 bytes. So it has at most 182 characters, or 80 if one is an Amharic letter. | The table of the GSM alphabet. That the daemon's own messages fit is checked on every call. |
-| 2. Nothing is cut | A page shows the whole line of each of its choices. A list's entries, or a text's words, are divided among pages with none lost, repeated or reordered. | Finding a text's words and characters, putting the pages together, and where More and Back lead. |
-| 3. A digit means what was shown | No digit has two meanings on a page. A key does what the session's saved page says, whatever the menu is now. | That the gateway prints that page, and that the next page is the chosen item's. |
-| 4. Nobody pays twice | A key for any screen but the phone's latest changes nothing. A purchase uses up its screen, whose number is never used again. Only a queued purchase can be launched, and none is queued again. A helper starts once at most for each launch, and after a change has been saved. | That the saved change is that launch, and that it survives kills, power cuts and disk faults. |
-| 5. Only what was confirmed | Each purchase is an offer from that phone's latest page, and keeps its bundle and price. | That the page's words state that offer, and that the helper is given it. |
-| 6. Resuming and expiry | A new call that comes in time is offered the place in the menu that was reached. A key after the idle timeout changes nothing. | Redialing twice or after a purchase, and forgetting old sessions. |
+| 1. Screens fit | Every screen in a reply fits in the encoding that the reply names: 182 units of the GSM alphabet, or 80 of UCS-2. No text that would fit is turned down. | That the alphabet has the standard's code points, which is tried for every character. That `dial` and `press` print the reply as it came. That the daemon's own messages fit is checked on every call. |
+| 2. Nothing is cut | A page shows the whole line of each of its choices. A list's entries, or a text's words, are divided among pages with none lost, repeated or reordered. More and Back name the next and the previous page. | Finding a text's words and characters, and putting them on their pages. That every item of the file can be reached, and that Back from an item returns to its page. That paging across a reload skips nothing, which relies on 64-bit hashes not colliding. |
+| 3. A digit means what was shown | No digit has two meanings on a page, and the digit on a line is the key that's taken for it. An entry's label and action are the same item's. A key does what the session's saved page says, whatever the menu is now, and the reply is the current menu's page for the place that it named. If the menu has a page there, it's a page of that list with that entry, or that bundle's Buy screen. | Reading the menu file, refusing an id that's used twice, and using the latest reload. That a text's page has that text's words. The daemon's own words. |
+| 4. Nobody pays twice | A key for any screen but the phone's latest changes nothing. A purchase uses up its screen, whose number is never used again. A helper starts once at most for each launch, and only after the saved change that took its purchase from queued to launched. A purchase never goes back, and its outcome is final unless it's unconfirmed. It's kept until a day after it ends, or 30 days if it's unconfirmed. A sweep never marks a launched purchase as not charged. | That a saved change survives kills, power cuts and disk faults. That a queued purchase does get run, what each exit code means, and which receipt it gives. |
+| 5. Only what was confirmed | Each purchase is an offer from that phone's latest page, and keeps its bundle and price. Only a Buy screen has an offer, and its words are that bundle's name and exact price. The helper's arguments are the purchase's reference, phone, bundle and price. | That the program which is started is the bundle's helper. |
+| 6. Resuming and expiry | A new call that comes in time is offered the place that was reached, even after other redials. After a purchase it's shown the receipt or the last purchase, and no menu while that's in progress, however late it comes. A sweep forgets no session that has been active since the time it's given, or whose purchase is in progress. A key after the idle timeout changes nothing. | Resuming after a restart or a reload. That the timeouts are the ones on the command line, and that old sessions do get forgotten. |
