@@ -478,6 +478,19 @@ test pages_after_reload {
   "abcefghijkld", "1"    => "abc efg hij kld"
 }
 
+test "a customer who has looked at an entry skips nothing when a reload moves it to the end" {
+  var handset = Handset.new()
+  handset.context.menu = menu_with_list("abcdefghijkl")
+  _ = handset.open_at(0)
+
+  // The reload comes before Back, or after it and before a wrong key or a redial.
+  (before, after) = each(("1", "0"), ("1 0", "7"), ("1 0", "1"))
+  _ = handset.press(before)
+  handset.context.menu = menu_with_list("bcdefghijkla")
+  if after == "1" { _ = handset.dial() }
+  expect handset.read_on(after).map(letters_on).join(" ") == "bcd efg hij kla"
+}
+
 test "however a list is reloaded, paging to its end shows each entry that it had throughout" (
   language: Language,
   seed: u32,
