@@ -503,6 +503,10 @@ test "however a list is reloaded, paging to its end shows each entry that it had
   while screen.contains("\n9. ") {
     is_first_page = letters_on(screen).starts_with("{letters[0]}")
 
+    // They may look at an entry first, and still be there when the list is reloaded.
+    detour = ["", "", "1", "1 0"][rng.below(4)]
+    _ = handset.press(detour)
+
     // This removes an entry, adds one or moves one.
     for _ in 0..rng.below(3) {
       taken = if rng.below(3) == 0 {
@@ -519,12 +523,14 @@ test "however a list is reloaded, paging to its end shows each entry that it had
     }
 
     handset.context.menu = menu_with_list(letters.map(letter => "{letter}").join(""), language)
-    screen = match rng.below(6) {
+    screen = match rng.below(7) {
+      _ if detour == "1" => handset.press("0")
       0 => {
         _ = handset.dial()
         handset.press("1")
       }
       1 if not is_first_page => handset.press("0")
+      2 => handset.press("*")
       else => handset.press("9")
     }
 
