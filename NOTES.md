@@ -20,7 +20,7 @@
 - A key that the screen doesn't offer shows the same place again.
 - A text breaks between words. A word longer than a page breaks between the characters that a person sees.
 - More, Back and resuming keep the customer's place in a reloaded list if the entries before that place, or those after it, are as they were. Otherwise the list starts again, so that paging skips no entry that it had throughout. One that was added behind them is reached by Back.
-- Back from an item leads to the page that now has that item.
+- Back from an item leads to the page that has that item, by the same rule. Only reloads since the item's own screen was shown count.
 - A text that a reload has edited starts again from its first page, at the reader's next key or when they resume.
 - A menu file is refused if a choice can't fit on a page by itself. A receipt leaves out a bundle's name that doesn't fit.
 - A phone has one session, and a new call ends the one before. A repeated dial is recognized among the session's last 16 calls.

@@ -138,7 +138,8 @@ fn Menu.add_list(
       (page, spot) => meaning.is_page_under(page, language, spot, id, title, items),
     )
 
-    @add_contents(language, item, parent: :listing(id, item.id()))
+    neighbors = @neighbors.get(item.id()) else panic("its list's pages have just been added")
+    @add_contents(language, item, parent: :list_page(id, item.id(), neighbors))
   }
 }
 

@@ -24,7 +24,8 @@ pub fn Neighbors.share_a_side(self, other: Neighbors) -> Bool {
 // A place in the menu. It names items by id and not by position, so it outlasts a reload.
 pub type Spot =
   | top
-  // the page of a list that has an item. The main menu has no id
+  // the page of a list that has an item. The main menu has no id. No new choice leads here, since
+  // a reload could move the item past entries that the customer hasn't seen
   | listing(list: Text?, item: Text)
   // what choosing an item shows. The page is 0, except in a session that an earlier release saved
   | inside(item: Text, page: Int)
