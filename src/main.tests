@@ -142,6 +142,14 @@ test "a helper that's missing has charged nobody" {
   })
 }
 
+test "a helper that can't start for want of descriptors has charged nobody" {
+  with_daemon(() => {
+    Exec.spawn.answer_next(:failed(:too_many))
+    expect follow(dial("a"), "1 1 1").stdout.contains("You were not charged.")
+    expect run_command("unconfirmed --socket menud.sock").stdout.is_empty()
+  })
+}
+
 test "a helper that hangs holds nobody else up, and isn't run again" {
   with_daemon(() => {
     set_helper(Script { steps: [:sleep(1h)], ignores_signals: true })
