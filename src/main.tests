@@ -150,6 +150,17 @@ test "a helper that can't start for want of descriptors has charged nobody" {
   })
 }
 
+test "a start that fails is unconfirmed just if the helper may have run" (cause: system.FsError) {
+  with_daemon(() => {
+    Exec.spawn.answer_next(:failed(cause))
+    may_have_run = cause is :busy | :canceled | :other  // See `stet doc exec.ExitStatus`.
+    news = if may_have_run { Exit.broken.news } else { Exit.declined.news }
+    expect follow(dial("a"), "1 1 1").stdout == "end - gsm7\nDaily 100MB\n{news}\n"
+    expect run_command("unconfirmed --socket menud.sock").stdout.is_empty() != may_have_run
+    expect Exec.spawn.calls.size == 1
+  })
+}
+
 test "a helper that hangs holds nobody else up, and isn't run again" {
   with_daemon(() => {
     set_helper(Script { steps: [:sleep(1h)], ignores_signals: true })
