@@ -45,7 +45,7 @@ See sample/menu.json. An item's `type` is `menu`, `bundle`, `text` or `language`
 The daemon reloads the file when it changes, or at SIGHUP. A bad file is logged, and the old menu stays in use.
 
 ## Helpers
-A bundle's `helper` names a program in the `--helpers` folder, which is run as `HELPER REFERENCE PHONE BUNDLE_ID PRICE`. It exits with 0 if it made the sale, 200 if the balance is too low, or 201 if it declined without charging. Any other ending, including a timeout or a crash of the daemon, leaves the purchase *unconfirmed*, and it isn't run again. `tmp/main unconfirmed --socket tmp/menud.sock` lists those, to look up in the billing system.
+A bundle's `helper` names a program in the `--helpers` folder, which is run as `HELPER REFERENCE PHONE BUNDLE_ID PRICE`. It exits with 0 if it made the sale, 200 if the balance is too low, or 201 if it declined without charging. A helper that certainly couldn't be started has charged nobody. Any other ending, including a timeout or a crash of the daemon, leaves the purchase *unconfirmed*, and it isn't run again. `tmp/main unconfirmed --socket tmp/menud.sock` lists those, to look up in the billing system.
 
 ## What's proved, and what's only tested
 The proofs take it that the store, the listener and the starting of programs work as documented, and they cover the calls that return. The rules about saved data (`State.rules` in src/sessions.stet) are proved for every change, and are also checked as each is saved. src/meaning.stet says what a menu file's pages should be.

@@ -124,9 +124,11 @@ fn Helpers.run(self, purchase: Purchase) -> Outcome {
 // A customer is only told that they weren't charged if that's certain. A script that breaks halfway
 // usually exits with 1 or 2, so those don't count as refusals.
 table outcome_of(status: exec.ExitStatus) -> Outcome {
-  :exited(0)   => :bought
-  :exited(200) => :no_balance
-  :exited(201) => :declined
-  :failed(:missing) or :failed(:denied) or :not_runnable => :not_started
-  else         => :unconfirmed
+  :exited(0)                  => :bought
+  :exited(200)                => :no_balance
+  :exited(201)                => :declined
+  // A start that fails in one of these ways may have run the helper for a moment.
+  :failed(:busy) or :failed(:canceled) or :failed(:other) => :unconfirmed
+  :failed(_) or :not_runnable => :not_started
+  else                        => :unconfirmed
 }
