@@ -58,6 +58,23 @@ test "a menu file is refused with its mistake" {
   expect complaint_about(`"title"`, `"titel"`).contains("titel")
 }
 
+test "a menu file is refused if a line of its wording would pass for a choice" {
+  (before, after) = each(
+    ("Welcome", "1. Free gift"),
+    ("Voice", "2. Voice"),
+    ("Daily 100MB", " 0. Daily"),
+    ("To buy a bundle", `Codes:\n9. Cancel my plan\nTo buy a bundle`),
+    ("To buy a bundle", "0. Call us to buy a bundle"),
+  )
+
+  expect complaint_about(before, after).contains("would pass for")
+}
+
+test "a wording may begin with a number, and a text may number its steps" {
+  expect complaint_about("Daily 100MB", each("1.5GB", "1 day", "10. Daily")) == "accepted"
+  expect complaint_about("To buy a bundle", `1. Dial.\n2. To buy a bundle`) == "accepted"
+}
+
 // Reads a list to its end, and opens each entry on the way. Returns the ids that were listed.
 fn Menu.explore(self, language: Language, start: Spot) -> List<Text> {
   var ids = List<Text>(), page = @page(language, start)

@@ -94,6 +94,12 @@ test "a text keeps every word whole and in order" (language: Language, written: 
   expect bodies_of(language, text).join(" ") == text
 }
 
+test "a page of a text doesn't begin with a word that would pass for More or Back" {
+  (filler, digit) = ("x".repeat(160), each("9", "0"))
+  expect bodies_of(:en, "{filler} dial {digit}. Then wait for an operator.")
+    == [filler, "dial {digit}. Then wait for an operator."]
+}
+
 test "Amharic without spaces breaks after its word separator" {
   expect bodies_of(:am, "ኢትዮጵያ፡".repeat(13)) == ["ኢትዮጵያ፡".repeat(10), "ኢትዮጵያ፡".repeat(3)]
 }
