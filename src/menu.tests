@@ -75,6 +75,41 @@ test "a wording may begin with a number, and a text may number its steps" {
   expect complaint_about("To buy a bundle", `1. Dial.\n2. To buy a bundle`) == "accepted"
 }
 
+// Returns words among which some are a digit and a full stop, or end in one.
+fn draw_wording(count: Size, edit rng: random.Rng) -> Text {
+  var text = ""
+  for _ in 0..count {
+    text.add(match rng.below(6) {
+      0 => "{[0, 1, 2, 9][rng.below(4)]}. "
+      1 if count > 9 => "{"x".repeat(rng.below(200))}9. x "
+      else => ["word ", "ቃል ", " "][rng.below(3)]
+    })
+  }
+
+  text + "end"
+}
+
+test "whatever the wording, a digit that a screen takes begins just one of its lines" (seed: u32) {
+  var rng = random.new(seed)
+  place = ["Welcome", "Voice", "Daily 100MB", "To buy", "ጥቅል ለመግዛት"][rng.below(5)]
+  is_text = place is "To buy" | "ጥቅል ለመግዛት"
+  lines = List.filled_by(if is_text { 2 } else { 1 }, _ => {
+    draw_wording(if is_text { 60 } else { 2 }, edit rng)
+  })
+
+  menu = sample_with(place, lines.join(`\n`)) catch _ {
+    expect lines.any(line => line.trim_start()[0].is_digit())
+    return
+  }
+
+  for page in menu.pages {
+    shown = page.screen.text.lines()
+    for choice in page.choices {
+      expect shown.count(line => line.trim_start().starts_with("{choice.digit}. ")) == 1
+    }
+  }
+}
+
 // Reads a list to its end, and opens each entry on the way. Returns the ids that were listed.
 fn Menu.explore(self, language: Language, start: Spot) -> List<Text> {
   var ids = List<Text>(), page = @page(language, start)
