@@ -1,6 +1,7 @@
 // The format of a menu file. README.md describes it, and sample/menu.json is an example.
 import json { Json }
-import ./page { Price }
+import ./page { Price, apparent_digit }
+import ./paging
 import ./words { Language }
 
 // A name is safe as a file's name and as a command's argument.
@@ -28,15 +29,27 @@ pub fn Translated.text_in(self, language: Language) -> Str {
   }
 }
 
-// A second line could pass for another choice.
-pub type Label = Translated where not it.am.has('\n') and not it.en.has('\n'), "must be one line"
+// A label is also the heading of its item's page. A second line could pass for a choice too.
+pub type Label = Translated
+  where is_label(it.am) and is_label(it.en),
+    "must be one line, and not one that would pass for a choice"
+
+fn is_label(text: Str) -> Bool { not text.has('\n') and apparent_digit(text) is none }
+
+// A text's pages take only 9 and 0, so it may number its own lines from 1 to 8.
+pub type Prose = Translated
+  where is_prose(it.am) and is_prose(it.en), "has a line that would pass for More or Back"
+
+fn is_prose(text: Str) -> Bool {
+  not text.lines().any(line => paging.passes_for_navigation(line))
+}
 
 pub type Items = List<Item> where it.size > 0, "can't be empty"
 
 pub data MenuFile { default_language: Language, title: Label, items: Items }
 pub data Submenu { id: Name, label: Label, items: Items }
 pub data Bundle { id: Name, label: Label, price: Price, helper: Name }
-pub data Notice { id: Name, label: Label, text: Translated }
+pub data Notice { id: Name, label: Label, text: Prose }
 pub data LanguageSwitch { id: Name, label: Label, language: Language }
 
 pub type Item = menu(Submenu) | bundle(Bundle) | text(Notice) | language(LanguageSwitch)

@@ -81,6 +81,12 @@ fn Choice.line(self) -> Text {
   "\n{@digit}. {@label}"
 }
 
+// Returns the digit that a customer would take this line to be offering.
+pub fn apparent_digit(line: Str) -> Int? {
+  [digit, '.', ' ', ..] = line.trim_start().bytes else return none
+  digit.to_digit(10)
+}
+
 // Returns none if it doesn't all fit. Nothing is ever shortened.
 pub fn Page.of(heading: Str, choices: [Choice]) -> Page? {
   require has_distinct_digits(choices)

@@ -1,7 +1,7 @@
 // Splits a long list or a long text into pages.
 import fnv
 import unicode
-import ./page { Action, Choice, Fingerprint, Neighbors, Page, Spot }
+import ./page { Action, Choice, Fingerprint, Neighbors, Page, Spot, apparent_digit }
 import ./words { Language }
 
 // 9 and 0 always mean More and Back, which leaves 1 to 8 for a list's entries.
@@ -95,6 +95,10 @@ pub fn navigation(language: Language, more: Spot?, back: Spot?) -> List<Choice> 
   }
 
   choices
+}
+
+pub fn passes_for_navigation(line: Str) -> Bool {
+  apparent_digit(line) is some(digit) and (digit == more_digit or digit == back_digit)
 }
 
 // This takes Back's place on a page that's outside the menu.
@@ -201,6 +205,14 @@ fn Article.parts(self) -> List<Text> {
   })
 }
 
+// A break in "dial 9. Then wait" mustn't leave a line that reads as the choice for 9.
+fn may_begin_page(parts: [Text]) -> Bool {
+  first = parts.find_where(part => not part.trim().is_empty()) else return true
+
+  // Within a long word, the digit, the full stop and the space are a part each.
+  not passes_for_navigation(parts[first..].first_items(3).join(""))
+}
+
 pub fn Article.pages(self) -> List<Page> {
   // More and Back lead to the pages on each side, and Back from the first leaves the text.
   claim if succeeds {
@@ -215,7 +227,10 @@ pub fn Article.pages(self) -> List<Page> {
   }
 
   parts = @parts()
-  spans = split(parts.size, max_words_per_page, span => @page_of(parts, span, 0) is not none)
+  spans = split(parts.size, max_words_per_page, span => {
+    may_begin_page(parts[span.end..]) and @page_of(parts, span, 0) is not none
+  })
+
   List.filled_by(spans.size, number => {
     @page_of(parts, spans[number], number) else panic("a page's number takes no room")
   })
