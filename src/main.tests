@@ -232,6 +232,35 @@ test "a purchase that finds every helper busy for a minute fails without a charg
   })
 }
 
+test "a purchase that's queued at a power cut is run once, unless it's then too late" {
+  with_daemon(() => {
+    set_helper(Script { steps: [:sleep(20s)] })
+    _ = tasks.map_index(64, i => follow(dial("a", "2512{i}"), "1 1 1", "2512{i}"))
+    receipt = press(number_of(follow(dial("a"), "1 1")), "1")
+    expect receipt.stdout.contains("In progress.")
+
+    (outage, exit, runs) = each((30s, Exit.bought, 1), (1m, Exit.declined, 0))
+    main_host().power_loss()
+    wait(outage)
+    main_host().start()
+    wait(1m)
+    expect dial("b").stdout.contains(exit.news)
+    expect Exec.calls.count(call => call[2] == abebe) == runs and Exec.calls.size == 64 + runs
+  })
+}
+
+test "each bundle is sold by its own helper" {
+  with_daemon(() => {
+    edit_menu(`17.50, "helper": "buy-bundle"`, `17.50, "helper": "other"`)
+    set_helper(Script {})
+    Exec.register("/helpers/other", Script {})
+    _ = follow(dial("a"), "1 2 1")
+    _ = follow(dial("b"), "0 1 1 1")
+    expect Exec.calls.map(call => "{call[0]} {call[3]}")
+      == ["/helpers/other day-500mb", "/helpers/buy-bundle day-100mb"]
+  })
+}
+
 test "a customer reads and buys in Amharic, which is the sample's default" {
   scenarios.run(main, autostart: false, files: [("menu.json", sample)], () => {
     main_host().start_service(serve_command)

@@ -180,6 +180,15 @@ test "a Buy that was delayed past a redial doesn't add to the resumed one" {
   expect handset.bought() == ["day-100mb 5.00"]
 }
 
+test "a dial that's repeated after it's forgotten interrupts the call, and buys nothing" {
+  var handset = after_pressing("1 1")
+  for _ in 0..remembered_calls { _ = handset.dial() }
+  expect handset.press("1").contains("1. Buy") and handset.dial_as(2) == "(stale)"
+  offered_on = handset.screen
+  expect handset.dial_as(1).starts_with("Continue where you left off?")
+  expect handset.press_on(offered_on, "1") == "(stale)" and handset.bought().is_empty()
+}
+
 test "a redial after Buy tells how the purchase went, and doesn't offer it again" {
   var handset = after_pressing("1 1 1")
   expect handset.dial() == "Daily 100MB\nIn progress. Dial again for the result."
