@@ -1,5 +1,6 @@
 // These tests run the real main on a simulated machine.
 import exec { Script }
+import sim
 import tasks
 import server/scenarios {
   CommandResult, checkpoint, main_host, power_loss, read_file, run_command, send_sigterm, start,
@@ -209,13 +210,23 @@ test "a purchase that a power cut interrupts is unconfirmed, and isn't run again
 }
 
 test "customers who each send Buy twice at once are each charged once" {
+  // A simulation may hold up a save for seconds, and a reply then rightly says "In progress".
+  is_prompt = each(true, false)
+  if is_prompt { sim.set_max_delay(50ms) }
   with_daemon(() => {
     set_helper(Script { steps: [:sleep(1s)] })
     phones: List<Text> = [abebe, "251911000002"]
     screens = phones.map(phone => number_of(follow(dial("a", phone), "1 1", phone)))
     replies =
       simulate(only: [], () => tasks.map_index(4, i => press(screens[i % 2], "1", phones[i % 2])))
-    expect replies.all(reply => reply.stdout.contains("Purchase complete."))
+    if is_prompt {
+      expect replies.all(reply => reply.stdout.contains("Purchase complete."))
+    }
+
+    for i, phone in phones {
+      expect press(screens[i], "1", phone).stdout.contains("Purchase complete.")
+    }
+
     expect Exec.calls.map(call => copy call[2]).sorted() == phones
   })
 }
