@@ -1,16 +1,5 @@
 # Notes
 
-## Open questions for the owner
-- **What is a screen's limit?** SPEC.md gives no number. This takes USSD's 160 bytes: 182 characters of the GSM alphabet, or 80 once a screen has any other character, as every Amharic one does. If your network carries less, lower `max_bytes` and the limits in `can_send` in src/screen.stet, at a time when no sessions are saved, since a saved screen that no longer fits can't be read back.
-- **A reload reprices or withdraws a bundle while a customer is looking at its "1 Buy" screen. What does 1 do?** It buys at the price on the screen, since a digit means what the screen said. The helper is told that price, and may decline.
-- **A helper is cut off, so nobody knows whether it charged. Should it run again?** It doesn't. The customer is told to check their balance, and the purchase is listed for the operator.
-- **A reload changes a list or a text that a customer is partway through. Should they keep their place (rule 6), or miss nothing (rule 2)?** Where both can't be promised, they miss nothing, and it starts again. The rules below say when. One case is left: if a reload moves an entry between its list being shown and its being opened, Back follows it, and the entries that it passed are only reached by going Back again. Each session would have to record what it has seen to avoid that.
-- **May a text number its own lines?** From 1 to 8 it may, though those keys only show the page again. Refusing them would rule out a list of steps.
-- **Should a reload be refused if it gives an old id to something else?** It isn't, so a digit that named the old item opens the new one. Nothing is bought without its own Buy screen.
-- **Does your network carry emoji?** They're accepted, and count as two characters of `ucs2`, as in UTF-16. Strict UCS-2 lacks them, and the menu file could refuse them instead.
-- **Can the machine's date be trusted?** Timeouts follow it, so that they carry across restarts. Setting it back lengthens sessions. Setting it forward can make a running purchase unconfirmed, or by 30 days, erase the list of unconfirmed ones.
-- **Is the built-in Amharic right?** No native speaker has read src/words.stet or the sample menu. Is a full stop ever typed as two word separators (፡፡) in your menus? A page may break between them, as it can't within ።.
-
 ## Rules that must always hold
 1. Every screen fits on my phone.
 2. No character or menu choice is cut in two, and paging leaves nothing out.
@@ -20,20 +9,25 @@
 6. If I redial soon I can carry on where I was, and a session that I left silent takes no more keys.
 
 ## Other rules
+- A screen's limit is 160 bytes: 182 characters of the GSM alphabet, or 80 once it has any other character, as every Amharic screen does.
 - A page numbers up to eight entries from 1. 9 is More, and 0 is Back or Main menu.
 - A key that the screen doesn't offer shows the same place again.
 - A text breaks between words. A word longer than a page breaks between the characters that a person sees.
+- Where a reload means that a customer can't both keep their place and miss nothing, the list or text starts again.
 - More, Back and resuming keep the customer's place in a reloaded list if the entries before that place, or those after it, are as they were. Otherwise the list starts again, so that paging skips no entry that it had throughout. One that was added behind them is reached by Back.
 - Back from an item leads to the page that has that item, by the same rule. Only reloads since the item's own screen was shown count.
 - A text that a reload has edited starts again from its first page, at the reader's next key or when they resume.
 - No line of a screen may pass for one of its choices. So a menu file is refused if a title or a label begins like one, as "2. Voice" does, or a line of a text begins with "9. " or "0. ". A text never breaks just before those, and is refused if a page has nowhere else to break.
+- A text may number its own lines from 1 to 8, though those keys only show the page again.
 - A menu file is refused if a choice can't fit on a page by itself. A receipt leaves out a bundle's name that doesn't fit.
 - A phone has one session, and a new call ends the one before. A repeated dial is recognized among the session's last 16 calls. An older one counts as a new call.
 - A phone's choice of language is kept for good.
 - Resuming shows the current menu and prices. If a reload has removed the customer's page, its list starts again, and if the list or the bundle is gone, they're told so.
+- A Buy screen sells at the price that it shows, whatever was reloaded. The helper is told that price, and may decline.
 - A purchase ends the call. If it takes over 3 seconds, the customer is told that it's in progress.
 - A redial offers no menu while a purchase is in progress, however long that takes. The time to resume then counts from the purchase's end, and a redial within it shows how the purchase went. Choosing the same bundle again from the menu is a new purchase.
 - Up to 64 helpers run at once. A purchase that can't start within a minute fails without a charge.
+- An interrupted helper is never run again. The customer is told to check their balance, and the purchase is listed for the operator.
 - After a crash, an interrupted purchase shows as in progress until 15 seconds past its helper's timeout.
 - A purchase's outcome is final, except that a helper which reports late settles an unconfirmed one.
 - A purchase is kept for a day after it ends, or 30 days if it's unconfirmed.

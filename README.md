@@ -49,6 +49,12 @@ A bundle's `helper` names a program in the `--helpers` folder, which is run as `
 
 Allow the daemon at least 1,024 open files. With too few, a burst of purchases leaves none for its helpers, and those purchases fail without a charge.
 
+## Limits
+- If a reload moves an entry between its list being shown and its being opened, Back follows it. The entries that it passed are reached by going Back again.
+- A reload that gives an old id to something else isn't refused, so a digit that named the old item opens the new one. Nothing is bought without its own Buy screen.
+- The machine's date is trusted, so that timeouts carry across restarts. Setting it back lengthens sessions and the time to resume, and delays the ending of overdue purchases. Setting it forward expires sessions early, and can fail a queued purchase without a charge or make a running one unconfirmed. Setting it forward by 30 days erases the list of unconfirmed purchases.
+- No native speaker has read the built-in Amharic (src/words.stet) or the sample menu.
+
 ## What's proved, and what's only tested
 The proofs take it that the store, the listener and the starting of programs work as documented, and they cover the calls that return. The rules about saved data (`State.rules` in src/sessions.stet) are proved for every change, and are also checked as each is saved. src/meaning.stet says what a menu file's pages should be. That a request reaches these rules with its own phone, key and time is only tested.
 
