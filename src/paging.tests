@@ -17,6 +17,10 @@ fn screens_of(listing: Listing) -> List<Text> {
   listing.pages().map(listed => copy listed.page.screen.text)
 }
 
+fn text_screens(language: Language, text: Str) -> List<Text> {
+  Article(language, "terms", text, parent: :top).pages().map(page => copy page.screen.text)
+}
+
 // Returns what each page shows above its More and Back.
 fn bodies_of(language: Language, text: Str) -> List<Text> {
   Article(language, "terms", text, parent: :top).pages().map(page => {
@@ -102,6 +106,22 @@ test "a page of a text doesn't begin with a word that would pass for More or Bac
 
 test "Amharic without spaces breaks after its word separator" {
   expect bodies_of(:am, "ኢትዮጵያ፡".repeat(13)) == ["ኢትዮጵያ፡".repeat(10), "ኢትዮጵያ፡".repeat(3)]
+}
+
+test "a full stop that's typed as two separators stays with its word" {
+  first = "ጥቅል ለመግዛት ቁጥሩን ይምረጡ፡፡ ዋጋው ከቀሪ ሂሳብዎ ይቀነሳል፡፡ መስመሩ ከተቋረጠ እንደገና"
+  second = "ይደውሉ፡፡ ሁለት ጊዜ አይከፍሉም፡፡"
+  expect text_screens(:am, "{first} {second}") == ["{first}\n9. ቀጣይ\n0. ተመለስ", "{second}\n0. ተመለስ"]
+}
+
+test "a full stop of two separators isn't split in a word longer than a page" {
+  (first, second) = ("ሀ".repeat(64), "፡፡ ለለለለለለለለለለ")
+  expect text_screens(:am, first + second) == ["{first}\n9. ቀጣይ\n0. ተመለስ", "{second}\n0. ተመለስ"]
+}
+
+test "a longer run of separators is paired from the left" {
+  (first, second) = ("ሀ".repeat(62) + "፡፡", "፡፡፡ ለለለለለለለለለለ")
+  expect bodies_of(:am, first + second) == [first, second]
 }
 
 test "a word longer than a page breaks between the characters that a person sees" {
