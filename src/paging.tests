@@ -1,3 +1,5 @@
+import random
+
 fn listing_of(language: Language, labels: [Text]) -> Listing {
   ids = List.filled_by(labels.size, i => "item-{i}")
   neighbors = neighbors_of(ids)
@@ -133,4 +135,39 @@ test "a word longer than a page breaks between the characters that a person sees
 
 test "a character that's larger than a screen is refused" {
   expect bodies_of(:am, "ለ" + "\u{135f}".repeat(80)) fails TooLong { at: 0 }
+}
+
+// Returns a text as the characters that a person sees. Some of its words are longer than a page.
+fn draw_characters(edit rng: random.Rng) -> List<Text> {
+  endings: List<List<Text>> = [[], ["፡"], ["።"], ["፡፡"], ["፡፡", "፡"], ["፡፡", "፡፡"], ["፡፡\u{135f}"]]
+  is_latin = rng.below(3) == 0
+  var characters = List<Text>()
+  for _ in 0..=rng.below(30) {
+    letter = Letter.all[rng.below(if is_latin { 2 } else { Letter.all.size })]
+    characters.grow_by(1 + rng.below([8, 8, 8, 200][rng.below(4)]), letter.text)
+    if not is_latin { characters.extend(endings[rng.below(endings.size)]) }
+    characters.grow_by(rng.below(2), " ")
+  }
+
+  characters
+}
+
+test "a text's pages show each of its characters whole, once and in order" (
+  language: Language,
+  seed: u32,
+) {
+  var rng = random.new(seed), at = 0
+  characters = draw_characters(edit rng)
+  for body in bodies_of(language, characters.join("")) {
+    while characters[at].is_blank() { at += 1 }
+    var written = ""
+    while written.size < body.size {
+      written.add(characters[at])
+      at += 1
+    }
+
+    expect body == written
+  }
+
+  expect characters[at..].all(character => character.is_blank())
 }
