@@ -2,7 +2,7 @@
 
 ## Rules that must always hold
 1. Every screen fits on my phone.
-2. No character or menu choice is cut in two, and paging leaves nothing out.
+2. No character that I see and no menu choice is cut in two, and paging leaves out no entry of a list and no word of a text.
 3. A digit does what my last screen said it would, even if the menus have been reloaded since.
 4. I'm never charged twice for one purchase, whatever is repeated, resumed or restarted.
 5. Nothing is bought unless I confirmed it, at the price that I saw.
@@ -13,6 +13,7 @@
 - A page numbers up to eight entries from 1. 9 is More, and 0 is Back or Main menu.
 - A key that the screen doesn't offer shows the same place again.
 - A text breaks between words. A word longer than a page breaks between the characters that a person sees.
+- Two word separators (፡፡) are a full stop, like ።: one character, which ends its word and is never split. It's shown as typed, and takes two of a screen's places. A longer run is paired from the left.
 - Where a reload means that a customer can't both keep their place and miss nothing, the list or text starts again.
 - More, Back and resuming keep the customer's place in a reloaded list if the entries before that place, or those after it, are as they were. Otherwise the list starts again, so that paging skips no entry that it had throughout. One that was added behind them is reached by Back.
 - Back from an item leads to the page that has that item, by the same rule. Only reloads since the item's own screen was shown count.

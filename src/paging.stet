@@ -186,14 +186,29 @@ fn Article.page(self, body: Str, number: Int, has_more: Bool) -> Page? {
   Page.of(body.trim(), navigation(@language, more, back))
 }
 
+// Returns the characters that a person sees. A letter with its marks is one, and so is a full stop
+// that's typed as two word separators.
+fn characters_of(text: Str) -> List<Text> {
+  var characters = List<Text>()
+  for grapheme in unicode.graphemes(text) {
+    if characters.last() == "፡" and grapheme.starts_with("፡") {
+      characters[characters.size - 1].add(grapheme)
+    } else {
+      characters.push(grapheme)
+    }
+  }
+
+  characters
+}
+
 // Amharic may be written with no spaces, and then its word separator or punctuation ends a word.
 fn ends_word(character: Str) -> Bool { character.chars.all(char => char is ' ' | '\n' | '፡'..='፨') }
 
 // Returns the parts that a page may end after. They're whole words, except that a word too long
-// for any page comes as the characters that a person sees, so a letter keeps its marks.
+// for any page comes as its characters.
 fn Article.parts(self) -> List<Text> {
   var whole_words = List<Text>(), word = ""
-  for character in unicode.graphemes(@text.trim()) {
+  for character in characters_of(@text.trim()) {
     word.add(character)
     if ends_word(character) { whole_words.push(replace(edit word, "")) }
   }
@@ -201,7 +216,7 @@ fn Article.parts(self) -> List<Text> {
   if not word.is_empty() { whole_words.push(word) }
   whole_words.flat_map(whole => {
     if @page(whole, 0, has_more: true) is not none { return [copy whole] }
-    unicode.graphemes(whole).map(character => copy character)
+    characters_of(whole)
   })
 }
 
