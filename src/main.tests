@@ -338,3 +338,63 @@ test "a bad menu file leaves the old menu in use until it's mended" {
     expect dial("b").stdout.contains("2. Calls")
   })
 }
+
+test "check refuses a character that UCS-2 lacks, and says where it is" {
+  (before, place) = each(
+    ("Daily 100MB", "items[0].items[0].label.en"),
+    ("ድምፅ", "items[1].label.am"),
+    ("Welcome", "title.en"),
+    ("ለመግዛት", "items[2].text.am"),
+  )
+
+  scenarios.run(main, autostart: false, () => {
+    write_file("menu.json", sample.replace(before, "Hot 🔥"))
+    checked = run_command("check --menu menu.json")
+    expect checked.exit_code == 1 and checked.stdout.is_empty()
+    expect checked.stderr.contains(place) and checked.stderr.contains("above U+FFFF")
+  })
+}
+
+test "a reload with an emoji is refused, and one with a star is sent as UCS-2" {
+  with_daemon(() => {
+    since = checkpoint()
+    edit_menu("Daily 100MB", "Hot 🔥")
+    expect follow(dial("a"), "1").stdout.starts_with("continue 2 gsm7\nInternet\n1. Daily 100MB")
+    expect since.was_logged("items[0].items[0].label.en") and since.was_logged("above U+FFFF")
+    edit_menu("🔥", "★")
+    expect press(2, "1").stdout == "continue 3 ucs2\nHot ★\nPrice 5 Br\n1. Buy\n0. Back\n"
+  })
+}
+
+// A data folder that was saved by a release which accepted emoji, and when it was saved.
+const old_data = embed "old_data/"
+const old_data_saved_at = Moment.from_seconds(1_799_251_916)
+
+fn with_old_data(menu_text: [u8], scene: fn()) {
+  in_english = menu_text.replace(`"default_language": "am"`, `"default_language": "en"`)
+  scenarios.run(main, autostart: false, files: [("menu.json", in_english)], () => {
+    for (name, contents) in old_data { write_file("data/{name}", contents) }
+    main_host().move_clock(old_data_saved_at - Clock.now())
+    main_host().start_service(serve_command)
+    scene()
+  })
+}
+
+test "a Buy screen that was saved with an emoji still buys, and just once" {
+  with_old_data(sample.replace("Daily 100MB", "Hot"), () => {
+    set_helper(Script {})
+    expect press(2, "1").stdout == "continue 3 ucs2\nHot 🔥\nPrice 5 Br\n1. Buy\n0. Back\n"
+    for _ in 0..2 {
+      expect press(3, "1").stdout == "end - ucs2\nHot 🔥\nPurchase complete.\n"
+    }
+
+    expect Exec.calls.size == 1 and Exec.calls[0][2..] == [abebe, "day-100mb", "5.00"]
+  })
+}
+
+test "a purchase that was saved with an emoji is still told to its customer" {
+  with_old_data(sample, () => {
+    expect dial("b", phone: "251911000002").stdout
+      == "continue 15 ucs2\nYour last purchase:\nHot 🔥\nPurchase complete.\n0. Main menu\n"
+  })
+}

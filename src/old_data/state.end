@@ -1,0 +1,2 @@
+
+3657506395 6604 20 2 2339
