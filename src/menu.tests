@@ -75,6 +75,34 @@ test "a wording may begin with a number, and a text may number its steps" {
   expect complaint_about("To buy a bundle", `1. Dial.\n2. To buy a bundle`) == "accepted"
 }
 
+// Puts a character at the start of one of the sample's titles, labels and texts.
+fn sample_with_char(char: Char, language: Language, place: Size) -> Menu {
+  opening = "\"{language.name}\": \""
+  var pieces = sample.utf8_lossy().split_text(opening).map(piece => copy piece)
+  quoted = json.encode("{char}")
+  pieces[1 + place % (pieces.size - 1)].insert(0, quoted[1..quoted.size - 1])
+  parse(pieces.join(opening))
+}
+
+test "wherever a character is written, it reaches a screen just if UCS-2 has it and it's safe" (
+  language: Language,
+  seed: u32,
+) {
+  var rng = random.new(seed)
+  code = [0xFFFF, 0x10000, rng.below(0x10000), rng.below(0x110000)][rng.below(4)]
+  char = Char.of(u32(code)) else return  // A surrogate isn't a character.
+  can_be_shown = u16.of(code) is not none and not char.is_unsafe_to_print()
+  menu = sample_with_char(char, language, rng.below(1000)) catch _ {
+    expect not can_be_shown
+    return
+  }
+
+  expect can_be_shown and menu.pages.any(page => page.screen.text.contains("{char}"))
+  for page in menu.pages {
+    expect page.screen.text.chars.all(shown => shown.utf8_size() <= 3)
+  }
+}
+
 // Returns words among which some are a digit and a full stop, or end in one.
 fn draw_wording(count: Size, edit rng: random.Rng) -> Text {
   var text = ""
