@@ -1,7 +1,7 @@
 # Notes
 
 ## Rules that must always hold
-1. Every screen fits on my phone.
+1. Every screen fits on my phone, and every screen from an accepted menu file can be sent in the encoding that it names.
 2. No character that I see and no menu choice is cut in two, and paging leaves out no entry of a list and no word of a text.
 3. A digit does what my last screen said it would, even if the menus have been reloaded since.
 4. I'm never charged twice for one purchase, whatever is repeated, resumed or restarted.
@@ -10,6 +10,7 @@
 
 ## Other rules
 - A screen's limit is 160 bytes: 182 characters of the GSM alphabet, or 80 once it has any other character, as every Amharic screen does.
+- A session or a purchase that was saved with a character above U+FFFF still shows it, in a `ucs2` screen where it takes two places.
 - A page numbers up to eight entries from 1. 9 is More, and 0 is Back or Main menu.
 - A key that the screen doesn't offer shows the same place again.
 - A text breaks between words. A word longer than a page breaks between the characters that a person sees.

@@ -42,6 +42,8 @@ A gateway can also use the socket directly, with a line of JSON each way (src/pr
 ## The menu file
 See sample/menu.json. An item's `type` is `menu`, `bundle`, `text` or `language`. Its `id` is unique in the file and is how a session finds it after a reload, so never reuse an id for something else. `tmp/main check --menu sample/menu.json` prints every screen, or the file's mistake.
 
+No title, label or text may have a character above U+FFFF, since UCS-2 lacks them. That rules out most emoji, such as 🔥, but not ★. **Run the new program's `check` on your menu before upgrading,** since earlier releases accepted them, and the daemon won't start on a file that it refuses. Sessions and purchases that were saved with one work as before.
+
 The daemon reloads the file when it changes, or at SIGHUP. A bad file is logged, and the old menu stays in use.
 
 ## Helpers

@@ -14,11 +14,15 @@ fn is_name(text: Str) -> Bool {
 }
 
 type Wording = Text
-  where is_wording(it), "can't be blank, or have a control character other than \\n"
+  where is_wording(it), "can't be blank, or have a control character other than \\n",
+    is_ucs2(it), "can't have a character above U+FFFF, such as an emoji"
 
 fn is_wording(text: Str) -> Bool {
   not text.is_blank() and text.chars.all(char => char == '\n' or not char.is_unsafe_to_print())
 }
+
+// The rule is here, and not on a Screen, because saved sessions may have screens that break it.
+fn is_ucs2(text: Str) -> Bool { text.chars.all(char => Int(char) <= 0xFFFF) }
 
 pub data Translated { am: Wording, en: Wording }
 
