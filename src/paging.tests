@@ -137,6 +137,27 @@ test "a character that's larger than a screen is refused" {
   expect bodies_of(:am, "ለ" + "\u{135f}".repeat(80)) fails TooLong { at: 0 }
 }
 
+test "white space where a page breaks is dropped, however long it is" {
+  gap = each("\n", " ", "\u{a0}", "\u{3000}", "\u{200b}", "\u{a0} \n").repeat(400)
+  expect text_screens(:en, "a{gap}b") == ["a\n9. More\n0. Back", "b\n0. Back"]
+  expect text_screens(:en, "{gap}a{gap}") == ["a\n0. Back"]
+}
+
+test "white space within a page stays as written" {
+  text = each("a\n\nb", "a   b", "a\u{a0} \u{3000}b", "\u{3000}a b\u{a0}")
+  expect text_screens(:en, text) == ["{text}\n0. Back"]
+}
+
+test "a text of several pages keeps the wide spaces at its two ends" {
+  (first, second) = ("\u{3000}" + "ሀ".repeat(60), "ለ".repeat(60) + "\u{3000}")
+  expect bodies_of(:am, "{first} {second}") == [first, second]
+}
+
+test "a text is refused if dropping white space would leave a line that passes for More" {
+  gap = "\u{a0}".repeat(400)
+  expect bodies_of(:en, each("a{gap}9. b", "{gap}9. b")) fails TooLong { .. }
+}
+
 // Returns a text as the characters that a person sees. Some of its words are longer than a page.
 fn draw_characters(edit rng: random.Rng) -> List<Text> {
   endings: List<List<Text>> = [[], ["፡"], ["።"], ["፡፡"], ["፡፡", "፡"], ["፡፡", "፡፡"], ["፡፡\u{135f}"]]
