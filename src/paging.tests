@@ -158,16 +158,28 @@ test "a text is refused if dropping white space would leave a line that passes f
   expect bodies_of(:en, each("a{gap}9. b", "{gap}9. b")) fails TooLong { .. }
 }
 
+// Returns a run of white space, which may be empty or longer than a page.
+fn draw_gap(is_latin: Bool, edit rng: random.Rng) -> List<Text> {
+  kinds: List<Text> = [" ", "\n", "\u{a0}", "\u{3000}", "\u{200b}"]
+  var gap = List<Text>()
+  for _ in 0..rng.below(3) {
+    kind = kinds[rng.below(if is_latin { 2 } else { kinds.size })]
+    gap.grow_by(if rng.below(8) == 0 { rng.below(600) } else { 1 }, kind)
+  }
+
+  gap
+}
+
 // Returns a text as the characters that a person sees. Some of its words are longer than a page.
 fn draw_characters(edit rng: random.Rng) -> List<Text> {
   endings: List<List<Text>> = [[], ["፡"], ["።"], ["፡፡"], ["፡፡", "፡"], ["፡፡", "፡፡"], ["፡፡\u{135f}"]]
   is_latin = rng.below(3) == 0
-  var characters = List<Text>()
+  var characters = draw_gap(is_latin, edit rng)
   for _ in 0..=rng.below(30) {
     letter = Letter.all[rng.below(if is_latin { 2 } else { Letter.all.size })]
     characters.grow_by(1 + rng.below([8, 8, 8, 200][rng.below(4)]), letter.text)
     if not is_latin { characters.extend(endings[rng.below(endings.size)]) }
-    characters.grow_by(rng.below(2), " ")
+    characters.append(draw_gap(is_latin, edit rng))
   }
 
   characters
@@ -180,15 +192,31 @@ test "a text's pages show each of its characters whole, once and in order" (
   var rng = random.new(seed), at = 0
   characters = draw_characters(edit rng)
   for body in bodies_of(language, characters.join("")) {
-    while characters[at].is_blank() { at += 1 }
+    shown = unicode.trim_where(body, char => "{char}".is_blank())
+    while characters.get(at)?.is_blank() == true { at += 1 }
     var written = ""
-    while written.size < body.size {
+    while written.size < shown.size {
       written.add(characters[at])
       at += 1
     }
 
-    expect body == written
+    expect shown == written
   }
 
   expect characters[at..].all(character => character.is_blank())
+}
+
+test "every page of a text has something to read, and no white space where it breaks" (
+  language: Language,
+  seed: u32,
+) {
+  var rng = random.new(seed)
+  bodies = bodies_of(language, draw_characters(edit rng).join(""))
+  expect not bodies.is_empty()
+  for number, body in bodies {
+    is_blank = body.char_list().map(char => "{char}".is_blank())
+    expect is_blank.has(false)
+    if number > 0 { expect is_blank.first() == false }
+    if number < bodies.size - 1 { expect is_blank.last() == false }
+  }
 }
