@@ -7,6 +7,7 @@
 4. I'm never charged twice for one purchase, whatever is repeated, resumed or restarted.
 5. Nothing is bought unless I confirmed it, at the price that I saw.
 6. If I redial soon I can carry on where I was, and a session that I left silent takes no more keys.
+7. Every page of a text has something to read.
 
 ## Other rules
 - A screen's limit is 160 bytes: 182 characters of the GSM alphabet, or 80 once it has any other character, as every Amharic screen does.
@@ -15,6 +16,7 @@
 - A key that the screen doesn't offer shows the same place again.
 - A text breaks between words. A word longer than a page breaks between the characters that a person sees.
 - Two word separators (፡፡) are a full stop, like ።: one character, which ends its word and is never split. It's shown as typed, and takes two of a screen's places. A longer run is paired from the left.
+- White space where a page breaks is dropped, however long it is, and within a page it stays as written. No-break, wide and zero-width spaces count as white space, but don't end a word. They're kept at a text's two ends if there's room, where plain spaces and newlines are always dropped.
 - Where a reload means that a customer can't both keep their place and miss nothing, the list or text starts again.
 - More, Back and resuming keep the customer's place in a reloaded list if the entries before that place, or those after it, are as they were. Otherwise the list starts again, so that paging skips no entry that it had throughout. One that was added behind them is reached by Back.
 - Back from an item leads to the page that has that item, by the same rule. Only reloads since the item's own screen was shown count.

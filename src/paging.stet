@@ -173,29 +173,45 @@ pub type Article { language: Language, item: Text, text: Text, parent: Spot, edi
 
 pub fn Article.new(language: Language, item: Str, text: Str, parent: Spot) -> Article {
   // The language counts too, since the size of More and Back decides where a page ends.
-  Article { language, item, text, parent, edition: fnv.hash_64("{language.name} {text}") }
+  edition = fnv.hash_64("{language.name} {text}")
+  Article { language, item, text: text.trim(), parent, edition }
 }
 
 pub fn Article.spot(self, number: Int) -> Spot {
   if number == 0 { :inside(@item, 0) } else { :text_page(@item, number, @edition) }
 }
 
-fn Article.page(self, body: Str, number: Int, has_more: Bool) -> Page? {
+fn Article.page(self, body: Extent, number: Int, has_more: Bool) -> Page? {
   more: Spot? = if has_more { @spot(number + 1) } else { none }
   back: Spot = if number == 0 { @parent } else { @spot(number - 1) }
-  Page.of(body.trim(), navigation(@language, more, back))
+  Page.of(@text_at(body).trim(), navigation(@language, more, back))
 }
+
+// Where a character, a word or a page's body is in its text, in bytes.
+data Extent { start: Size, end: Size }
+
+// Returns the extent from the first of these to the last, with whatever is between them.
+fn across(extents: [Extent]) -> Extent {
+  Extent { start: extents[0].start, end: extents[extents.size - 1].end }
+}
+
+fn Article.text_at(self, extent: Extent) -> Str { @text[extent.start..extent.end] }
+
+fn Article.fits(self, body: Extent, has_more: Bool) -> Bool { @page(body, 0, has_more) is not none }
 
 // Returns the characters that a person sees. A letter with its marks is one, and so is a full stop
 // that's typed as two word separators.
-fn characters_of(text: Str) -> List<Text> {
-  var characters = List<Text>()
-  for grapheme in unicode.graphemes(text) {
-    if characters.last() == "፡" and grapheme.starts_with("፡") {
-      characters[characters.size - 1].add(grapheme)
+fn Article.characters(self) -> List<Extent> {
+  var characters = List<Extent>(), start: Size = 0
+  for grapheme in unicode.graphemes(@text) {
+    end = start + grapheme.size
+    if grapheme.starts_with("፡") and characters.last() is some(last) and @text_at(last) == "፡" {
+      characters[characters.size - 1].end = end
     } else {
-      characters.push(grapheme)
+      characters.push(Extent { start, end })
     }
+
+    start = end
   }
 
   characters
@@ -205,27 +221,37 @@ fn characters_of(text: Str) -> List<Text> {
 fn ends_word(character: Str) -> Bool { character.chars.all(char => char is ' ' | '\n' | '፡'..='፨') }
 
 // Returns the parts that a page may end after. They're whole words, except that a word too long
-// for any page comes as its characters.
-fn Article.parts(self) -> List<Text> {
-  var whole_words = List<Text>(), word = ""
-  for character in characters_of(@text.trim()) {
-    word.add(character)
-    if ends_word(character) { whole_words.push(replace(edit word, "")) }
+// for any page comes as its characters. White space is never a part, so a page only shows what's
+// between two of its own.
+fn Article.parts(self) -> List<Extent> {
+  var parts = List<Extent>(), word = List<Extent>()
+  for character in @characters() {
+    if not @text_at(character).is_blank() { word.push(character) }
+    has_ended = ends_word(@text_at(character)) or character.end == @text.size
+    if word.is_empty() or not has_ended { continue }
+    if @fits(across(word), has_more: true) { parts.push(across(word)) } else { parts.extend(word) }
+    word.clear()
   }
 
-  if not word.is_empty() { whole_words.push(word) }
-  whole_words.flat_map(whole => {
-    if @page(whole, 0, has_more: true) is not none { return [copy whole] }
-    characters_of(whole)
-  })
+  @keep_outer_spaces(edit parts)
+  parts
+}
+
+// No page breaks at a text's two ends, so a wide or no-break space is kept there if it has room.
+fn Article.keep_outer_spaces(self, edit parts: [Extent]) {
+  if parts.is_empty() { return }
+  all = Extent { start: 0, end: @text.size }
+  first = Extent { ..parts[0], start: 0 }
+  if @fits(first, has_more: true) or @fits(all, has_more: false) { parts[0] = first }
+
+  last = Extent { ..parts[parts.size - 1], end: @text.size }
+  if @fits(last, has_more: false) { parts[parts.size - 1] = last }
 }
 
 // A break in "dial 9. Then wait" mustn't leave a line that reads as the choice for 9.
-fn may_begin_page(parts: [Text]) -> Bool {
-  first = parts.find_where(part => not part.trim().is_empty()) else return true
-
-  // Within a long word, the digit, the full stop and the space are a part each.
-  not passes_for_navigation(parts[first..].first_items(3).join(""))
+fn Article.may_begin_page(self, parts: [Extent]) -> Bool {
+  first = parts.first() else return true
+  not passes_for_navigation(@text[first.start..])
 }
 
 pub fn Article.pages(self) -> List<Page> {
@@ -242,8 +268,9 @@ pub fn Article.pages(self) -> List<Page> {
   }
 
   parts = @parts()
+  if not @may_begin_page(parts) { fail TooLong { at: 0 } }
   spans = split(parts.size, max_words_per_page, span => {
-    may_begin_page(parts[span.end..]) and @page_of(parts, span, 0) is not none
+    @may_begin_page(parts[span.end..]) and @page_of(parts, span, 0) is not none
   })
 
   List.filled_by(spans.size, number => {
@@ -251,6 +278,6 @@ pub fn Article.pages(self) -> List<Page> {
   })
 }
 
-fn Article.page_of(self, parts: [Text], span: Span, number: Int) -> Page? {
-  @page(parts[span.start..span.end].join(""), number, has_more: span.end < parts.size)
+fn Article.page_of(self, parts: [Extent], span: Span, number: Int) -> Page? {
+  @page(across(parts[span.start..span.end]), number, has_more: span.end < parts.size)
 }
