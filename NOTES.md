@@ -20,7 +20,7 @@
 - Where a reload means that a customer can't both keep their place and miss nothing, the list or text starts again.
 - More, Back and resuming keep the customer's place in a reloaded list if the entries before that place, or those after it, are as they were. Otherwise the list starts again, so that paging skips no entry that it had throughout. One that was added behind them is reached by Back.
 - Back from an item leads to the page that has that item, by the same rule. Only reloads since the item's own screen was shown count.
-- A text that a reload has edited starts again from its first page, at the reader's next key or when they resume.
+- A text that a reload has edited starts again from its first page, at the reader's next key or when they resume. So does one whose page breaks an upgrade may have moved.
 - No line of a screen may pass for one of its choices. So a menu file is refused if a title or a label begins like one, as "2. Voice" does, or a line of a text begins with "9. " or "0. ". A text never breaks just before those, and is refused if a page has nowhere else to break.
 - A text may number its own lines from 1 to 8, though those keys only show the page again.
 - A menu file is refused if a choice can't fit on a page by itself. A receipt leaves out a bundle's name that doesn't fit.

@@ -398,3 +398,17 @@ test "a purchase that was saved with an emoji is still told to its customer" {
       == "continue 15 ucs2\nYour last purchase:\nHot 🔥\nPurchase complete.\n0. Main menu\n"
   })
 }
+
+test "a reader whose text now has other pages starts it again, and so skips nothing" {
+  gap = `\n`.repeat(400)
+  with_old_data(sample.replace("To buy", "a{gap}b{gap}To buy"), () => {
+    // They were on the blank page after "a". The page with the next number now comes after "b".
+    expect press(10, "9", phone: "251911000003").stdout == "continue 15 gsm7\na\n9. More\n0. Back\n"
+  })
+}
+
+test "a reader of any other text keeps the place that an earlier release saved" {
+  with_old_data(sample, () => {
+    expect press(14, "9", phone: "251911000004").stdout.starts_with("continue 15 ucs2\nካቆሙበት")
+  })
+}

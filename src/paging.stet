@@ -173,8 +173,21 @@ pub type Article { language: Language, item: Text, text: Text, parent: Spot, edi
 
 pub fn Article.new(language: Language, item: Str, text: Str, parent: Spot) -> Article {
   // The language counts too, since the size of More and Back decides where a page ends.
-  edition = fnv.hash_64("{language.name} {text}")
+  var edition = fnv.hash_64("{language.name} {text}")
+  if may_have_new_breaks(text) { edition = fnv.hash_64("new breaks", edition) }
   Article { language, item, text: text.trim(), parent, edition }
+}
+
+// An earlier release may have broken such a text in other places, so a page number that it saved
+// could skip words. It only dropped plain white space at a break, and was only sure to drop 16.
+fn may_have_new_breaks(text: Str) -> Bool {
+  var run = 0
+  for grapheme in unicode.graphemes(text) {
+    run = if grapheme.is_blank() { run + 1 } else { 0 }
+    if run > 16 or (run > 0 and not grapheme.is_ascii()) { return true }
+  }
+
+  text.contains("፡፡")
 }
 
 pub fn Article.spot(self, number: Int) -> Spot {

@@ -158,6 +158,14 @@ test "a text is refused if dropping white space would leave a line that passes f
   expect bodies_of(:en, each("a{gap}9. b", "{gap}9. b")) fails TooLong { .. }
 }
 
+test may_have_new_breaks {
+  "ሀ፡ለ። a\n\nb"              => false
+  "a" + " ".repeat(16) + "b" => false
+  "a" + " ".repeat(17) + "b" => true
+  "a\u{a0}b"                 => true
+  "ሀ፡፡"                      => true
+}
+
 // Returns a run of white space, which may be empty or longer than a page.
 fn draw_gap(is_latin: Bool, edit rng: random.Rng) -> List<Text> {
   kinds: List<Text> = [" ", "\n", "\u{a0}", "\u{3000}", "\u{200b}"]
