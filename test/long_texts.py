@@ -50,4 +50,12 @@ def test_sixty_letter_words():
     assert_as_quick_as_short_words("am", "ሀ", text)
 
 
+def test_words_of_every_size():
+    """From several words on a page, past those that just fill one, to a text that's one word."""
+    for language, letter in [("am", "ሀ"), ("en", "x"), ("en", "€")]:
+        for length in [12, 33, 65, 66, 83, 84, 166, 167, 1000, LETTERS - 1]:
+            assert_as_quick_as_short_words(language, letter, text_of(letter, length))
+
+
+test_words_of_every_size()
 test_sixty_letter_words()
