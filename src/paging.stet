@@ -9,8 +9,8 @@ const more_digit = 9
 const back_digit = 0
 const max_entries_per_page = 8
 
-// No screen has room for more words than this. It only shortens the search for a page's end.
-const max_words_per_page = 182
+// No screen's UTF-8 is larger than 182 of é. This only shortens the search for a page's end.
+const max_screen_size = 2 * 182
 
 pub data Entry { item: Text, label: Text, action: Action, neighbors: Neighbors }
 
@@ -31,14 +31,13 @@ pub data TooLong { at: Int }
 // The parts that one page shows, from `start` up to `end`.
 pub data Span { start: Size, end: Size }
 
-// Divides `count` parts among pages, filling each page before it begins the next.
-fn split(count: Size, max_per_page: Size, fits: pure fn(Span) -> Bool) -> List<Span> {
-  require max_per_page > 0
-
+// Divides `count` parts among pages, filling each page before it begins the next. A page is
+// tried at each size from `max_from` its first part downward, so that should be a close bound.
+fn split(count: Size, max_from: pure fn(Size) -> Size, fits: pure fn(Span) -> Bool) -> List<Span> {
   // Every part is on exactly one page, in order, and no page is empty or overfull.
   claim if succeeds { covers(result, count) }
   claim if succeeds {
-    every span in result { fits(span) and span.end - span.start <= max_per_page }
+    every span in result { fits(span) and span.end - span.start <= max_from(span.start) }
   }
 
   var spans = List<Span>(), start: Size = 0
@@ -47,11 +46,9 @@ fn split(count: Size, max_per_page: Size, fits: pure fn(Span) -> Bool) -> List<S
     invariant covers(spans, start) and start <= count
 
     // This searches downward, since the last page may fit where a shorter one with More doesn't.
-    var end = min(start + max_per_page, count)
-    while not fits(Span { start, end }) {
-      end -= 1
-      if end == start { fail TooLong { at: start } }
-    }
+    var end = min(start + max_from(start), count)
+    while end > start and not fits(Span { start, end }) { end -= 1 }
+    if end == start { fail TooLong { at: start } }
 
     spans.push(Span { start, end })
     start = end
@@ -161,7 +158,7 @@ pub fn Listing.pages(self) -> List<ListPage> {
     every listed in result { @is_page(listed.page, listed.span) }
   }
 
-  spans = split(@entries.size, max_entries_per_page, span => @page(span) is not none)
+  spans = split(@entries.size, _ => max_entries_per_page, span => @page(span) is not none)
   spans.map(span => ListPage {
     page: @page(span) else panic("split only returns spans that fit"),
     span,
@@ -210,7 +207,9 @@ fn across(extents: [Extent]) -> Extent {
 
 fn Article.text_at(self, extent: Extent) -> Str { @text[extent.start..extent.end] }
 
-fn Article.fits(self, body: Extent, has_more: Bool) -> Bool { @page(body, 0, has_more) is not none }
+fn Article.fits(self, body: Extent, has_more: Bool) -> Bool {
+  body.end - body.start <= max_screen_size and @page(body, 0, has_more) is not none
+}
 
 // Returns the characters that a person sees. A letter with its marks is one, and so is a full stop
 // that's typed as two word separators.
@@ -267,6 +266,12 @@ fn Article.may_begin_page(self, parts: [Extent]) -> Bool {
   not passes_for_navigation(@text[first.start..])
 }
 
+// Returns how many of these a page has room for. Only the last page does without More.
+fn Article.room_for(self, rest: [Extent]) -> Size {
+  if @fits(across(rest), has_more: false) { return rest.size }
+  rest.partition_point(last => @fits(across([rest[0], last]), has_more: true))
+}
+
 pub fn Article.pages(self) -> List<Page> {
   // More and Back lead to the pages on each side, and Back from the first leaves the text.
   claim if succeeds {
@@ -282,9 +287,13 @@ pub fn Article.pages(self) -> List<Page> {
 
   parts = @parts()
   if not @may_begin_page(parts) { fail TooLong { at: 0 } }
-  spans = split(parts.size, max_words_per_page, span => {
-    @may_begin_page(parts[span.end..]) and @page_of(parts, span, 0) is not none
-  })
+  spans = split(
+    parts.size,
+    start => @room_for(parts[start..]),
+    span => {
+      @may_begin_page(parts[span.end..]) and @page_of(parts, span, 0) is not none
+    },
+  )
 
   List.filled_by(spans.size, number => {
     @page_of(parts, spans[number], number) else panic("a page's number takes no room")

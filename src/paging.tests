@@ -1,4 +1,5 @@
 import random
+import ./screen
 
 fn listing_of(language: Language, labels: [Text]) -> Listing {
   ids = List.filled_by(labels.size, i => "item-{i}")
@@ -98,6 +99,21 @@ test "following More reads every entry once, beside the digit that opens it" (
 test "a text keeps every word whole and in order" (language: Language, written: List<Word>) {
   text = written.map(Word.text).join(" ")
   expect bodies_of(language, text).join(" ") == text
+}
+
+test "a page of a text has no room for the next word" (language: Language, written: List<Word>) {
+  bodies = bodies_of(language, written.map(Word.text).join(" "))
+  (more, back) = ("\n9. {language.say(:more)}", "\n0. {language.say(:back)}")
+  for next in 1..bodies.size {
+    expect not screen.fits("{bodies[next - 1]} {bodies[next].cut(' ').0}{more}{back}")
+    expect not screen.fits(bodies[next - 1..].join(" ") + back)
+  }
+}
+
+test "a long word fills its pages, however many bytes its letters have" {
+  (letter, with_more, last) = each(("x", 166, 174), ("é", 166, 174), ("€", 83, 87), ("ሀ", 64, 72))
+  expect bodies_of(:en, letter.repeat(with_more + last))
+    == [letter.repeat(with_more), letter.repeat(last)]
 }
 
 test "a page of a text doesn't begin with a word that would pass for More or Back" {
