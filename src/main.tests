@@ -1,11 +1,15 @@
 // These tests run the real main on a simulated machine.
 import exec { Script }
+import json
+import net
 import sim
+import streams
 import tasks
 import server/scenarios {
   CommandResult, checkpoint, main_host, power_loss, read_file, run_command, send_sigterm, start,
   stored_rows, wait, write_file,
 }
+import ./ledger
 
 const sample: [u8] = embed "../sample/menu.json"
 
@@ -116,6 +120,42 @@ test "a silent session expires, and is later forgotten" {
     wait(5m)
     expect press(1, "1").stdout == timed_out and stored_rows("sessions").is_empty()
     expect number_of(dial("a")) == 2
+  })
+}
+
+// Sends a request for each of many phones, over a few connections, and returns their screens.
+fn ask_for_each(
+  count: Size,
+  request_for: pure fn(Size) -> protocol.Request,
+) -> List<protocol.Display> {
+  main_host().run_function(() => {
+    batches = tasks.map_index(count.ceil_div(10), batch => {
+      connection = net.connect_at("menud.sock")
+      var lines = streams.LineReader.new(system.no_limit), shown = List<protocol.Display>()
+      for index in batch * 10..min(batch * 10 + 10, count) {
+        connection.add("{json.encode(request_for(index))}\n")
+        expect connection.next_line(edit lines)
+        :display(display) = json.decode<protocol.Reply>(lines.line()) else panic("it has a screen")
+        shown.push(display)
+      }
+
+      shown
+    })
+
+    batches.flat_map(batch => copy batch)
+  })
+}
+
+fn dial_many(count: Size, call: Str) -> List<protocol.Display> {
+  ask_for_each(count, index => :dial(protocol.Dial { phone: "2512{index}", call }))
+}
+
+test "old sessions are forgotten at the next sweep, however many there are" {
+  set_time_limit(120s)
+  with_daemon(flags: "--idle-timeout 1s --resume-within 1s", () => {
+    _ = dial_many(3500, "a")
+    wait(7s)
+    expect dial_many(3500, "a").count(shown => shown.text.starts_with("Welcome")) == 3500
   })
 }
 
@@ -257,6 +297,27 @@ test "a purchase that's queued at a power cut is run once, unless it's then too 
     wait(1m)
     expect dial("b").stdout.contains(exit.news)
     expect Exec.calls.count(call => call[2] == abebe) == runs and Exec.calls.size == 64 + runs
+  })
+}
+
+test "overdue purchases are ended at the next sweep, however many there are" {
+  set_time_limit(120s)
+  with_daemon(() => {
+    set_helper(Script { steps: [:sleep(1h)] })
+    var shown = dial_many(2 * ledger.sweep_batch + 200, "a")
+    for _ in 0..3 {
+      screens = shown.map(display => display.screen else panic("the call is continuing"))
+      shown = ask_for_each(screens.size, index => {
+        :press(protocol.Press { phone: "2512{index}", screen: screens[index], key: "1" })
+      })
+    }
+
+    expect shown.all(receipt => receipt.text.contains("In progress."))
+    main_host().power_loss()
+    wait(2m)
+    main_host().start()
+    wait(7s)
+    expect dial_many(shown.size, "b").all(told => told.text.starts_with("Your last purchase:"))
   })
 }
 
