@@ -211,6 +211,23 @@ test "the time to resume counts from when a purchase ends" {
   expect handset.dial().lines()[0] == first_line
 }
 
+test "a silent session is forgotten, however many older ones are kept for their purchases" {
+  var handset = Handset.new()
+  for index in 0..ledger.sweep_batch {
+    _ = handset.state.dial("2512{index}", "a", handset.context)
+    for _ in 0..3 {
+      press = Keypress { screen: handset.state.last_screen, key: "1" }
+      _ = handset.state.press("2512{index}", press, handset.context)
+    }
+  }
+
+  handset.context.now += 1s
+  _ = handset.dial()
+  while handset.state.forget_sessions(handset.context.now + 1s) {}
+  expect handset.state.sessions.get(phone) is none
+  expect handset.state.sessions.all().count() == ledger.sweep_batch
+}
+
 // The customer in this test knows only the text on their screen.
 test "on a bad network, what's bought is just what the customer read and confirmed" (seed: u32) {
   menus = [edited_menu("Help", "Help"), edited_menu(": 5,", ": 6,"), edited_menu("100", "200")]
