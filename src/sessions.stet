@@ -344,7 +344,7 @@ pub fn State.draw(self, view: View, language: Language, current: Menu) -> Page {
 
 // Forgets a batch of the sessions that haven't been active since before `time`. Returns whether it
 // forgot any.
-pub fn State.forget_sessions(edit self, time: Moment) -> Bool {
+pub fn State.forget_sessions(edit self, time: Moment, batch: Size = ledger.sweep_batch) -> Bool {
   // It never forgets one that's newer, or whose purchase is in progress.
   claim every phone: Text {
     if (old @sessions).row(phone) is some(was) and (old self).is_recent(was, time) {
@@ -352,7 +352,7 @@ pub fn State.forget_sessions(edit self, time: Moment) -> Bool {
     }
   }
 
-  silent = @sessions.all_by(it => it.shown_at).before(time).limit(ledger.sweep_batch).keys()
+  silent = @sessions.all_by(it => it.shown_at).before(time).limit(batch).keys()
   var has_forgotten = false
   for phone in silent {
     session = @sessions.get(phone) else continue
