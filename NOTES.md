@@ -33,5 +33,6 @@
 - Up to 64 helpers run at once. A purchase that can't start within a minute fails without a charge.
 - An interrupted helper is never run again. The customer is told to check their balance, and the purchase is listed for the operator.
 - After a crash, an interrupted purchase shows as in progress until 15 seconds past its helper's timeout.
+- Old sessions get forgotten, and overdue purchases get ended, however many there are.
 - A purchase's outcome is final, except that a helper which reports late settles an unconfirmed one.
 - A purchase is kept for a day after it ends, or 30 days if it's unconfirmed.

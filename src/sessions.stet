@@ -352,14 +352,26 @@ pub fn State.forget_sessions(edit self, time: Moment, batch: Size = ledger.sweep
     }
   }
 
-  silent = @sessions.all_by(it => it.shown_at).before(time).limit(batch).keys()
-  var has_forgotten = false
-  for phone in silent {
+  // Those that are kept don't count toward the batch, or they could hide all that come after them.
+  var silent = List<Text>()
+  for row in @sessions.all_by(it => it.shown_at).before(time) {
+    invariant every found in silent {
+      @sessions.row(found) is some(was) and not @is_recent(was, time)
+    }
+
+    if silent.size == batch { break }
+    phone = row.key()
     session = @sessions.get(phone) else continue
-    if @was_active_after(session, time) { continue }
-    @sessions.remove(phone)
-    has_forgotten = true
+    if not @was_active_after(session, time) { silent.push(phone) }
   }
 
-  has_forgotten
+  for phone in silent {
+    invariant every other: Text {
+      if not silent.has(other) { @sessions.row(other) == (old @sessions).row(other) }
+    }
+
+    @sessions.remove(phone)
+  }
+
+  not silent.is_empty()
 }
