@@ -62,9 +62,10 @@ The proofs take it that the store, the listener and the starting of programs wor
 
 | Rule in NOTES.md | Proved | Only tested |
 |-|-|-|
-| 1. Screens fit | Every screen in a reply fits in the encoding that the reply names: 182 units of the GSM alphabet, or 80 of UCS-2. No text that would fit is turned down. | That the alphabet has the standard's code points, which is tried for every character. That `dial` and `press` print the reply as it came. That the daemon's own messages fit is checked on every call. |
-| 2. Nothing is cut | A page shows the whole line of each of its choices. A list's entries are divided among pages with none lost, repeated or reordered. More and Back name the next and the previous page. | That a text's pages hold all of its words, and break no character. That every item of the file can be reached, and that Back from an item returns to its page. That paging across a reload skips nothing, which relies on 64-bit hashes not colliding. |
+| 1. Screens fit | Every screen in a reply fits in the encoding that the reply names: 182 units of the GSM alphabet, or 80 of UCS-2, where a character above U+FFFF counts as two. No text that would fit is turned down. | That no screen from an accepted menu file has a character above U+FFFF. That the alphabet has the standard's code points, which is tried for every character. That `dial` and `press` print the reply as it came. That the daemon's own messages fit is checked on every call. |
+| 2. Nothing is cut | A page shows the whole line of each of its choices. A list's entries are divided among pages with none lost, repeated or reordered. More and Back name the next and the previous page. | That a text's pages hold all of its words, and break no character, including ፡፡. That long words load as quickly as short ones. That every item of the file can be reached, and that Back from an item returns to its page. That paging across a reload or an upgrade skips nothing, which relies on 64-bit hashes not colliding. |
 | 3. A digit means what was shown | No two choices on a page have the same digit, and the digit on a choice's line is the key that's taken for it. An entry's label and action are the same item's. A key does what the session's saved page says, whatever the menu is now, and the reply is the current menu's page for the place that it named. If the menu has a page for a place in a list, it has that entry, and a bundle's page is its own Buy screen. | Reading the menu file, refusing an id that's used twice, and using the latest reload. That no title, label or line of a text passes for one of its page's choices. That a text's page has that text's words. The daemon's own words. |
-| 4. Nobody pays twice | A key for any screen but the phone's latest changes nothing. A purchase uses up its screen, whose number is never used again. A helper starts once at most for each launch, and only after the saved change that took its purchase from queued to launched. A purchase never goes back, and its outcome is final unless it's unconfirmed. It's kept until a day after it ends, or 30 days if it's unconfirmed. A sweep never marks a launched purchase as not charged. | That a saved change survives kills, power cuts and disk faults. That a queued purchase does get run, what each exit code or failed start means, and which receipt it gives. |
+| 4. Nobody pays twice | A key for any screen but the phone's latest changes nothing. A purchase uses up its screen, whose number is never used again. A helper starts once at most for each launch, and only after the saved change that took its purchase from queued to launched. A purchase never goes back, and its outcome is final unless it's unconfirmed. It's kept until a day after it ends, or 30 days if it's unconfirmed. A sweep never marks a launched purchase as not charged. | That a saved change survives kills, power cuts and disk faults. That a queued purchase does get run, that overdue ones get ended however many there are, what each exit code or failed start means, and which receipt it gives. |
 | 5. Only what was confirmed | Each purchase is an offer from that phone's latest page, and keeps its bundle and price. Only a Buy screen has an offer, and its words are that bundle's name and exact price. The helper's arguments are the purchase's reference, phone, bundle and price. | That the program which is started is the bundle's helper. |
-| 6. Resuming and expiry | A new call that comes in time is offered the place that was reached, even after other redials. After a purchase, it's shown that purchase's page instead. While the purchase is in progress, no call gets a menu, however late it comes. A sweep forgets no session that has been active since the time it's given, or whose purchase is in progress. A key after the idle timeout changes nothing. | Resuming after a restart or a reload. That the timeouts are the ones on the command line, and that old sessions do get forgotten. |
+| 6. Resuming and expiry | A new call that comes in time is offered the place that was reached, even after other redials. After a purchase, it's shown that purchase's page instead. While the purchase is in progress, no call gets a menu, however late it comes. A sweep forgets no session that has been active since the time it's given, or whose purchase is in progress. A key after the idle timeout changes nothing. | Resuming after a restart or a reload. That the timeouts are the ones on the command line, and that old sessions do get forgotten, however many there are. |
+| 7. No page is blank | Nothing. | That every page of a text has something other than white space. |
