@@ -8,12 +8,15 @@
 5. Nothing is bought unless I confirmed it, at the price that I saw.
 6. If I redial soon I can carry on where I was, and a session that I left silent takes no more keys.
 7. Every page of a text has something to read.
+8. A gift goes only to the number, and at the price, on the screen where I pressed Send, and I pay once.
+9. What I type as a number never acts as a menu choice, except 0 for Back.
+10. My gifts in any 24 hours never cost more than the limit, whatever is repeated, resumed or restarted.
 
 ## Other rules
 - A screen's limit is 160 bytes: 182 characters of the GSM alphabet, or 80 once it has any other character, as every Amharic screen does.
 - A session or a purchase that was saved with a character above U+FFFF still shows it, in a `ucs2` screen where it takes two places.
 - A page numbers up to eight entries from 1. 9 is More, and 0 is Back or Main menu.
-- A key that the screen doesn't offer shows the same place again.
+- A key that the screen doesn't offer shows the same place again, unless the screen asks for a number.
 - A text breaks between words. A word longer than a page breaks between the characters that a person sees.
 - Two word separators (፡፡) are a full stop, like ።: one character, which ends its word and is never split. It's shown as typed, and takes two of a screen's places. A longer run is paired from the left.
 - White space where a page breaks is dropped, however long it is, and within a page it stays as written. No-break, wide and zero-width spaces count as white space, but don't end a word. They're kept at a text's two ends if there's room, where plain spaces and newlines are always dropped.
@@ -23,11 +26,11 @@
 - A text that a reload has edited starts again from its first page, at the reader's next key or when they resume. So does one whose page breaks an upgrade may have moved.
 - No line of a screen may pass for one of its choices. So a menu file is refused if a title or a label begins like one, as "2. Voice" does, or a line of a text begins with "9. " or "0. ". A text never breaks just before those, and is refused if a page has nowhere else to break.
 - A text may number its own lines from 1 to 8, though those keys only show the page again.
-- A menu file is refused if a choice can't fit on a page by itself. A receipt leaves out a bundle's name that doesn't fit.
+- A menu file is refused if a choice can't fit on a page by itself. So is one in which a gift's Buy, number or Send screens can't fit. A receipt leaves out a bundle's name that doesn't fit, but never a gift's number.
 - A phone has one session, and a new call ends the one before. A repeated dial is recognized among the session's last 16 calls. An older one counts as a new call.
 - A phone's choice of language is kept for good.
 - Resuming shows the current menu and prices. If a reload has removed the customer's page, its list starts again, and if the list or the bundle is gone, they're told so.
-- A Buy screen sells at the price that it shows, whatever was reloaded. The helper is told that price, and may decline.
+- A Buy or Send screen sells at the price that it shows, whatever was reloaded. The helper is told that price, and may decline.
 - A purchase ends the call. If it takes over 3 seconds, the customer is told that it's in progress.
 - A redial offers no menu while a purchase is in progress, however long that takes. The time to resume then counts from the purchase's end, and a redial within it shows how the purchase went. Choosing the same bundle again from the menu is a new purchase.
 - Up to 64 helpers run at once. A purchase that can't start within a minute fails without a charge.
@@ -36,3 +39,10 @@
 - Old sessions get forgotten, and overdue purchases get ended, however many there are.
 - A purchase's outcome is final, except that a helper which reports late settles an unconfirmed one.
 - A purchase is kept for a day after it ends, or 30 days if it's unconfirmed.
+- A recipient's number is nine ASCII digits beginning with 9 or 7, alone or after 0, 251 or +251. Screens show it as 0911000002.
+- At a number screen, 0 and the caller's own number lead to the Buy screen, and anything else that isn't a number asks again with an example. Back from the Send screen asks for the number afresh.
+- Resuming at either number screen shows the first. Resuming at the Send screen keeps the recipient.
+- Once a reload removes a bundle or its gift helper, a step that would show one of its number or Send screens says that it's no longer offered. That screen takes no number.
+- Send is a purchase, under all the rules for one. Its receipt and "Your last purchase" name the recipient, whose own session isn't touched.
+- A gift counts toward its payer's daily limit from its Send until 24 hours later, that moment included, unless it's known not to have been charged. So one that's in progress or unconfirmed counts. Purchases for oneself neither count nor are limited.
+- A Send that would leave those gifts above the limit buys nothing, and a redial from there gets the main menu. Reaching the limit exactly is allowed. If the limit is lowered, earlier gifts count toward the new one, and a phone that's already above it can't send even a free gift.
