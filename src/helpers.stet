@@ -97,15 +97,17 @@ fn save_launch() -> (Int, Purchase)? {
 }
 
 fn Helpers.run(self, purchase: Purchase) -> Outcome {
-  // A helper is told this purchase's phone, bundle and price. An empty command never starts.
+  // A helper is told this purchase's phone, bundle, price and any recipient. An empty command never
+  // starts.
   claim before exec.run(command, _, _, _, _, _) {
     words = command.words()
     command.encoded() == ""
-      or (words.size == 5
+      or (words.size == (if purchase.offer.recipient is none { 5 } else { 6 })
         and words[1] == purchase.reference
         and words[2] == purchase.phone
         and words[3] == purchase.offer.product
-        and words[4] == purchase.offer.price.text())
+        and words[4] == purchase.offer.price.text()
+        and (if purchase.offer.recipient is some(number) { words[5] == number } else { true }))
   }
 
   program: Path = "{@folder}/{purchase.offer.helper}"
@@ -118,17 +120,18 @@ fn Helpers.run(self, purchase: Purchase) -> Outcome {
     e.result
   }
 
-  outcome_of(result.status)
+  outcome_of(result.status, is_gift: purchase.offer.recipient is not none)
 }
 
 // A customer is only told that they weren't charged if that's certain. A script that breaks halfway
 // usually exits with 1 or 2, so those don't count as refusals.
-table outcome_of(status: exec.ExitStatus) -> Outcome {
-  :exited(0)                  => :bought
-  :exited(200)                => :no_balance
-  :exited(201)                => :declined
+table outcome_of(status: exec.ExitStatus, is_gift: Bool) -> Outcome {
+  :exited(0)                  | _    => :bought
+  :exited(200)                | _    => :no_balance
+  :exited(201)                | _    => :declined
+  :exited(202)                | true => :cannot_receive
   // A start that fails in one of these ways may have run the helper for a moment.
-  :failed(:busy) or :failed(:canceled) or :failed(:other) => :unconfirmed
-  :failed(_) or :not_runnable => :not_started
-  else                        => :unconfirmed
+  :failed(:busy) or :failed(:canceled) or :failed(:other) | _ => :unconfirmed
+  :failed(_) or :not_runnable | _    => :not_started
+  else                               => :unconfirmed
 }

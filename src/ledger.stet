@@ -17,7 +17,8 @@ pub type Outcome =
   | no_balance
   | declined
   | not_started
-  | unconfirmed  // The helper may or may not have charged the customer.
+  | unconfirmed     // The helper may or may not have charged the customer.
+  | cannot_receive  // A gift's helper turned down its recipient, without a charge.
 
 pub type Status = queued | launched | ended(Outcome)
 
@@ -27,6 +28,7 @@ pub table phrase_for(status: Status) -> Phrase {
   :ended(:no_balance)                       => :no_balance
   :ended(:declined) or :ended(:not_started) => :not_bought
   :ended(:unconfirmed)                      => :unconfirmed
+  :ended(:cannot_receive)                   => :cannot_receive
 }
 
 // Statuses are grouped by how long they may last.
@@ -49,7 +51,9 @@ pub data Purchase {
 
 // The words that describe a purchase to its helper, and to the operator.
 pub fn Purchase.arguments(self) -> List<Text> {
-  [@reference, @phone, @offer.product, @offer.price.text()]
+  var words: List<Text> = [@reference, @phone, @offer.product, @offer.price.text()]
+  if @offer.recipient is some(number) { words.push(number) }
+  words
 }
 
 pub data PurchaseIndexes { by_stage: store.Index<(Text, Moment)> }

@@ -56,6 +56,13 @@ test "an outcome is final, unless it's unconfirmed" (first: Outcome, second: Out
 
 test "a purchase that was never launched can't have been bought" {
   var ledger = with_purchases([1])
-  ledger.end(1, each(:bought, :no_balance, :declined, :unconfirmed), noon)
+  ledger.end(1, each(:bought, :no_balance, :declined, :unconfirmed, :cannot_receive), noon)
   expect ledger.status(1) == :queued
+}
+
+test "a gift's recipient is its fifth word" {
+  var gift = with_purchases([1]).purchases.get(1) else panic("it was added")
+  expect gift.arguments()[1..] == ["251911000001", "day", "5.00"]
+  gift.offer.recipient = "251911000002"
+  expect gift.arguments()[1..] == ["251911000001", "day", "5.00", "251911000002"]
 }

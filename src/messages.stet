@@ -3,6 +3,7 @@ import ./ledger { Purchase }
 import ./meaning
 import ./page { Choice, Page, Spot }
 import ./paging
+import ./recipient
 import ./words { Language }
 
 pub fn expired(language: Language) -> Page { built_in(language.say(:expired), []) }
@@ -12,7 +13,7 @@ pub fn expired(language: Language) -> Page { built_in(language.say(:expired), []
 pub fn receipt(language: Language, purchase: Purchase) -> Page {
   claim result.choices.is_empty()
 
-  news = language.say(ledger.phrase_for(purchase.status))
+  news = news_of(language, purchase)
 
   // A long name is left out, and not cut short.
   Page.of("{purchase.offer.label}\n{news}", []) else built_in(news, [])
@@ -23,10 +24,17 @@ pub fn last_purchase(language: Language, purchase: Purchase) -> Page {
   claim meaning.only_moves(result.choices)
 
   title = language.say(:last_purchase)
-  news = language.say(ledger.phrase_for(purchase.status))
+  news = news_of(language, purchase)
   choices = [paging.main_menu(language)]
   Page.of("{title}\n{purchase.offer.label}\n{news}", choices)
     else built_in("{title}\n{news}", choices)
+}
+
+// Returns who a gift is for, and how the purchase has gone. This is never left out.
+fn news_of(language: Language, purchase: Purchase) -> Text {
+  news = language.say(ledger.phrase_for(purchase.status))
+  number = purchase.offer.recipient else return news
+  "{recipient.line_for(language, number)}\n{news}"
 }
 
 pub fn offer_to_resume(language: Language, spot: Spot) -> Page {
@@ -46,7 +54,12 @@ test "every message fits, whatever was bought" (language: Language, purchase: Pu
 
   var long_named = copy purchase
   long_named.offer.label.add("ሀ".repeat(each(0, 30, 79)))
-  news = language.say(ledger.phrase_for(purchase.status))
+  long_named.offer.recipient = each(none, recipient.read("911000002"))
+  var news = language.say(ledger.phrase_for(purchase.status))
+  if long_named.offer.recipient is not none {
+    news.insert(0, if language is :am { "ለ 0911000002\n" } else { "For 0911000002\n" })
+  }
+
   text = receipt(language, long_named).screen.text
   expect last_purchase(language, long_named).screen.text.contains(news)
   expect text == news or text == "{long_named.offer.label}\n{news}"

@@ -1,6 +1,7 @@
 // A page is a screen together with what each of its digits does. Both are made from one list of
 // choices, so they can't disagree.
 import server/store
+import ./recipient { Recipient }
 import ./screen { Screen }
 import ./words { Language }
 
@@ -8,7 +9,13 @@ pub type Birr = Decimal(2)
 pub type Price = Birr where it >= 0
 
 // All that's needed to buy a bundle, so that a purchase never has to consult the menu.
-pub data Offer { product: Text, label: Text, price: Price, helper: Text }
+pub data Offer {
+  product: Text,
+  label: Text,
+  price: Price,
+  helper: Text,
+  recipient: Recipient? = none,  // who gets it, if it's a gift
+}
 
 // A hash of a part of the menu, which tells whether a reload has changed that part.
 pub type Fingerprint = u64

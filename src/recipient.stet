@@ -1,4 +1,5 @@
 // The number that a gift is for.
+import ./words { Language }
 
 // This is the one spelling that's saved, compared with the caller's number and given to helpers.
 pub type Recipient = Text where is_recipient(it)
@@ -32,8 +33,10 @@ pub spec fn is_number(answer: [u8]) -> Bool {
     and every byte in answer[start..] { '0' <= byte <= '9' }
 }
 
-// Returns the number as a screen shows it.
-pub fn local_form(number: Recipient) -> Text { "0{number[3..]}" }
+// Returns the line that tells a customer who their gift is for.
+pub fn line_for(language: Language, number: Recipient) -> Text {
+  "{language.say(:for_number)} 0{number[3..]}"
+}
 
 test read {
   "0911000002"    => "251911000002"
@@ -60,5 +63,7 @@ test "a number has nothing but ASCII digits" {
 
 test "a number that a screen shows reads back as itself" (digits: u32) {
   number = read("{each(7, 9)}{(digits % 100_000_000).zero_pad(8)}") else panic("it's a number")
-  expect local_form(number).size == 10 and read(local_form(number)) == number
+  expect line_for(:en, number).strip_prefix("For ") is some(shown)
+    and shown.size == 10
+    and read(shown) == number
 }

@@ -18,6 +18,8 @@ pub table Phrase  | en: Str                                     | am: Str {
   bought          | "Purchase complete."                        | "ግዢው ተሳክቷል።"
   no_balance      | "Your balance is too low."                  | "በቂ ቀሪ ሂሳብ የለዎትም።"
   not_bought      | "Purchase failed. You were not charged."    | "ግዢው አልተሳካም። ሂሳብዎ አልተቀነሰም።"
+  for_number      | "For"                                       | "ለ"
+  cannot_receive  | "That number can't receive it. You were not charged." | "ቁጥሩ መቀበል አይችልም። ሂሳብዎ አልተቀነሰም።"
   unconfirmed     | "Not confirmed. Check your balance."        | "ግዢው አልተረጋገጠም። ቀሪ ሂሳብዎን ይመልከቱ።"
 }
 
