@@ -1,9 +1,9 @@
 // What a menu file says that each page should be. Only claims use this, and it calls none of the
 // code that lays pages out.
 import ./menu_file { Bundle, Item, Label, MenuFile, Translated }
-import ./page { Action, Choice, Page, Price, Spot }
-import ./paging { Span }
-import ./words { Language }
+import ./page { Action, Choice, Offer, Page, Price, Spot }
+import ./paging { Span, leads_to }
+import ./words { Language, Phrase }
 
 // Whether the file has a list or an item that gives this page to this spot.
 pub spec fn is_page_at(page: Page, language: Language, spot: Spot, file: MenuFile) -> Bool {
@@ -26,7 +26,8 @@ pub spec fn is_page_within(page: Page, language: Language, spot: Spot, item: Ite
   match item {
     :menu(submenu) => is_list_page(page, language, spot, submenu.id, submenu.label, submenu.items)
       or any inner in submenu.items { is_page_within(page, language, spot, inner) }
-    :bundle(bundle) => spot == :inside(bundle.id, 0) and is_buy_page(page, language, bundle)
+    :bundle(bundle) => (spot == :inside(bundle.id, 0) and is_buy_page(page, language, bundle))
+      or (bundle.gift_helper is some(helper) and is_gift_page(page, language, spot, bundle, helper))
     :text(notice) =>
       spot is :inside(id, _) | :text_page(id, _, _) and id == notice.id and only_moves(page.choices)
     :language(_) => false
@@ -53,7 +54,8 @@ pub spec fn is_spot_in(spot: Spot, list: Text?, items: [Item], span: Span) -> Bo
     :inside(id, number) => list == id and number == 0 and span.start == 0
     :listing(id, item) => list == id
       and any at in span.start..min(span.end, items.size) { id_of(items[at]) == item }
-    :list_page(_, _, _) | :text_page(_, _, _) => false
+    :list_page(_, _, _) | :text_page(_, _, _) | :ask_number(_) | :ask_again(_) | :send_gift(_, _) =>
+      false
   }
 }
 
@@ -85,17 +87,65 @@ pub spec fn is_entry_for(label: [u8], action: Action, language: Language, item: 
   }
 }
 
-// The page names the bundle and its price, and 1 buys just that.
+// The page names the bundle and its price, and 1 buys just that, for the caller. It has Gift just
+// if the bundle has a gift helper.
 pub spec fn is_buy_page(page: Page, language: Language, bundle: Bundle) -> Bool {
-  [buy, back] = page.choices else return false
+  if page.choices.size != (if bundle.gift_helper is none { 2 } else { 3 }) { return false }
+  (buy, second, back) = (page.choices[0], page.choices[1], page.choices[page.choices.size - 1])
   :buy(offer) = buy.action else return false
-  price_line = language.say(:price) + " " + amount(language, offer.price)
   (offer.product, offer.price, offer.helper) == (bundle.id, bundle.price, bundle.helper)
     and offer.label == wording(bundle.label, language)
-    and page.has_heading(offer.label + "\n" + price_line)
+    and offer.recipient is none
+    and page.has_heading(offer.label + "\n" + price_line(language, offer.price))
     and buy.digit == 1
     and buy.label == language.say(:buy)
+    and (bundle.gift_helper is none
+      or leads_to(second, 2, language.say(:gift), :ask_number(bundle.id)))
     and back.action is :go(_)
+}
+
+// The spot is one of this bundle's number or Send screens, and the page is that screen.
+pub spec fn is_gift_page(
+  page: Page,
+  language: Language,
+  spot: Spot,
+  bundle: Bundle,
+  helper: Str,
+) -> Bool {
+  match spot {
+    :ask_number(id) => id == bundle.id and is_number_page(page, language, bundle, :ask_number)
+    :ask_again(id) => id == bundle.id and is_number_page(page, language, bundle, :ask_again)
+    :send_gift(id, number) => id == bundle.id
+      and page.action_for("1") is some(:buy(offer))
+      and (offer.product, offer.price) == (bundle.id, bundle.price)
+      and offer.helper == helper
+      and offer.label == wording(bundle.label, language)
+      and offer.recipient == number
+      and is_send_page(page, language, offer)
+    else => false
+  }
+}
+
+spec fn is_number_page(page: Page, language: Language, bundle: Bundle, question: Phrase) -> Bool {
+  [back] = page.choices else return false
+  page.has_heading(wording(bundle.label, language) + "\n" + language.say(question))
+    and leads_to(back, 0, language.say(:back), :inside(bundle.id, 0))
+}
+
+// The page has the gift's name, its recipient and its price, and 1 sends just that.
+pub spec fn is_send_page(page: Page, language: Language, gift: Offer) -> Bool {
+  [send, back] = page.choices else return false
+  number = gift.recipient else return false
+  for_line = language.say(:for_number) + " 0" + number.bytes[3..]
+  page.has_heading(gift.label + "\n" + for_line + "\n" + price_line(language, gift.price))
+    and send.digit == 1
+    and send.label == language.say(:send)
+    and send.action == :buy(gift)
+    and leads_to(back, 0, language.say(:back), :ask_number(gift.product))
+}
+
+spec fn price_line(language: Language, price: Price) -> [u8] {
+  language.say(:price) + " " + amount(language, price)
 }
 
 // A price is written exactly, with its cents only if it has any.

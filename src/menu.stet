@@ -8,7 +8,12 @@ import ./meaning
 import ./menu_file { Bundle, Item, Items, Label, MenuFile }
 import ./page { Action, Choice, Neighbors, Offer, Page, Price, Spot, start_of }
 import ./paging { Article, Entry, Listing }
-import ./words { Language }
+import ./recipient { Recipient }
+import ./words { Language, Phrase }
+
+// Every number takes the same room, so a Send screen is laid out for this one, and is drawn again
+// for each recipient.
+const stand_in: Recipient = "251900000000"
 
 pub type Menu {
   pub readonly default_language: Language,
@@ -63,19 +68,31 @@ fn check_unique_ids(items: [Item], edit seen: Set<Text>) fails error.Error {
 // gone too, the customer is told so, and isn't sent to whatever took its place.
 pub fn Menu.page(self, language: Language, spot: Spot) -> Page {
   claim match @page_for(language, spot) else @page_at(language, start_around(spot)) {
-    some(page) => result == page
+    some(page) => match spot {
+      :send_gift(_, number) => page.action_for("1") is some(:buy(offer))
+        and meaning.is_send_page(result, language, Offer { ..offer, recipient: number })
+      else => result == page
+    }
     none => result.has_heading(language.say(:withdrawn))
       and result.choices is [only]
       and only.action == :go(:top)
   }
 
   position = @position(language, spot) else @position(language, spot.first_page())
-  if position is some(at) { return @pages[at] }
+  if position is some(at) {
+    return if spot is :send_gift(_, number) {
+      readdressed(language, @pages[at], number)
+    } else {
+      @pages[at]
+    }
+  }
+
   Page.of(language.say(:withdrawn), [paging.main_menu(language)]) else panic("a phrase fits")
 }
 
 // More and Back lead to their entry's page as long as one side of that entry is unchanged.
 spec fn Menu.page_for(self, language: Language, spot: Spot) -> Page? {
+  if spot is :send_gift(item, _) { return @page_at(language, :send_gift(item, stand_in)) }
   :list_page(list, item, was) = spot else return @page_at(language, spot)
   now = try @neighbors.get(item)
   if now.earlier == was.earlier or now.later == was.later {
@@ -90,10 +107,16 @@ spec fn start_around(spot: Spot) -> Spot {
     :top | :listing(none, _) | :list_page(none, _, _) => :top
     :listing(some(id), _) | :list_page(some(id), _, _) | :inside(id, _) | :text_page(id, _, _) =>
       :inside(id, 0)
+    :ask_number(_) | :ask_again(_) => spot
+    :send_gift(id, _) => :send_gift(id, stand_in)
   }
 }
 
 fn Menu.position(self, language: Language, spot: Spot) -> Size? {
+  if spot is :send_gift(item, _) {
+    return @positions.get((language, :send_gift(item, stand_in)))
+  }
+
   :list_page(list, item, neighbors) = spot else return @positions.get((language, spot))
   if not neighbors.share_a_side(try @neighbors.get(item)) { return none }
   @positions.get((language, :listing(list, item)))
@@ -191,6 +214,7 @@ fn Menu.add_contents(edit self, language: Language, item: Item, parent: Spot) fa
     :bundle(bundle) => {
       page = confirmation(language, bundle, parent) else fail too_long(language, bundle.id)
       @add_page(language, [:inside(bundle.id, 0)], page)
+      if bundle.gift_helper is some(helper) { @add_gift_pages(language, bundle, helper) }
     }
     :text(notice) => {
       article = Article(language, notice.id, notice.text.text_in(language), parent)
@@ -199,6 +223,23 @@ fn Menu.add_contents(edit self, language: Language, item: Item, parent: Spot) fa
     }
     :language(_) => {}
   }
+}
+
+fn Menu.add_gift_pages(edit self, language: Language, bundle: Bundle, helper: Str)
+    fails error.Error {
+  claim @only_gained(
+    old self,
+    language,
+    (shown, spot) => meaning.is_gift_page(shown, language, spot, bundle, helper),
+  )
+
+  offer = Offer { ..offer_of(language, bundle), helper }
+  first = number_page(language, offer, :ask_number) else fail too_long(language, bundle.id)
+  second = number_page(language, offer, :ask_again) else fail too_long(language, bundle.id)
+  send = send_page(language, offer, stand_in) else fail too_long(language, bundle.id)
+  @add_page(language, [:ask_number(bundle.id)], first)
+  @add_page(language, [:ask_again(bundle.id)], second)
+  @add_page(language, [:send_gift(bundle.id, stand_in)], send)
 }
 
 fn Menu.add_page(edit self, language: Language, spots: [Spot], take page: Page) {
@@ -237,20 +278,61 @@ fn entry_for(language: Language, item: Item, neighbors: Neighbors) -> Entry {
   Entry { item: item.id(), label, action, neighbors }
 }
 
-// This is the only kind of page on which a digit buys something.
-fn confirmation(language: Language, bundle: Bundle, parent: Spot) -> Page? {
-  claim if result is some(page) { meaning.is_buy_page(page, language, bundle) }
-
-  offer = Offer {
+fn offer_of(language: Language, bundle: Bundle) -> Offer {
+  Offer {
     product: bundle.id,
     label: bundle.label.text_in(language),
     price: bundle.price,
     helper: bundle.helper,
   }
+}
 
-  heading = "{offer.label}\n{language.say(:price)} {amount(language, offer.price)}"
-  buy = Choice { digit: 1, label: language.say(:buy), action: :buy(offer) }
-  Page.of(heading, [buy] + paging.navigation(language, more: none, back: parent))
+// This and a Send screen are the only kinds of page on which a digit buys something.
+fn confirmation(language: Language, bundle: Bundle, parent: Spot) -> Page? {
+  claim if result is some(page) { meaning.is_buy_page(page, language, bundle) }
+
+  offer = offer_of(language, bundle)
+  heading = "{offer.label}\n{price_line(language, offer.price)}"
+  var choices: List<Choice> = [Choice { digit: 1, label: language.say(:buy), action: :buy(offer) }]
+  if bundle.gift_helper is not none {
+    choices.push(Choice {
+      digit: 2,
+      label: language.say(:gift),
+      action: :go(:ask_number(bundle.id)),
+    })
+  }
+
+  Page.of(heading, choices + paging.navigation(language, more: none, back: parent))
+}
+
+fn number_page(language: Language, offer: Offer, question: Phrase) -> Page? {
+  back = paging.navigation(language, more: none, back: :inside(offer.product, 0))
+  Page.of("{offer.label}\n{language.say(question)}", back)
+}
+
+fn send_page(language: Language, offer: Offer, number: Recipient) -> Page? {
+  claim if result is some(page) {
+    meaning.is_send_page(page, language, Offer { ..offer, recipient: number })
+  }
+
+  heading =
+    "{offer.label}\n{recipient.line_for(language, number)}\n{price_line(language, offer.price)}"
+  gift = Offer { ..offer, recipient: number }
+  send = Choice { digit: 1, label: language.say(:send), action: :buy(gift) }
+  Page.of(
+    heading,
+    [send] + paging.navigation(language, more: none, back: :ask_number(offer.product)),
+  )
+}
+
+// Returns the same Send screen for another number.
+fn readdressed(language: Language, page: Page, number: Recipient) -> Page {
+  some(:buy(offer)) = page.action_for("1") else panic("a Send screen has an offer")
+  send_page(language, offer, number) else panic("every number takes the same room")
+}
+
+fn price_line(language: Language, price: Price) -> Text {
+  "{language.say(:price)} {amount(language, price)}"
 }
 
 fn amount(language: Language, price: Price) -> Text {

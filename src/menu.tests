@@ -1,5 +1,6 @@
 import random
 import ./drawn_menu { first_word }
+import ./gift_menu { in_amharic, with_gift, without_gift }
 
 const sample: [u8] = embed "../sample/menu.json"
 
@@ -164,4 +165,52 @@ test "every item of a menu is reached once, and Back returns to the page that li
   drawn = drawn_menu.draw(edit rng)
   expect drawn.loaded.explore(language, :top)
     == drawn_menu.flatten(drawn.file.items).map(item => copy item.id())
+}
+
+test "a gift's screens come after its bundle's Buy screen" {
+  expect parse(with_gift).pages.map(page => copy page.screen.text) == [
+    "ሰላም\n1. ዕለታዊ 5 ብር",
+    "ዕለታዊ\nዋጋ 5 ብር\n1. ግዛ\n2. ስጦታ\n0. ተመለስ",
+    "ዕለታዊ\nየተቀባዩን ቁጥር ያስገቡ።\n0. ተመለስ",
+    "ዕለታዊ\nእንደ 09xxxxxxxx ያለ ቁጥር ያስገቡ።\n0. ተመለስ",
+    "ዕለታዊ\nለ 0900000000\nዋጋ 5 ብር\n1. ላክ\n0. ተመለስ",
+    "Welcome\n1. Daily 5 Br",
+    "Daily\nPrice 5 Br\n1. Buy\n2. Gift\n0. Back",
+    "Daily\nEnter the recipient's number.\n0. Back",
+    "Daily\nEnter a number like 09xxxxxxxx.\n0. Back",
+    "Daily\nFor 0900000000\nPrice 5 Br\n1. Send\n0. Back",
+  ]
+}
+
+fn verdict_on(text: Str) -> Text {
+  _ = parse(text) catch e { return "{e}" }
+  "accepted"
+}
+
+test "a menu file is refused if a gift's screen can't fit" {
+  too_long = "the am wording of day doesn't fit on a screen"
+  expect verdict_on(in_amharic(44)) == "accepted" and verdict_on(in_amharic(45)) == too_long
+  expect verdict_on(without_gift(in_amharic(45))) == "accepted"
+
+  // With a longer price, the Send screen is the only one that doesn't fit.
+  expect verdict_on(in_amharic(44).replace(": 5,", ": 50,")) == "accepted"
+  expect verdict_on(in_amharic(44).replace(": 5,", ": 500,")) == too_long
+}
+
+test "a gift helper is named like a helper" {
+  expect verdict_on(with_gift.replace("give", each("../sh", "-x", ""))).contains("must be letters")
+}
+
+test "the fullest Send screen can be drawn for any number" (number: u32) {
+  digits = "{each(7, 9)}{(number % 100_000_000).zero_pad(8)}"
+  to = recipient.read(digits) else panic("it's a number")
+  page = parse(in_amharic(44).replace(": 5,", ": 50,")).page(:am, :send_gift("day", to))
+  expect page.screen.text.char_count() == 80 and page.screen.text.lines()[1] == "ለ 0{digits}"
+  expect page.action_for("1") is some(:buy(gift)) and gift.recipient == to and gift.helper == "give"
+}
+
+test "a gift's screens go with its helper, and don't give way to the Buy screen" {
+  spot = each(Spot.ask_number("day"), Spot.ask_again("day"), Spot.send_gift("day", "251911000002"))
+  menu = parse(each(without_gift(with_gift), with_gift.replace(`"day"`, `"night"`)))
+  expect menu.page(:en, spot).screen.text == "That choice is no longer offered.\n0. Main menu"
 }

@@ -52,7 +52,7 @@ pub type Items = List<Item> where it.size > 0, "can't be empty"
 
 pub data MenuFile { default_language: Language, title: Label, items: Items }
 pub data Submenu { id: Name, label: Label, items: Items }
-pub data Bundle { id: Name, label: Label, price: Price, helper: Name }
+pub data Bundle { id: Name, label: Label, price: Price, helper: Name, gift_helper: Name? = none }
 pub data Notice { id: Name, label: Label, text: Prose }
 pub data LanguageSwitch { id: Name, label: Label, language: Language }
 

@@ -40,17 +40,24 @@ pub type Spot =
   | list_page(list: Text?, item: Text, neighbors: Neighbors)
   // a later page of a text. Its number only means something while the text is unchanged
   | text_page(item: Text, page: Int, edition: Fingerprint)
+  // the screen that asks who a bundle is for, and the one that follows an answer that's no number
+  | ask_number(item: Text)
+  | ask_again(item: Text)
+  // the screen that offers to send a bundle to this number
+  | send_gift(item: Text, recipient: Recipient)
 
 pub fn start_of(list: Text?) -> Spot {
   if list is some(id) { :inside(id, 0) } else { :top }
 }
 
-// Returns the first page of the list or the text that this spot is in.
+// Returns the first page of the list or the text that this spot is in. A gift's screen is in
+// neither, and mustn't give way to the Buy screen, where 1 buys for the caller.
 pub fn Spot.first_page(self) -> Spot {
   match self {
     :top => :top
     :listing(list, _) | :list_page(list, _, _) => start_of(list)
     :inside(item, _) | :text_page(item, _, _) => :inside(item, 0)
+    :ask_number(_) | :ask_again(_) | :send_gift(_, _) => self
   }
 }
 

@@ -74,7 +74,7 @@ pub spec fn navigates(choices: [Choice], language: Language, more: Spot?, back: 
     })
 }
 
-spec fn leads_to(choice: Choice, digit: Int, label: [u8], spot: Spot) -> Bool {
+pub spec fn leads_to(choice: Choice, digit: Int, label: [u8], spot: Spot) -> Bool {
   choice.digit == digit and choice.label == label and choice.action == :go(spot)
 }
 

@@ -7,6 +7,11 @@ pub table Phrase  | en: Str                                     | am: Str {
   back            | "Back"                                      | "ተመለስ"
   main_menu       | "Main menu"                                 | "ዋና ማውጫ"
   buy             | "Buy"                                       | "ግዛ"
+  gift            | "Gift"                                      | "ስጦታ"
+  ask_number      | "Enter the recipient's number."             | "የተቀባዩን ቁጥር ያስገቡ።"
+  ask_again       | "Enter a number like 09xxxxxxxx."           | "እንደ 09xxxxxxxx ያለ ቁጥር ያስገቡ።"
+  for_number      | "For"                                       | "ለ"
+  send            | "Send"                                      | "ላክ"
   price           | "Price"                                     | "ዋጋ"
   birr            | "Br"                                        | "ብር"
   withdrawn       | "That choice is no longer offered."         | "ይህ ምርጫ አሁን አይገኝም።"
@@ -18,7 +23,6 @@ pub table Phrase  | en: Str                                     | am: Str {
   bought          | "Purchase complete."                        | "ግዢው ተሳክቷል።"
   no_balance      | "Your balance is too low."                  | "በቂ ቀሪ ሂሳብ የለዎትም።"
   not_bought      | "Purchase failed. You were not charged."    | "ግዢው አልተሳካም። ሂሳብዎ አልተቀነሰም።"
-  for_number      | "For"                                       | "ለ"
   cannot_receive  | "That number can't receive it. You were not charged." | "ቁጥሩ መቀበል አይችልም። ሂሳብዎ አልተቀነሰም።"
   unconfirmed     | "Not confirmed. Check your balance."        | "ግዢው አልተረጋገጠም። ቀሪ ሂሳብዎን ይመልከቱ።"
 }
