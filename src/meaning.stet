@@ -28,8 +28,10 @@ pub spec fn is_page_within(page: Page, language: Language, spot: Spot, item: Ite
       or any inner in submenu.items { is_page_within(page, language, spot, inner) }
     :bundle(bundle) => (spot == :inside(bundle.id, 0) and is_buy_page(page, language, bundle))
       or (bundle.gift_helper is some(helper) and is_gift_page(page, language, spot, bundle, helper))
-    :text(notice) =>
-      spot is :inside(id, _) | :text_page(id, _, _) and id == notice.id and only_moves(page.choices)
+    :text(notice) => spot is :inside(id, _) | :text_page(id, _, _)
+      and id == notice.id
+      and only_moves(page.choices)
+      and page.gift_of is none
     :language(_) => false
   }
 }
@@ -43,7 +45,7 @@ pub spec fn is_list_page(
   title: Label,
   items: [Item],
 ) -> Bool {
-  page.has_heading(wording(title, language)) and any span: Span {
+  page.has_heading(wording(title, language)) and page.gift_of is none and any span: Span {
     lists(page.choices, language, items, span) and is_spot_in(spot, list, items, span)
   }
 }
@@ -97,6 +99,7 @@ pub spec fn is_buy_page(page: Page, language: Language, bundle: Bundle) -> Bool 
     and offer.label == wording(bundle.label, language)
     and offer.recipient is none
     and page.has_heading(offer.label + "\n" + price_line(language, offer.price))
+    and page.gift_of is none
     and buy.digit == 1
     and buy.label == language.say(:buy)
     and (bundle.gift_helper is none
@@ -129,6 +132,7 @@ pub spec fn is_gift_page(
 spec fn is_number_page(page: Page, language: Language, bundle: Bundle, question: Phrase) -> Bool {
   [back] = page.choices else return false
   page.has_heading(wording(bundle.label, language) + "\n" + language.say(question))
+    and page.gift_of == bundle.id
     and leads_to(back, 0, language.say(:back), :inside(bundle.id, 0))
 }
 
@@ -138,6 +142,7 @@ pub spec fn is_send_page(page: Page, language: Language, gift: Offer) -> Bool {
   number = gift.recipient else return false
   for_line = language.say(:for_number) + " 0" + number.bytes[3..]
   page.has_heading(gift.label + "\n" + for_line + "\n" + price_line(language, gift.price))
+    and page.gift_of is none
     and send.digit == 1
     and send.label == language.say(:send)
     and send.action == :buy(gift)

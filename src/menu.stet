@@ -74,6 +74,7 @@ pub fn Menu.page(self, language: Language, spot: Spot) -> Page {
       else => result == page
     }
     none => result.has_heading(language.say(:withdrawn))
+      and result.gift_of is none
       and result.choices is [only]
       and only.action == :go(:top)
   }
@@ -307,7 +308,7 @@ fn confirmation(language: Language, bundle: Bundle, parent: Spot) -> Page? {
 
 fn number_page(language: Language, offer: Offer, question: Phrase) -> Page? {
   back = paging.navigation(language, more: none, back: :inside(offer.product, 0))
-  Page.of("{offer.label}\n{language.say(question)}", back)
+  Page.of("{offer.label}\n{language.say(question)}", back, gift_of: offer.product)
 }
 
 fn send_page(language: Language, offer: Offer, number: Recipient) -> Page? {

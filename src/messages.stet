@@ -21,7 +21,7 @@ pub fn receipt(language: Language, purchase: Purchase) -> Page {
 
 // A customer who was cut off may never have seen the receipt, and might otherwise buy again.
 pub fn last_purchase(language: Language, purchase: Purchase) -> Page {
-  claim meaning.only_moves(result.choices)
+  claim meaning.only_moves(result.choices) and result.gift_of is none
 
   title = language.say(:last_purchase)
   news = news_of(language, purchase)
@@ -39,6 +39,7 @@ fn news_of(language: Language, purchase: Purchase) -> Text {
 
 pub fn offer_to_resume(language: Language, spot: Spot) -> Page {
   claim result.action_for("1") == :go(spot) and meaning.only_moves(result.choices)
+  claim result.gift_of is none
 
   resume = Choice { digit: 1, label: language.say(:resume), action: :go(spot) }
   built_in(language.say(:resume_question), [resume, paging.main_menu(language)])

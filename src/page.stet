@@ -61,12 +61,21 @@ pub fn Spot.first_page(self) -> Spot {
   }
 }
 
+// Returns the spot to resume at. A customer who redials has no mistake to be reminded of.
+pub fn Spot.resumed(self) -> Spot {
+  if self is :ask_again(item) { :ask_number(item) } else { self }
+}
+
 pub type Action = go(Spot) | speak(Language) | buy(Offer)
 
 pub type Digit = Int where 0 <= it <= 9
 pub data Choice { digit: Digit, label: Text, action: Action }
 
-pub type Page { pub readonly screen: Screen, pub readonly choices: List<Choice> }
+pub type Page {
+  pub readonly screen: Screen,
+  pub readonly choices: List<Choice>,
+  pub readonly gift_of: Text? = none,  // the bundle, if the page asks for its recipient's number
+}
   // No digit has two meanings.
   claim has_distinct_digits(@choices)
 
@@ -102,18 +111,42 @@ pub fn apparent_digit(line: Str) -> Int? {
 }
 
 // Returns none if it doesn't all fit. Nothing is ever shortened.
-pub fn Page.of(heading: Str, choices: [Choice]) -> Page? {
+pub fn Page.of(heading: Str, choices: [Choice], gift_of: Text? = none) -> Page? {
   require has_distinct_digits(choices)
 
-  claim if result is some(page) { page.choices == choices and page.has_heading(heading) }
+  claim if result is some(page) {
+    page.choices == choices and page.has_heading(heading) and page.gift_of == gift_of
+  }
 
   lines = choices.map(Choice.line)
   prove lines.join("") == lines.flat_map(line => line.bytes)
   proof flat_map_same(lines, line => line.bytes, choices, choice => line_of(choice))
-  Page { screen: try Screen.of(heading + lines.join("")), choices }
+  Page { screen: try Screen.of(heading + lines.join("")), choices, gift_of }
 }
 
-// Returns what a key does here. The key is whatever the customer typed.
+// Returns what a caller's answer does here. It's whatever they typed.
+pub fn Page.response_to(self, key: Str, caller: Str) -> Action? {
+  claim if @gift_of is none or key == "0" { result == @action_for(key) }
+
+  // Where a number is asked for, any other answer only leads to a screen of the same bundle.
+  claim if @gift_of is some(item) and key != "0" {
+    result is some(:go(spot)) and match recipient.number_in(key) {
+      none => spot == :ask_again(item)
+      some(typed) => if typed == caller {
+        spot == :inside(item, 0)
+      } else {
+        spot is :send_gift(id, number) and id == item and number == typed
+      }
+    }
+  }
+
+  item = @gift_of else return @action_for(key)
+  if key == "0" { return @action_for(key) }
+  number = recipient.read(key) else return :go(:ask_again(item))
+  :go(if number == caller { :inside(item, 0) } else { :send_gift(item, number) })
+}
+
+// Returns the action of the choice that has this key.
 pub fn Page.action_for(self, key: Str) -> Action? {
   claim every choice in @choices {
     if key == key_of(choice.digit) { result == choice.action }

@@ -115,6 +115,7 @@ pub spec fn Listing.is_page(self, page: Page, span: Span) -> Bool {
   span.start < span.end <= @entries.size
     and count <= page.choices.size
     and page.has_heading(@title)
+    and page.gift_of is none
     and (every index in 0..count {
       choice = page.choices[index]
       entry = @entries[span.start + index]
@@ -276,12 +277,13 @@ pub fn Article.pages(self) -> List<Page> {
   // More and Back lead to the pages on each side, and Back from the first leaves the text.
   claim if succeeds {
     every number, page in result {
-      navigates(
-        page.choices,
-        @language,
-        more: if number + 1 < result.size { @spot(number + 1) } else { none },
-        back: if number > 0 { @spot(number - 1) } else { @parent },
-      )
+      page.gift_of is none
+        and navigates(
+          page.choices,
+          @language,
+          more: if number + 1 < result.size { @spot(number + 1) } else { none },
+          back: if number > 0 { @spot(number - 1) } else { @parent },
+        )
     }
   }
 

@@ -13,16 +13,22 @@ fn is_recipient(text: Str) -> Bool {
 
 // Reads what a customer typed at a number screen.
 pub fn read(answer: Str) -> Recipient? {
-  claim (result is not none) == is_number(answer)
-  claim if result is some(number) { number == "251" + answer.bytes[answer.size - 9..] }
+  claim match number_in(answer) {
+    some(typed) => result is some(number) and number == typed
+    none => result is none
+  }
 
   digits = answer.last_bytes(9)
   if answer[..answer.size - digits.size] is not "" | "0" | "251" | "+251" { return none }
   Recipient.of("251{digits}")
 }
 
+pub spec fn number_in(answer: [u8]) -> [u8]? {
+  if is_number(answer) { some("251" + answer[answer.size - 9..]) } else { none }
+}
+
 // Nine ASCII digits beginning with 9 or 7, alone or after 0, 251 or +251.
-pub spec fn is_number(answer: [u8]) -> Bool {
+spec fn is_number(answer: [u8]) -> Bool {
   start = answer.size - 9
   start >= 0
     and (start == 0

@@ -148,8 +148,9 @@ spec fn State.has_shown(self, phone: Str, view: View, answer: Answer, context: C
   language = @languages.row(phone) else context.menu.default_language
   is_its_page = match view {
     :menu(spot) => session.page == context.menu.page(language, spot)
-    :offer_to_resume(spot) =>
-      session.page.action_for("1") == :go(spot) and meaning.only_moves(session.page.choices)
+    :offer_to_resume(spot) => session.page.action_for("1") == :go(spot)
+      and meaning.only_moves(session.page.choices)
+      and session.page.gift_of is none
     :receipt(_) => session.page.choices.is_empty()
     :last_purchase(number) => match @ledger.purchases.row(number) {
       some(purchase) => session.page == messages.last_purchase(language, purchase)
@@ -179,7 +180,9 @@ spec fn State.is_recent(self, session: Session, time: Moment) -> Bool {
 spec fn State.resumed_view(self, was: Session, context: Context) -> View {
   if not @is_recent(was, context.now - context.resume_within) { return :menu(:top) }
   match was.view {
-    :menu(spot) => if spot is :top { :menu(:top) } else { :offer_to_resume(spot) }
+    :menu(:top) => :menu(:top)
+    :menu(:ask_again(item)) => :offer_to_resume(:ask_number(item))
+    :menu(spot) => :offer_to_resume(spot)
     :offer_to_resume(_) => was.view
     :receipt(number) | :last_purchase(number) => match @ledger.purchases.row(number)?.status {
       some(:queued | :launched) => :receipt(number)
@@ -249,7 +252,8 @@ fn State.view_on_redial(self, session: Session, context: Context) -> View {
   if not @was_active_after(session, context.now - context.resume_within) { return :menu(:top) }
   match session.view {
     :menu(:top) => :menu(:top)
-    :menu(spot) | :offer_to_resume(spot) => :offer_to_resume(spot)
+    :menu(spot) => :offer_to_resume(spot.resumed())
+    :offer_to_resume(spot) => :offer_to_resume(spot)
     :receipt(number) | :last_purchase(number) => {
       if @ledger.is_pending(number) { :receipt(number) } else { :last_purchase(number) }
     }
@@ -264,7 +268,7 @@ pub fn State.press(edit self, phone: Str, press: Keypress, context: Context) -> 
 
   // Otherwise it does what that page said, whatever the menu is now.
   claim if (old self).page_answered(phone, press, context) is some(page) {
-    match page.action_for(press.key) {
+    match page.response_to(press.key, phone) {
       none =>
         (old @sessions).row(phone) is some(was) and @has_shown(phone, was.view, result, context)
       some(:go(spot)) => @has_shown(phone, :menu(spot), result, context)
@@ -283,7 +287,7 @@ pub fn State.press(edit self, phone: Str, press: Keypress, context: Context) -> 
   claim @sessions.differs_only_at(old @sessions, phone)
     and @languages.differs_only_at(old @languages, phone)
 
-  // Only the key for Buy buys anything.
+  // Only the key for Buy or Send buys anything.
   claim identical(@ledger, old @ledger)
     or ((old self).page_answered(phone, press, context) is some(page)
       and page.action_for(press.key) is some(:buy(_)))
@@ -296,7 +300,7 @@ pub fn State.press(edit self, phone: Str, press: Keypress, context: Context) -> 
   if session.view is :receipt(_) { return :stale }
   if not session.is_live(context) { return :expired }
 
-  view: View = match session.page.action_for(press.key) {
+  view: View = match session.page.response_to(press.key, phone) {
     none => session.view
     some(:go(spot)) => :menu(spot)
     some(:speak(language)) => {

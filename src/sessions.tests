@@ -1,6 +1,7 @@
 import json
 import random
 import ./drawn_menu { DrawnMenu, first_word }
+import ./gift_menu { with_gift, without_gift }
 
 const sample: [u8] = embed "../sample/menu.json"
 const phone = "251911000001"
@@ -587,6 +588,114 @@ test "however a list is reloaded, paging to its end shows each entry that it had
   }
 
   expect throughout.all(letter => seen.contains("{letter}"))
+}
+
+const buy_screen = "Daily\nPrice 5 Br\n1. Buy\n2. Gift\n0. Back"
+const number_screen = "Daily\nEnter the recipient's number.\n0. Back"
+const second_number_screen = "Daily\nEnter a number like 09xxxxxxxx.\n0. Back"
+const send_screen = "Daily\nFor 0911000002\nPrice 5 Br\n1. Send\n0. Back"
+const withdrawn_screen = "That choice is no longer offered.\n0. Main menu"
+
+fn Handset.reload(edit self, text: Str) {
+  @context.menu = Frozen.of(menu.parse(text) catch e { panic("{e}") })
+}
+
+// Returns a handset that has pressed these keys, in a menu whose bundle can be given.
+fn giving(keys: Str, text: Str = with_gift) -> Handset {
+  var handset = Handset.new()
+  handset.reload(text)
+  _ = handset.dial()
+  _ = handset.press(keys)
+  handset
+}
+
+// Returns each purchase's helper, and what it's told after the reference and the payer.
+fn Handset.orders(self) -> List<Text> {
+  purchases = @state.ledger.purchases.all().values()
+  purchases.map(row => "{row.offer.helper} {row.arguments()[2..].join(" ")}")
+}
+
+test "either number screen takes a number in any of its spellings" {
+  var handset = giving(each("1 2", "1 2 x"))
+  expect handset.press(each("0911000002", "911000002", "251911000002", "+251911000002"))
+    == send_screen
+  expect handset.press("0 0711000002") == send_screen.replace("0911", "0711")
+  expect handset.orders().is_empty()
+}
+
+test "an answer that's no number asks again, and isn't taken for a choice" {
+  var handset = giving(each("1 2", "1 2 x"))
+  key = each(
+    "1",
+    "2",
+    "9",
+    "00",
+    "091100000",
+    "09110000022",
+    "0811000002",
+    "2510911000002",
+    "+911000002",
+    "0911 000002",
+    "",
+  )
+  expect handset.press_on(handset.screen, key) == second_number_screen
+  expect handset.orders().is_empty()
+}
+
+test "0 and the caller's own number lead to the Buy screen" {
+  var handset = giving(each("1 2", "1 2 x"))
+  expect handset.press(each("0", "0911000001", "911000001", "+251911000001")) == buy_screen
+  _ = handset.press("1")
+  expect handset.orders() == ["buy day 5.00"]
+}
+
+test "a Send screen keeps its recipient until the customer goes back" {
+  var handset = giving("1 2 x 0911000002")
+  expect handset.press(each("0911000003", "0911000001", "2", "9")) == send_screen
+  expect handset.press("0") == number_screen
+  expect handset.press("0911000003 1")
+    == "Daily\nFor 0911000003\nIn progress. Dial again for the result."
+  expect handset.orders() == ["give day 5.00 251911000003"]
+}
+
+test "resuming shows the first number screen, or the Send screen with its recipient" {
+  (keys, resumed) =
+    each(("1 2", number_screen), ("1 2 x", number_screen), ("1 2 0911000002", send_screen))
+  var handset = giving(keys)
+  for _ in 0..each(1, 2) { _ = handset.dial() }
+  expect handset.press("0911000003").starts_with("Continue where you left off?")
+  expect handset.press("1") == resumed and handset.orders().is_empty()
+}
+
+test "once a reload removes a gift, each step to one of its screens says so" {
+  (before, after) = each(
+    ("1", "2"),
+    ("1 2", "x"),
+    ("1 2", "0911000002"),
+    ("1 2 0911000002", "0"),
+    ("1 2 0911000002", "7"),
+  )
+  var handset = giving(before)
+  handset.reload(each(without_gift(with_gift), with_gift.replace(`"day"`, `"night"`)))
+  expect handset.press(after) == withdrawn_screen
+  expect handset.press(each("1", "0911000002", "0911000001")) == withdrawn_screen
+  _ = handset.dial()
+  expect handset.press("1") == withdrawn_screen
+  expect handset.press("0").starts_with("Welcome") and handset.orders().is_empty()
+}
+
+test "a number screen still leads back to a bundle that has lost its gift helper" {
+  var handset = giving("1 2")
+  handset.reload(without_gift(with_gift))
+  expect handset.press(each("0", "0911000001")) == "Daily\nPrice 5 Br\n1. Buy\n0. Back"
+}
+
+test "a screen that says a gift is gone takes no number, though the gift comes back" {
+  var handset = giving("1")
+  handset.reload(without_gift(with_gift))
+  expect handset.press("2") == withdrawn_screen
+  handset.reload(with_gift)
+  expect handset.press("0911000002") == number_screen
 }
 
 // The tests below break the store's rules on purpose. The daemon never does, so nothing else would
