@@ -9,6 +9,7 @@ import server/scenarios {
   CommandResult, checkpoint, main_host, power_loss, read_file, run_command, send_sigterm, start,
   stored_rows, wait, write_file,
 }
+import ./gift_menu { in_amharic, with_gift, without_gift }
 import ./ledger
 
 const sample: [u8] = embed "../sample/menu.json"
@@ -471,5 +472,129 @@ test "a reader whose text now has other pages starts it again, and so skips noth
 test "a reader of any other text keeps the place that an earlier release saved" {
   with_old_data(sample, () => {
     expect press(14, "9", phone: "251911000004").stdout.starts_with("continue 15 ucs2\nካቆሙበት")
+  })
+}
+
+const mother = "251911000002"
+const gift_receipt = "end - gsm7\nDaily\nFor 0911000002\nPurchase complete.\n"
+
+// Runs the daemon on a menu whose one bundle has a gift helper.
+fn with_gifts(flags: Str = "", menu_text: Str = with_gift, scene: fn()) {
+  scenarios.run(main, autostart: false, files: [("menu.json", menu_text.bytes)], () => {
+    main_host().start_service("{serve_command} {flags}")
+    exit_with(0)
+    scene()
+  })
+}
+
+fn exit_with(code: Int) {
+  for helper in ["buy", "give"] { Exec.register("/helpers/{helper}", Script { code }) }
+}
+
+// Makes a new call, takes Main menu if it's offered, and presses the keys.
+fn from_main_menu(keys: Str, phone: Str = abebe) -> CommandResult {
+  first = dial("call-{Random.below(1 << 60)}", phone)
+  follow(first, if first.stdout.contains("0. Main menu") { "0 {keys}" } else { keys }, phone)
+}
+
+fn give(phone: Str = abebe) -> CommandResult { from_main_menu("1 2 0911000002 1", phone) }
+
+// Returns each helper that has run, and what it was told after the reference.
+fn helper_runs() -> List<Text> { Exec.calls.map(call => "{call[0]} {call[2..].join(" ")}") }
+
+test "a gift is sent once, by the gift helper, and leaves its recipient's session alone" {
+  with_gifts(() => {
+    expect from_main_menu("1").stdout
+      == "continue 2 gsm7\nDaily\nPrice 5 Br\n1. Buy\n2. Gift\n0. Back\n"
+    expect press(2, "2").stdout
+      == "continue 3 gsm7\nDaily\nEnter the recipient's number.\n0. Back\n"
+    expect press(3, each("0911000002", "+251911000002")).stdout
+      == "continue 4 gsm7\nDaily\nFor 0911000002\nPrice 5 Br\n1. Send\n0. Back\n"
+    for _ in 0..2 { expect press(4, "1").stdout == gift_receipt }
+    cut_power_and_restart()
+    expect press(4, "1").stdout == gift_receipt
+    expect helper_runs() == ["/helpers/give 251911000001 day 5.00 251911000002"]
+    expect dial("a", mother).stdout == "continue 6 gsm7\nWelcome\n1. Daily 5 Br\n"
+  })
+}
+
+test "the gateway can pass an empty answer, or one with a space, as a key" {
+  with_gifts(() => {
+    expect press(number_of(from_main_menu("1 2")), each("''", "'0911 000002'")).stdout
+      == "continue 4 gsm7\nDaily\nEnter a number like 09xxxxxxxx.\n0. Back\n"
+  })
+}
+
+test "a resumed Send screen shows the current price, and then sells what it shows" {
+  with_gifts(() => {
+    _ = from_main_menu("1 2 0911000002")
+    main_host().send_sigterm()
+    write_file("menu.json", with_gift.replace(": 5,", ": 6,"))
+    main_host().start()
+    resumed = follow(dial("b"), "1")
+    expect resumed.stdout.ends_with("\nDaily\nFor 0911000002\nPrice 6 Br\n1. Send\n0. Back\n")
+
+    asked = from_main_menu("1 2", "251911000003")
+    edit_menu(`6, "helper": "buy", "gift_helper": "give"`, `7, "helper": "buy"`)
+    expect follow(resumed, "1").stdout == gift_receipt
+    expect follow(asked, "0911000002", "251911000003").stdout
+      .ends_with("gsm7\nThat choice is no longer offered.\n0. Main menu\n")
+    expect helper_runs() == ["/helpers/give 251911000001 day 6.00 251911000002"]
+  })
+}
+
+test "202 is a refusal for gifts alone, and an unconfirmed gift is listed with its recipient" {
+  with_gifts(() => {
+    opening = "end - gsm7\nDaily\nFor 0911000002\n"
+    exit_with(202)
+    expect give().stdout == "{opening}That number can't receive it. You were not charged.\n"
+    exit_with(1)
+    expect give().stdout == "{opening}Not confirmed. Check your balance.\n"
+    exit_with(202)
+    expect from_main_menu("1 1").stdout == "end - gsm7\nDaily\nNot confirmed. Check your balance.\n"
+    expect run_command("unconfirmed --socket menud.sock").stdout.lines() == [
+      "{Exec.calls[1][1]} 251911000001 day 5.00 251911000002",
+      "{Exec.calls[2][1]} 251911000001 day 5.00",
+    ]
+  })
+}
+
+test "a gift's last screen leaves out a long label, and keeps the number" {
+  with_gifts(menu_text: in_amharic(44), () => {
+    label = "ሀ".repeat(44)
+    expect from_main_menu("1 2 0911000002").stdout
+      == "continue 4 ucs2\n{label}\nለ 0911000002\nዋጋ 5 ብር\n1. ላክ\n0. ተመለስ\n"
+    expect press(4, "1").stdout == "end - ucs2\n{label}\nለ 0911000002\nግዢው ተሳክቷል።\n"
+    expect dial("b").stdout == "continue 6 ucs2\nየመጨረሻ ግዢዎ፦\nለ 0911000002\nግዢው ተሳክቷል።\n0. ዋና ማውጫ\n"
+  })
+}
+
+test "check refuses a label that's too long only for a gift's screens" {
+  scenarios.run(main, autostart: false, () => {
+    write_file("menu.json", in_amharic(45))
+    checked = run_command("check --menu menu.json")
+    expect checked.exit_code == 1 and checked.stderr.contains(" day ")
+    write_file("menu.json", without_gift(in_amharic(45)))
+    expect run_command("check --menu menu.json").exit_code == 0
+  })
+}
+
+// A data folder that was saved by the last release without gifts, and when it was saved.
+const data_before_gifts = embed "data_before_gifts/"
+const data_before_gifts_saved_at = Moment.from_seconds(1_799_307_662)
+
+test "a purchase and a Buy screen that were saved before there were gifts work as they did" {
+  scenarios.run(main, autostart: false, files: [("menu.json", with_gift.bytes)], () => {
+    for (name, contents) in data_before_gifts { write_file("data/{name}", contents) }
+    main_host().move_clock(data_before_gifts_saved_at - Clock.now())
+    main_host().start_service(serve_command)
+    exit_with(0)
+    expect run_command("unconfirmed --socket menud.sock").stdout
+      == "1799307661121-2 251911000001 day 5.00\n"
+
+    expect press(5, "2", "251911000003").stdout
+      == "continue 6 gsm7\nDaily\nPrice 5 Br\n1. Buy\n2. Gift\n0. Back\n"
+    expect press(6, "1", "251911000003").stdout == "end - gsm7\nDaily\nPurchase complete.\n"
+    expect helper_runs() == ["/helpers/buy 251911000003 day 5.00"]
   })
 }
