@@ -10,13 +10,13 @@ import server/rules
 import server/saved_state
 import ./helpers { Helpers }
 import ./menu
-import ./requests { CurrentMenu, Menus, Timeouts }
+import ./requests { CurrentMenu, Menus, Limits }
 import ./sessions { database }
 
 const reload_check_interval = 2s
 const sweep_interval = 5s
 
-pub fn serve(socket: Path, menu_file: Path, data: Path, runner: Helpers, timeouts: Timeouts) {
+pub fn serve(socket: Path, menu_file: Path, data: Path, runner: Helpers, limits: Limits) {
   first_menu = CurrentMenu { loaded: Frozen.of(menu.load(menu_file)) }
   with saved_state.Store = database.open_in(data), Menus = take first_menu {
     has_listened = database.upkeep()
@@ -26,13 +26,13 @@ pub fn serve(socket: Path, menu_file: Path, data: Path, runner: Helpers, timeout
           0,
           listener.Options { files_per_connection: 0 },
           _ => Console.line("ready"),
-          connection => requests.handle_connection(edit connection, timeouts),
+          connection => requests.handle_connection(edit connection, limits),
           requests.send_goodbye,
           background: () => {
             _ = tasks.all(
               () => runner.keep_running(),
               () => keep_reloading(menu_file),
-              () => keep_sweeping(runner, timeouts),
+              () => keep_sweeping(runner, limits),
             )
           },
         )
@@ -56,10 +56,10 @@ fn keep_reloading(menu_file: Path) {
   )
 }
 
-fn keep_sweeping(runner: Helpers, timeouts: Timeouts) {
+fn keep_sweeping(runner: Helpers, limits: Limits) {
   while tasks.sleep(sweep_interval) is :woke {
     {
-      while sweep(runner, timeouts) {}
+      while sweep(runner, limits) {}
     } catch e {
       if not tasks.is_canceled() { Log.line("couldn't sweep: {e}") }
     }
@@ -67,10 +67,10 @@ fn keep_sweeping(runner: Helpers, timeouts: Timeouts) {
 }
 
 // Returns whether there may be more to sweep.
-fn sweep(runner: Helpers, timeouts: Timeouts) -> Bool {
+fn sweep(runner: Helpers, limits: Limits) -> Bool {
   database.change(rules.no_caller(), (state, tx) => {
     tx.allow_when_full()
     state.ledger.sweep(runner.max_run_time(), tx.now)
-      or state.forget_sessions(tx.now - max(timeouts.idle, timeouts.resume))
+      or state.forget_sessions(tx.now - max(limits.idle, limits.resume))
   })
 }

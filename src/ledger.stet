@@ -1,12 +1,13 @@
 // The purchases that customers have confirmed, and how far each has got. A purchase is queued,
 // then launched, then ended, and never goes back.
 import server/store
-import ./page { Offer }
+import ./page { Offer, Price }
 import ./words { Phrase }
 
 // A customer who has waited longer than this no longer expects to be charged.
 const max_queue_time = 1m
-const keep_ended_for = 24h
+const gift_window = 24h
+const keep_ended_for = 24h  // The gift limit needs this to be at least as long as its window.
 const keep_unconfirmed_for = 24h * 30
 
 // Keypresses wait for a sweep, so one handles at most this many rows of each kind.
@@ -31,6 +32,11 @@ pub table phrase_for(status: Status) -> Phrase {
   :ended(:cannot_receive)                   => :cannot_receive
 }
 
+table may_be_charged(status: Status) -> Bool {
+  :queued or :launched or :ended(:bought) or :ended(:unconfirmed)                             => true
+  :ended(:no_balance) or :ended(:declined) or :ended(:not_started) or :ended(:cannot_receive) => false
+}
+
 // Statuses are grouped by how long they may last.
 type Stage = queued | launched | ended | unconfirmed
 
@@ -46,7 +52,8 @@ pub data Purchase {
   phone: Text,
   offer: Offer,
   status: Status,
-  since: Moment,  // when it got that status
+  since: Moment,                          // when it got that status
+  confirmed_at: Moment = Moment.epoch(),  // Releases before gifts didn't save this.
 }
 
 // The words that describe a purchase to its helper, and to the operator.
@@ -56,11 +63,17 @@ pub fn Purchase.arguments(self) -> List<Text> {
   words
 }
 
-pub data PurchaseIndexes { by_stage: store.Index<(Text, Moment)> }
+pub data PurchaseIndexes {
+  by_stage: store.Index<(Text, Moment)>,
+  gifts_by_payer: store.Index<(Text, Moment)>,  // only those that count toward the limit
+}
 
 pub PurchaseIndexes is store.Indexes<Int, Purchase> {
   fn add_keys(edit self, _number: Int, purchase: Purchase) {
     @by_stage.add((stage_of(purchase.status).name, purchase.since))
+    if purchase.offer.recipient is not none and may_be_charged(purchase.status) {
+      @gifts_by_payer.add((purchase.phone, purchase.confirmed_at))
+    }
   }
 }
 
@@ -77,7 +90,23 @@ pub fn Ledger.new() -> Ledger { Ledger {} }
 pub fn Ledger.add(edit self, number: Int, phone: Str, offer: Offer, now: Moment) {
   // The time keeps references apart even if the data folder is lost and the numbers start again.
   reference = "{now.ms()}-{number}"
-  @purchases.insert(number, Purchase { reference, phone, offer, status: :queued, since: now })
+  @purchases.insert(number, Purchase {
+    reference,
+    phone,
+    offer,
+    status: :queued,
+    since: now,
+    confirmed_at: now,
+  })
+}
+
+// Returns whether this would take the phone's gifts of the last 24 hours above the limit.
+pub fn Ledger.is_over_limit(self, phone: Str, offer: Offer, limit: Price, now: Moment) -> Bool {
+  if offer.recipient is none { return false }
+  gifts = @purchases.all_by(it => it.gifts_by_payer).under(phone).from((phone, now - gift_window))
+
+  // Prices have no upper bound, so their sum may not fit in one.
+  gifts.values().sum(gift => i128(gift.offer.price.units)) + offer.price.units > limit.units
 }
 
 pub fn Ledger.is_pending(self, number: Int) -> Bool {

@@ -66,3 +66,59 @@ test "a gift's recipient is its fifth word" {
   gift.offer.recipient = "251911000002"
   expect gift.arguments()[1..] == ["251911000001", "day", "5.00", "251911000002"]
 }
+
+const payer = "251911000001"
+
+fn gift_at(price: Price) -> Offer {
+  Offer { product: "day", label: "Daily", price, helper: "give", recipient: "251911000002" }
+}
+
+// Returns whether a gift of 5 birr that has this status leaves no room for another, at this age.
+fn is_counted(status: Status, age: Duration) -> Bool {
+  var ledger = Ledger.new()
+  ledger.add(1, payer, gift_at(5), noon)
+  if status is not :queued { _ = ledger.launch(1, noon + 1m) }
+  if status is :ended(outcome) { ledger.end(1, outcome, noon + 2m) }
+  ledger.is_over_limit(payer, gift_at(5), 9.99, noon + age)
+}
+
+test is_counted {
+  :queued, 0s                     => true
+  :launched, 1h                   => true
+  :ended(:unconfirmed), 1h        => true
+  :ended(:no_balance), 1h         => false
+  :ended(:declined), 1h           => false
+  :ended(:not_started), 1h        => false
+  :ended(:cannot_receive), 1h     => false
+  // The 24 hours count from Send, and not from the purchase's end.
+  :ended(:bought), 24h            => true
+  :ended(:bought), 24h + 1ms      => false
+  :ended(:unconfirmed), 24h + 1ms => false
+  // Setting the date back frees nothing.
+  :ended(:bought), 0s - 24h * 9   => true
+}
+
+test "an unconfirmed gift stops counting if its helper reports late that it didn't charge" {
+  var ledger = Ledger.new()
+  ledger.add(1, payer, gift_at(5), noon)
+  _ = ledger.launch(1, noon)
+  expect ledger.sweep(30s, noon + 1m) and ledger.is_over_limit(payer, gift_at(5), 5, noon + 1m)
+  ledger.end(1, :declined, noon + 2m)
+  expect not ledger.is_over_limit(payer, gift_at(5), 5, noon + 2m)
+}
+
+test "a gift counts only for its payer, even against a number that begins the same" {
+  var ledger = Ledger.new()
+  ledger.add(1, payer, gift_at(5), noon)
+  other = each("25191100000", "2519110000011", "251911000002")
+  expect not ledger.is_over_limit(other, gift_at(5), 5, noon)
+}
+
+test "the largest prices add up without overflow" {
+  most: Price = page.Birr.units(Int.max_value())
+  var ledger = Ledger.new()
+  expect not ledger.is_over_limit(payer, gift_at(most), most, noon)
+  ledger.add(1, payer, gift_at(most), noon)
+  expect not ledger.is_over_limit(payer, gift_at(0), most, noon)
+  expect ledger.is_over_limit(payer, gift_at(each(0.01, most)), most, noon)
+}

@@ -5,8 +5,9 @@ import ./client
 import ./daemon
 import ./helpers { Helpers }
 import ./menu
+import ./page { Price }
 import ./protocol { CallId, Phone }
-import ./requests { Timeouts }
+import ./requests { Limits }
 
 // There is no way to start a helper but the one that first saves its launch.
 claim never uses programs except [helpers.Helpers.process_next]
@@ -30,6 +31,7 @@ data Serve {
   helper_timeout: Timeout = 30s,  // how long one of those may run
   idle_timeout: Timeout = 1m,     // how long a screen waits for a key
   resume_within: Timeout = 5m,    // how long after its last activity a session can be resumed
+  gift_limit: Price = 1000,       // how many birr one phone may give in any 24 hours
 }
 
 data Dial {
@@ -49,7 +51,11 @@ data Unconfirmed { socket: cli.File }
 data Check { menu: cli.File }
 
 Command is cli.Cli
-Serve is cli.Cli { data as "--data FOLDER", helpers as "--helpers FOLDER" }
+
+Serve is cli.Cli {
+  data as "--data FOLDER", helpers as "--helpers FOLDER", gift_limit as "--gift-limit BIRR"
+}
+
 Dial is cli.Cli
 Press is cli.Cli
 Unconfirmed is cli.Cli
@@ -57,9 +63,14 @@ Check is cli.Cli
 
 fn serve(options: Serve) -> u8 {
   system.private_file_modes()  // The data has phone numbers in it.
-  timeouts = Timeouts { idle: options.idle_timeout, resume: options.resume_within }
+  limits = Limits {
+    idle: options.idle_timeout,
+    resume: options.resume_within,
+    gifts: options.gift_limit,
+  }
+
   runner = Helpers { folder: options.helpers.path(), timeout: options.helper_timeout }
-  daemon.serve(options.socket.path(), options.menu.path(), options.data.path(), runner, timeouts)
+  daemon.serve(options.socket.path(), options.menu.path(), options.data.path(), runner, limits)
   0
 }
 

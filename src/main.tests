@@ -598,3 +598,69 @@ test "a purchase and a Buy screen that were saved before there were gifts work a
     expect helper_runs() == ["/helpers/buy 251911000003 day 5.00"]
   })
 }
+
+fn is_over_limit(shown: CommandResult) -> Bool {
+  shown.stdout.ends_with("gsm7\nThat is over your daily gift limit.\n0. Main menu\n")
+}
+
+test "only gifts that may have been charged count toward the limit, even after a restart" {
+  with_gifts(flags: "--gift-limit 10", () => {
+    _ = from_main_menu("1 1")
+    for code in [200, 202, 0, 1] {
+      exit_with(code)
+      _ = give()
+    }
+
+    expect Exec.calls.size == 5
+    cut_power_and_restart()
+    exit_with(0)
+    expect is_over_limit(give()) and Exec.calls.size == 5
+    expect dial("b").stdout.ends_with("\nWelcome\n1. Daily 5 Br\n")
+    expect from_main_menu("1 1").stdout == "end - gsm7\nDaily\nPurchase complete.\n"
+    expect give("251911000003").stdout == gift_receipt
+  })
+}
+
+// Lets time pass with the daemon stopped, and then gives it time to sweep.
+fn skip(time: Duration) {
+  main_host().send_sigterm()
+  wait(time - 10s)
+  main_host().start()
+  wait(10s)
+}
+
+test "the limit is on any 24 hours, and not on each day" {
+  with_gifts(flags: "--gift-limit 10", () => {
+    expect give().stdout == gift_receipt
+    skip(12h)
+    expect give().stdout == gift_receipt
+    skip(12h - 1m)
+    expect is_over_limit(give())
+    skip(2m)
+    expect give().stdout == gift_receipt
+    skip(2m)
+    expect is_over_limit(give()) and Exec.calls.size == 3
+  })
+}
+
+test "the limit is written like a price, is 1000 by default, and can be reached exactly" {
+  (flags, price, is_allowed) = each(
+    ("--gift-limit 0", "5", false),
+    ("--gift-limit 0", "0", true),
+    ("--gift-limit 17.5", "17.50", true),
+    ("--gift-limit 17.49", "17.50", false),
+    ("", "1000", true),
+    ("", "1000.01", false),
+  )
+
+  with_gifts(flags, with_gift.replace(": 5,", ": {price},"), () => {
+    expect is_over_limit(give()) != is_allowed and Exec.calls.is_empty() != is_allowed
+  })
+}
+
+test "serve refuses a limit that isn't a price" {
+  scenarios.run(main, autostart: false, files: [("menu.json", with_gift.bytes)], () => {
+    refused = run_command("{serve_command} --gift-limit {each("-1", "1.005", "ten")}")
+    expect refused.exit_code == 2 and refused.stderr.contains("--gift-limit")
+  })
+}

@@ -37,6 +37,12 @@ fn news_of(language: Language, purchase: Purchase) -> Text {
   "{recipient.line_for(language, number)}\n{news}"
 }
 
+pub fn over_limit(language: Language) -> Page {
+  claim meaning.only_moves(result.choices) and result.gift_of is none
+
+  built_in(language.say(:over_limit), [paging.main_menu(language)])
+}
+
 pub fn offer_to_resume(language: Language, spot: Spot) -> Page {
   claim result.action_for("1") == :go(spot) and meaning.only_moves(result.choices)
   claim result.gift_of is none
@@ -51,6 +57,7 @@ fn built_in(text: Str, choices: [Choice]) -> Page {
 
 test "every message fits, whatever was bought" (language: Language, purchase: Purchase) {
   expect expired(language).choices.is_empty()
+  expect over_limit(language).action_for("0") == :go(:top)
   expect offer_to_resume(language, :inside("day", 0)).action_for("1") == :go(:inside("day", 0))
 
   var long_named = copy purchase

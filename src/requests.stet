@@ -6,13 +6,14 @@ import server/rules
 import ./helpers
 import ./menu { Menu }
 import ./messages
+import ./page { Price }
 import ./protocol { Display, Problem, Purchases, Reply, Request }
 import ./sessions { Answer, Context, Keypress, database }
 
 // The network drops a call whose screen is late, so a slow purchase is shown as in progress.
 const receipt_wait = 3s
 
-pub data Timeouts { idle: Duration, resume: Duration }
+pub data Limits { idle: Duration, resume: Duration, gifts: Price }
 
 pub shared port Menus = CurrentMenu { current, replace }
 pub type CurrentMenu { pub loaded: Frozen<Menu> }
@@ -21,7 +22,7 @@ pub fn CurrentMenu.current(self) -> Frozen<Menu> { @loaded }
 
 pub fn CurrentMenu.replace(edit self, take loaded: Frozen<Menu>) { @loaded = loaded }
 
-pub fn handle_connection(edit connection: listener.Connection, timeouts: Timeouts) {
+pub fn handle_connection(edit connection: listener.Connection, limits: Limits) {
   loop {
     connection.mark_idle()
     line = connection.read_line(protocol.max_request_bytes)
@@ -29,7 +30,7 @@ pub fn handle_connection(edit connection: listener.Connection, timeouts: Timeout
       return connection.send(line_for(:invalid(Problem { message: "{e}" })))
     }
 
-    reply = respond(request, timeouts) catch e {
+    reply = respond(request, limits) catch e {
       Log.line("couldn't save a session: {e}")
       Reply.try_again
     }
@@ -50,16 +51,16 @@ pub fn send_goodbye(socket: net.Conn, reason: listener.EndReason) {
 
 fn line_for(reply: Reply) -> Text { "{json.encode(reply)}\n" }
 
-fn Timeouts.context(self, current: Frozen<Menu>, now: Moment) -> Context {
-  Context { menu: current, idle_timeout: @idle, resume_within: @resume, now }
+fn Limits.context(self, current: Frozen<Menu>, now: Moment) -> Context {
+  Context { menu: current, idle_timeout: @idle, resume_within: @resume, gift_limit: @gifts, now }
 }
 
-fn respond(request: Request, timeouts: Timeouts) -> Reply {
+fn respond(request: Request, limits: Limits) -> Reply {
   current = Menus.current()
   match request {
     :dial(dial) => {
       answer = database.change(rules.no_caller(), (state, tx) => {
-        state.dial(dial.phone, dial.call, timeouts.context(current, tx.now))
+        state.dial(dial.phone, dial.call, limits.context(current, tx.now))
       })
 
       reply_for(answer, dial.phone, current)
@@ -67,7 +68,7 @@ fn respond(request: Request, timeouts: Timeouts) -> Reply {
     :press(press) => {
       keypress = Keypress { screen: press.screen, key: press.key }
       answer = database.change(rules.no_caller(), (state, tx) => {
-        state.press(press.phone, keypress, timeouts.context(current, tx.now))
+        state.press(press.phone, keypress, limits.context(current, tx.now))
       })
 
       reply_for(answer, press.phone, current)

@@ -9,7 +9,7 @@ import ./ledger { Ledger, Purchase, Status }
 import ./meaning
 import ./menu { Menu }
 import ./messages
-import ./page { Page, Spot }
+import ./page { Page, Price, Spot }
 import ./words { Language }
 
 // What a request's answer depends on, apart from the State.
@@ -17,6 +17,7 @@ pub data Context {
   menu: Frozen<Menu>,
   idle_timeout: Duration,
   resume_within: Duration,
+  gift_limit: Price,
   now: Moment,
 }
 
@@ -28,6 +29,7 @@ pub type View =
   | offer_to_resume(Spot)
   | receipt(purchase: Int)
   | last_purchase(purchase: Int)
+  | over_limit
 
 pub data Session {
   calls: List<Text>,      // the gateway's ids for this phone's recent calls. The last is this one
@@ -72,7 +74,7 @@ pub State is saved_state.Stored {
 
     moves_forward = purchases.all_changes(before.ledger.purchases, (_, was, now) => {
       later = now else return true
-      earlier = was else return later.status is :queued
+      earlier = was else return later.status is :queued and later.confirmed_at == tx.now
       later == earlier
         or (later == Purchase { ..earlier, status: later.status, since: tx.now }
           and may_follow(earlier.status, later.status))
@@ -152,6 +154,8 @@ spec fn State.has_shown(self, phone: Str, view: View, answer: Answer, context: C
       and meaning.only_moves(session.page.choices)
       and session.page.gift_of is none
     :receipt(_) => session.page.choices.is_empty()
+    :over_limit =>
+      session.page == messages.over_limit(language) and meaning.only_moves(session.page.choices)
     :last_purchase(number) => match @ledger.purchases.row(number) {
       some(purchase) => session.page == messages.last_purchase(language, purchase)
         and meaning.only_moves(session.page.choices)
@@ -180,7 +184,7 @@ spec fn State.is_recent(self, session: Session, time: Moment) -> Bool {
 spec fn State.resumed_view(self, was: Session, context: Context) -> View {
   if not @is_recent(was, context.now - context.resume_within) { return :menu(:top) }
   match was.view {
-    :menu(:top) => :menu(:top)
+    :menu(:top) | :over_limit => :menu(:top)
     :menu(:ask_again(item)) => :offer_to_resume(:ask_number(item))
     :menu(spot) => :offer_to_resume(spot)
     :offer_to_resume(_) => was.view
@@ -251,7 +255,7 @@ fn State.was_active_after(self, session: Session, time: Moment) -> Bool {
 fn State.view_on_redial(self, session: Session, context: Context) -> View {
   if not @was_active_after(session, context.now - context.resume_within) { return :menu(:top) }
   match session.view {
-    :menu(:top) => :menu(:top)
+    :menu(:top) | :over_limit => :menu(:top)
     :menu(spot) => :offer_to_resume(spot.resumed())
     :offer_to_resume(spot) => :offer_to_resume(spot)
     :receipt(number) | :last_purchase(number) => {
@@ -274,6 +278,9 @@ pub fn State.press(edit self, phone: Str, press: Keypress, context: Context) -> 
       some(:go(spot)) => @has_shown(phone, :menu(spot), result, context)
       some(:speak(language)) =>
         @languages.row(phone) == language and @has_shown(phone, :menu(:top), result, context)
+      some(:buy(offer))
+        if (old @ledger).is_over_limit(phone, offer, context.gift_limit, context.now) =>
+          identical(@ledger, old @ledger) and @has_shown(phone, :over_limit, result, context)
       some(:buy(offer)) => {
         @ledger.purchases.row(press.screen) is some(made)
           and made.offer == offer
@@ -307,6 +314,8 @@ pub fn State.press(edit self, phone: Str, press: Keypress, context: Context) -> 
       @languages.put(phone, language)
       :menu(:top)
     }
+    some(:buy(offer)) if @ledger.is_over_limit(phone, offer, context.gift_limit, context.now) =>
+      :over_limit
     some(:buy(offer)) => {
       @ledger.add(session.screen, phone, offer, context.now)
       :receipt(session.screen)
@@ -335,6 +344,7 @@ pub fn State.draw(self, view: View, language: Language, current: Menu) -> Page {
   match view {
     :menu(spot) => current.page(language, spot)
     :offer_to_resume(spot) => messages.offer_to_resume(language, spot)
+    :over_limit => messages.over_limit(language)
     :last_purchase(number) => {
       purchase = @ledger.purchases.get(number) else return current.page(language, :top)
       messages.last_purchase(language, purchase)

@@ -22,6 +22,7 @@ fn Handset.new() -> Handset {
       menu: edited_menu("Help", "Help"),
       idle_timeout: 1m,
       resume_within: 5m,
+      gift_limit: 1000,
       now,
     },
   }
@@ -372,6 +373,7 @@ test "on a bad network, several customers in both languages each get what their 
     menu: drawn.loaded,
     idle_timeout: 1m,
     resume_within: 5m,
+    gift_limit: 1000,
     now: Moment.from_seconds(1_800_000_000),
   }
 
@@ -698,6 +700,23 @@ test "a screen that says a gift is gone takes no number, though the gift comes b
   expect handset.press("0911000002") == number_screen
 }
 
+const over_limit_screen = "That is over your daily gift limit.\n0. Main menu"
+
+test "a Send that's over the limit buys nothing, however it's repeated or resumed" {
+  var handset = giving("1 2 0911000002")
+  handset.context.gift_limit = 4.99
+  sent_on = handset.screen
+  expect handset.press("1") == over_limit_screen
+
+  handset.context.gift_limit = 5
+  expect handset.press_on(sent_on, "1") == over_limit_screen
+  expect handset.press("1") == over_limit_screen
+  expect (if each(true, false) { handset.dial() } else { handset.press("0") }).starts_with(
+    "Welcome"
+  )
+  expect handset.orders().is_empty()
+}
+
 // The tests below break the store's rules on purpose. The daemon never does, so nothing else would
 // notice if one were loosened.
 
@@ -741,6 +760,11 @@ test "the store refuses a change to a purchase's terms, or a status that's backd
   var backdated = with_purchase(:launched)
   backdated.context.now += 1s
   expect broken_rule(with_purchase(:queued), backdated) == refusal
+
+  // A backdated gift would stop counting toward the limit too soon.
+  var late = after_pressing("1 1 1")
+  late.context.now += 1s
+  expect broken_rule(after_pressing("1 1"), late) == refusal
 }
 
 fn may_remove(status: Status, age: Duration) -> Bool {

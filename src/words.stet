@@ -12,6 +12,7 @@ pub table Phrase  | en: Str                                     | am: Str {
   ask_again       | "Enter a number like 09xxxxxxxx."           | "እንደ 09xxxxxxxx ያለ ቁጥር ያስገቡ።"
   for_number      | "For"                                       | "ለ"
   send            | "Send"                                      | "ላክ"
+  over_limit      | "That is over your daily gift limit."       | "ከዕለታዊ የስጦታ ገደብዎ በላይ ነው።"
   price           | "Price"                                     | "ዋጋ"
   birr            | "Br"                                        | "ብር"
   withdrawn       | "That choice is no longer offered."         | "ይህ ምርጫ አሁን አይገኝም።"
