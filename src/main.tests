@@ -664,3 +664,37 @@ test "serve refuses a limit that isn't a price" {
     expect refused.exit_code == 2 and refused.stderr.contains("--gift-limit")
   })
 }
+
+test "givers who each press Send twice at once, and redial, give once and stay within the limit" {
+  with_gifts(flags: "--gift-limit 5", () => {
+    phones: List<Text> = [abebe, "251911000003"]
+    screens = phones.map(phone => number_of(from_main_menu("1 2 0911000002", phone)))
+    _ = simulate(only: [], () => tasks.map_index(6, i => {
+      if i < 4 { press(screens[i % 2], "1", phones[i % 2]) } else { dial("b", phones[i % 2]) }
+    }))
+
+    // Whether the Send or the redial came first, this leaves each with one gift.
+    wait(10s)
+    for phone in phones {
+      _ = give(phone)
+      expect is_over_limit(give(phone))
+    }
+
+    expect helper_runs().sorted() == phones.map(phone => "/helpers/give {phone} day 5.00 {mother}")
+  })
+}
+
+test "whatever fails, a gift that may have been sent counts toward the limit" {
+  with_gifts(flags: "--gift-limit 5 --idle-timeout 1h", () => {
+    Exec.register("/helpers/give", Script { steps: [:sleep(1s)] })
+    _ = from_main_menu("1 2 0911000002")
+    simulate(() => { _ = press(4, "1") })
+    _ = press(4, "1")
+    cut_power_and_restart()
+    wait(70s)
+
+    was_free = press(4, "1").stdout.contains("You were not charged.")
+    expect is_over_limit(give()) != was_free
+    expect Exec.calls.size <= 1
+  })
+}

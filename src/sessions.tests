@@ -717,6 +717,122 @@ test "a Send that's over the limit buys nothing, however it's repeated or resume
   expect handset.orders().is_empty()
 }
 
+// A gift as its giver remembers it.
+type SentGift { number: Int, payer: Text, at: Moment, price: Price, is_uncharged: Bool = false }
+
+fn cost_of(gifts: [SentGift], payer: Str, from: Moment, to: Moment) -> page.Birr {
+  gifts
+    .filter(gift => gift.payer == payer and from <= gift.at <= to and not gift.is_uncharged)
+    .sum(gift => gift.price)
+}
+
+// Presses a key at one of a gift's screens, and checks what happens against that screen's text.
+fn Customer.press_in_gift(
+  edit self,
+  key: Str,
+  edit gifts: List<SentGift>,
+  edit state: State,
+  context: Context,
+) {
+  screen = @screen else return @dial(edit state, context)
+  before = copy @text
+  purchases = state.ledger.purchases.size()
+  answer = @send(key, screen, edit state, context)
+  if answer is :expired { return }
+
+  if key == "1" and before.lines() is [_, for_line, price_line, "1. Send", _] {
+    price =
+      page.Birr.read(price_line.trim_prefix("Price ").trim_suffix(" Br")) else panic("it's a price")
+    if cost_of(gifts, @phone, context.now - 24h, context.now) + price > context.gift_limit {
+      expect @text == over_limit_screen and state.ledger.purchases.size() == purchases
+      return
+    }
+
+    made = state.ledger.purchases.get(screen) else panic("Send is a purchase")
+    expect made.arguments()[1..] == [@phone, "day", "{price}", for_line.replace("For 0", "251")]
+    expect made.offer.helper == "give"
+    gifts.push(SentGift { number: screen, payer: @phone, at: context.now, price })
+  } else if key == "1" and before.contains("1. Buy") {
+    expect state.ledger.purchases.get(screen) is some(own) and own.arguments().size == 4
+  } else {
+    expect state.ledger.purchases.size() == purchases
+  }
+
+  if before.contains("\nEnter ") {
+    next_line = match key {
+      _ if key == "0" or key == "0{@phone[3..]}" => "Price "
+      _ if key.size == 10 => "For {key}"
+      else => "Enter a number like"
+    }
+
+    is_offered = context.menu.pages.any(shown => shown.screen.text.contains("2. Gift"))
+    expect if is_offered or next_line == "Price " {
+      @text.starts_with("Daily\n{next_line}")
+    } else {
+      @text == withdrawn_screen
+    }
+  }
+}
+
+// Returns a key that mostly leads toward Send.
+fn Customer.choose_key(self, edit rng: random.Rng) -> Text {
+  number = "091100000{rng.below(4)}"
+  if rng.below(5) == 0 { return ["0", "1", "2", "", number][rng.below(5)] }
+  if @text.contains("\nEnter ") { return number }
+  if @text.contains("2. Gift") { "2" } else if @text.contains("\n1. ") { "1" } else { "0" }
+}
+
+test "on a bad network, givers send just what their screens said, and all that the limit allows" (
+  seed: u32,
+) {
+  texts: List<Text> = [
+    with_gift,
+    with_gift.replace(": 5,", ": 2.50,"),
+    with_gift.replace(": 5,", ": 7.51,"),
+  ]
+  menus = (texts + [without_gift(with_gift)]).map(text => giving("", text).context.menu)
+  outcomes = [
+    ledger.Outcome.bought,
+    :unconfirmed,
+    :no_balance,
+    :declined,
+    :not_started,
+    :cannot_receive,
+  ]
+  var rng = random.new(seed), state = State {}, context = giving("").context
+  var customers = List.filled_by(2, i => Customer { phone: "25191100000{i}" })
+  var gifts = List<SentGift>()
+  context.gift_limit = 10
+  for _ in 0..500 {
+    edit customer = customers[rng.below(2)]
+    match rng.below(30) {
+      0 => context.menu = menus[rng.below(4)]
+      1 => {
+        context.now += [1ms, 20s, 2m, 12h, 12h][rng.below(5)]
+        _ = state.ledger.sweep(30s, context.now)
+        _ = state.forget_sessions(context.now - 5m)
+      }
+      2 => customer.dial(edit state, context)
+      3 => for earlier in customer.sent { _ = state.press(customer.phone, earlier, context) }
+      4..=9 => for number in state.ledger.purchases.all().keys() {
+        if state.ledger.launch(number, context.now) is none { continue }
+        state.ledger.end(number, outcomes[rng.below([2, 6][rng.below(2)])], context.now)
+      }
+      else => customer.press_in_gift(customer.choose_key(edit rng), edit gifts, edit state, context)
+    }
+
+    // The ledger forgets, but its customers remember which gifts they were told had cost nothing.
+    for edit gift in gifts {
+      status = state.ledger.purchases.get(gift.number)?.status else continue
+      gift.is_uncharged = status is :ended(outcome) and outcome is not :bought | :unconfirmed
+    }
+  }
+
+  for gift in gifts {
+    expect cost_of(gifts, gift.payer, gift.at, gift.at + 24h) <= 10
+  }
+}
+
 // The tests below break the store's rules on purpose. The daemon never does, so nothing else would
 // notice if one were loosened.
 
