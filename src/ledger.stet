@@ -102,11 +102,68 @@ pub fn Ledger.add(edit self, number: Int, phone: Str, offer: Offer, now: Moment)
 
 // Returns whether this would take the phone's gifts of the last 24 hours above the limit.
 pub fn Ledger.is_over_limit(self, phone: Str, offer: Offer, limit: Price, now: Moment) -> Bool {
+  claim result
+    == (offer.recipient is not none
+      and @given_since(phone, now - 24h) + offer.price.units > limit.units)
+
   if offer.recipient is none { return false }
-  gifts = @purchases.all_by(it => it.gifts_by_payer).under(phone).from((phone, now - gift_window))
+  rows = @purchases.all_by(it => it.gifts_by_payer).under(phone).from((phone, now - gift_window))
+  gifts = rows.to_map()
+  prove every number, gift in gifts { identical(@purchases.contents().get(number), some(gift)) }
+  prove every _, gift in gifts { gift.cost_to(phone, now - 24h) == gift.offer.price.units }
+  prove every number: Int {
+    if @purchases.row(number) is some(row) and row.cost_to(phone, now - 24h) != 0 {
+      gifts.has(number)
+    }
+  }
+
+  proof sum_of_found(@purchases.contents(), SpecMap.of(gifts), row => row.cost_to(phone, now - 24h))
+  prove @given_since(phone, now - 24h)
+      == @purchases.contents().entry_list().sum(entry => entry.value.cost_to(phone, now - 24h)) by {
+    unfold @purchases.sum(row => row.cost_to(phone, now - 24h))
+  }
 
   // Prices have no upper bound, so their sum may not fit in one.
   gifts.values().sum(gift => i128(gift.offer.price.units)) + offer.price.units > limit.units
+}
+
+// The cents that a phone may have paid for the gifts that it has sent since this time. It adds up
+// every purchase, and shares nothing with the index.
+pub spec fn Ledger.given_since(self, phone: Str, time: Moment) -> Int {
+  @purchases.sum(row => row.cost_to(phone, time))
+}
+
+spec fn Purchase.cost_to(self, phone: Str, time: Moment) -> Int {
+  is_uncharged = @status is :ended(:no_balance | :declined | :not_started | :cannot_receive)
+  is_their_gift = @phone == phone and @offer.recipient is not none
+  if is_their_gift and @confirmed_at >= time and not is_uncharged { @offer.price.units } else { 0 }
+}
+
+// A sum over all rows is the sum over any of them that include each row that adds something.
+proof fn sum_of_found(
+  rows: SpecMap<Int, Purchase>,
+  found: SpecMap<Int, Purchase>,
+  amount: fn(Purchase) -> Int,
+) {
+  require every number: Int {
+    if found.has(number) { identical(rows.get(number), found.get(number)) }
+  }
+
+  require every number: Int {
+    if rows.get(number) is some(row) and amount(row) != 0 { found.has(number) }
+  }
+
+  claim rows.entry_list().sum(entry => amount(entry.value))
+    == found.entry_list().sum(entry => amount(entry.value))
+  decreases found.size()
+
+  if found.entry_list().last() is some(last) {
+    sum_of_found(rows.without(last.key), found.without(last.key), amount)
+    map_sum_without(rows.entry_list(), last.key, entry => amount(entry.value))
+    map_sum_without(found.entry_list(), last.key, entry => amount(entry.value))
+  } else {
+    sum_bounds(rows.entry_list(), entry => amount(entry.value), 0, 0)
+  }
 }
 
 pub fn Ledger.is_pending(self, number: Int) -> Bool {

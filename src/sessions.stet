@@ -290,6 +290,12 @@ pub fn State.press(edit self, phone: Str, press: Keypress, context: Context) -> 
     }
   }
 
+  // No key takes anyone's gifts of the last 24 hours above the limit, or further above it.
+  claim every payer: Text {
+    had_given = (old @ledger).given_since(payer, context.now - 24h)
+    @ledger.given_since(payer, context.now - 24h) <= max(had_given, context.gift_limit.units)
+  }
+
   // It leaves other phones alone.
   claim @sessions.differs_only_at(old @sessions, phone)
     and @languages.differs_only_at(old @languages, phone)
