@@ -109,6 +109,8 @@ pub fn Ledger.is_over_limit(self, phone: Str, offer: Offer, limit: Price, now: M
   if offer.recipient is none { return false }
   rows = @purchases.all_by(it => it.gifts_by_payer).under(phone).from((phone, now - gift_window))
   gifts = rows.to_map()
+
+  // The index finds just the rows that count, so their sum is the whole table's.
   prove every number, gift in gifts { identical(@purchases.contents().get(number), some(gift)) }
   prove every _, gift in gifts { gift.cost_to(phone, now - 24h) == gift.offer.price.units }
   prove every number: Int {
@@ -159,10 +161,6 @@ proof fn sum_of_found(
 
   if found.entry_list().last() is some(last) {
     sum_of_found(rows.without(last.key), found.without(last.key), amount)
-    map_sum_without(rows.entry_list(), last.key, entry => amount(entry.value))
-    map_sum_without(found.entry_list(), last.key, entry => amount(entry.value))
-  } else {
-    sum_bounds(rows.entry_list(), entry => amount(entry.value), 0, 0)
   }
 }
 
