@@ -7,9 +7,9 @@
       {"type": "bundle", "id": "day-500mb", "label": {"am": "ዕለታዊ 500MB", "en": "Daily 500MB"}, "price": 17.50, "helper": "buy-bundle"},
       {"type": "bundle", "id": "week-1gb", "label": {"am": "ሳምንታዊ 1GB", "en": "Weekly 1GB"}, "price": 60, "helper": "buy-bundle"},
       {"type": "bundle", "id": "week-3gb", "label": {"am": "ሳምንታዊ 3GB", "en": "Weekly 3GB"}, "price": 150, "helper": "buy-bundle"},
-      {"type": "bundle", "id": "month-2gb", "label": {"am": "ወርሃዊ 2GB", "en": "Monthly 2GB"}, "price": 130, "helper": "buy-bundle"},
-      {"type": "bundle", "id": "month-10gb", "label": {"am": "ወርሃዊ 10GB", "en": "Monthly 10GB"}, "price": 480, "helper": "buy-bundle"},
-      {"type": "bundle", "id": "month-20gb", "label": {"am": "ወርሃዊ 20GB", "en": "Monthly 20GB"}, "price": 750, "helper": "buy-bundle"},
+      {"type": "bundle", "id": "month-2gb", "label": {"am": "ወርሃዊ 2GB", "en": "Monthly 2GB"}, "price": 130, "helper": "buy-bundle", "gift_helper": "gift-bundle"},
+      {"type": "bundle", "id": "month-10gb", "label": {"am": "ወርሃዊ 10GB", "en": "Monthly 10GB"}, "price": 480, "helper": "buy-bundle", "gift_helper": "gift-bundle"},
+      {"type": "bundle", "id": "month-20gb", "label": {"am": "ወርሃዊ 20GB", "en": "Monthly 20GB"}, "price": 750, "helper": "buy-bundle", "gift_helper": "gift-bundle"},
       {"type": "bundle", "id": "month-50gb", "label": {"am": "ወርሃዊ 50GB", "en": "Monthly 50GB"}, "price": 1200, "helper": "buy-bundle"}
     ]},
     {"type": "menu", "id": "voice", "label": {"am": "ድምፅ", "en": "Voice"}, "items": [

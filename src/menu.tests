@@ -28,6 +28,11 @@ test "a bundle shows its price before it can be bought" {
   expect screen_at(:en, :inside("day-500mb", 0)) == "Daily 500MB\nPrice 17.50 Br\n1. Buy\n0. Back"
 }
 
+test "the sample has a bundle that can be given" {
+  expect screen_at(:en, :inside("month-2gb", 0))
+    == "Monthly 2GB\nPrice 130 Br\n1. Buy\n2. Gift\n0. Back"
+}
+
 test "a spot that's gone says so, and a page past a text's end is its first" {
   expect screen_at(:en, :inside("gone", 0)) == "That choice is no longer offered.\n0. Main menu"
   expect screen_at(:am, :listing("gone", "day-100mb")) == "ይህ ምርጫ አሁን አይገኝም።\n0. ዋና ማውጫ"
