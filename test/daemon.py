@@ -12,6 +12,7 @@ from concurrent.futures import ThreadPoolExecutor
 PROGRAM = os.environ["PROGRAM"]
 BUNDLES = 5000
 CUSTOMERS = 600
+GIVERS = 200
 TERMS = "ዋጋው ከቀሪ ሂሳብዎ ላይ ይቀነሳል። " * 1000
 HELPERS = {
     "sell": 'echo "$@" >> sold; sleep 0.1',
@@ -30,9 +31,11 @@ def bundle(name, helper, label):
 
 def write_menu(title):
     many = [bundle(f"b{n}", "sell", f"ጥቅል {n}") for n in range(BUNDLES)]
+    gifts = [{**bundle(f"g{n}", "hang", f"ስጦታ {n}"), "gift_helper": "sell"} for n in range(BUNDLES)]
     items = [bundle(name, name, name) for name in HELPERS] + [
         {"type": "menu", "id": "many", "label": both("Many"), "items": many},
         {"type": "text", "id": "terms", "label": both("Terms"), "text": both(TERMS)},
+        {"type": "menu", "id": "gifts", "label": both("Gifts"), "items": gifts},
     ]
     menu = {"default_language": "en", "title": both(title), "items": items}
     pathlib.Path("menu.new").write_text(json.dumps(menu))
@@ -43,6 +46,7 @@ def start(helper_timeout="30s"):
     global daemon
     flags = "--socket menud.sock --menu menu.json --data data --helpers helpers --idle-timeout 5m"
     command = [PROGRAM, "serve", *flags.split(), "--helper-timeout", helper_timeout]
+    command += ["--gift-limit", "15"]
     daemon = subprocess.Popen(command, stdout=subprocess.PIPE)
     assert daemon.stdout.readline() == b"ready\n"
 
@@ -154,6 +158,40 @@ def test_a_hung_helper_is_killed_with_its_children():
     command = [PROGRAM, "unconfirmed", "--socket", "menud.sock"]
     wait_until(lambda: b" 2515 hang 5.00\n" in subprocess.check_output(command))
     assert not os.path.exists(f"/proc/{int(pathlib.Path('grandchild').read_text())}")
+
+
+def give_until_refused(phone):
+    """Returns how many times Send was taken."""
+
+    def dial_for_a_menu():
+        shown = dial(phone, call=str(time.monotonic()))
+        return "screen" in shown and shown
+
+    for sent in range(10):
+        shown = wait_until(dial_for_a_menu)
+        if "Main menu" in shown["text"]:
+            shown = press(phone, shown, "0")
+        for key in ["6", "1", "2", "9" * 4000, "0" + phone[3:], "2", "+2517" + phone[4:], "1"]:
+            shown = press(phone, shown, key)
+        if shown["text"] == "That is over your daily gift limit.\n0. Main menu":
+            return sent
+        assert f"\nFor 07{phone[4:]}\n" in shown["text"] and "not charged" not in shown["text"], shown
+
+
+def test_a_kill_under_load_takes_nobody_over_the_gift_limit():
+    sold = pathlib.Path("sold")
+    phones = [f"25191{n:07}" for n in range(GIVERS)]
+    with ThreadPoolExecutor(50) as pool:
+        counts = pool.map(give_until_refused, phones)
+        wait_until(lambda: sold.read_text().count(" g0 ") > 2 * GIVERS)
+        daemon.kill()
+        daemon.wait()
+        start(helper_timeout="2s")  # An interrupted gift is in progress until 15 s past this.
+        assert list(counts) == [3] * GIVERS
+
+    gifts = [line.split()[1:] for line in sold.read_text().splitlines() if " g0 " in line]
+    assert all(gift[1:] == ["g0", "5.00", "2517" + gift[0][4:]] for gift in gifts)
+    assert all(sum(gift[0] == phone for gift in gifts) <= 3 for phone in phones)
 
 
 os.mkdir("helpers")
