@@ -39,10 +39,9 @@
 - Old sessions get forgotten, and overdue purchases get ended, however many there are.
 - A purchase's outcome is final, except that a helper which reports late settles an unconfirmed one.
 - A purchase is kept for a day after it ends, or 30 days if it's unconfirmed.
-- A recipient's number is nine ASCII digits beginning with 9 or 7, alone or after 0, 251 or +251. Screens show it as 0911000002.
 - At a number screen, 0 and the caller's own number lead to the Buy screen, and anything else that isn't a number asks again with an example. Back from the Send screen asks for the number afresh.
 - Resuming at either number screen shows the first. Resuming at the Send screen keeps the recipient.
 - Once a reload removes a bundle or its gift helper, a step that would show one of its number or Send screens says that it's no longer offered. That screen takes no number.
 - Send is a purchase, under all the rules for one. Its receipt and "Your last purchase" name the recipient, whose own session isn't touched.
-- A gift counts toward its payer's daily limit from its Send until 24 hours later, that moment included, unless it's known not to have been charged. So one that's in progress or unconfirmed counts. Purchases for oneself neither count nor are limited.
+- A gift counts toward its payer's daily limit from its Send until 24 hours later, that moment included. One that's in progress or unconfirmed counts.
 - A Send that would leave those gifts above the limit buys nothing, and a redial from there gets the main menu. Reaching the limit exactly is allowed. If the limit is lowered, earlier gifts count toward the new one, and a phone that's already above it can't send even a free gift.
