@@ -684,6 +684,18 @@ test "givers who each press Send twice at once, and redial, give once and stay w
   })
 }
 
+test "two numbers that race for one screen leave a Send screen for just the one that's shown" {
+  with_gifts(() => {
+    _ = from_main_menu("1 2")
+    replies = simulate(only: [], () => tasks.map_index(2, i => press(3, "091100000{i + 2}")))
+    expect replies.map(reply => reply.exit_code).sorted() == [0, 3]
+    last_digit = if replies[0].exit_code == 0 { 2 } else { 3 }
+    expect replies[last_digit - 2].stdout.contains("For 091100000{last_digit}\n")
+    _ = press(4, "1")
+    expect helper_runs() == ["/helpers/give {abebe} day 5.00 25191100000{last_digit}"]
+  })
+}
+
 test "whatever fails, a gift that may have been sent counts toward the limit" {
   with_gifts(flags: "--gift-limit 5 --idle-timeout 1h", () => {
     Exec.register("/helpers/give", Script { steps: [:sleep(1s)] })
