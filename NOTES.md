@@ -1,22 +1,27 @@
 # Notes
 
+## Open question
+- Should a dial string be able to press Buy or Send? Its ticket follows keys as if they were pressed one at a time, but that would buy at a price that the customer never saw, against rules 5 and 8. So the string stops at that screen, even where Send would be over the gift limit, and the customer confirms there.
+
 ## Rules that must always hold
 1. Every screen fits on my phone, and every screen from an accepted menu file can be sent in the encoding that it names.
 2. No character that I see and no menu choice is cut in two, and paging leaves out no entry of a list and no word of a text.
 3. A digit does what my last screen said it would, even if the menus have been reloaded since.
 4. I'm never charged twice for one purchase, whatever is repeated, resumed or restarted.
 5. Nothing is bought unless I confirmed it, at the price that I saw.
-6. If I redial soon I can carry on where I was, and a session that I left silent takes no more keys.
+6. If I redial soon, without a dial string, I can carry on where I was, and a session that I left silent takes no more keys.
 7. Every page of a text has something to read.
 8. A gift goes only to the number, and at the price, on the screen where I pressed Send, and I pay once.
 9. What I type as a number never acts as a menu choice, except 0 for Back.
 10. My gifts in any 24 hours never cost more than the limit, whatever is repeated, resumed or restarted.
+11. A dial string opens the screen that I'd have reached by pressing its keys one at a time from the main menu, as far as they were followed.
+12. From that screen my call goes on like any other, with its keys, Back, timeouts and resuming.
 
 ## Other rules
 - A screen's limit is 160 bytes: 182 characters of the GSM alphabet, or 80 once it has any other character, as every Amharic screen does.
 - A session or a purchase that was saved with a character above U+FFFF still shows it, in a `ucs2` screen where it takes two places.
 - A page numbers up to eight entries from 1. 9 is More, and 0 is Back or Main menu.
-- A key that the screen doesn't offer shows the same place again, unless the screen asks for a number.
+- A pressed key that the screen doesn't offer shows the same place again, unless the screen asks for a number.
 - A text breaks between words. A word longer than a page breaks between the characters that a person sees.
 - Two word separators (፡፡) are a full stop, like ።: one character, which ends its word and is never split. It's shown as typed, and takes two of a screen's places. A longer run is paired from the left.
 - White space where a page breaks is dropped, however long it is, and within a page it stays as written. No-break, wide and zero-width spaces count as white space, but don't end a word. They're kept at a text's two ends if there's room, where plain spaces and newlines are always dropped.
@@ -27,7 +32,7 @@
 - No line of a screen may pass for one of its choices. So a menu file is refused if a title or a label begins like one, as "2. Voice" does, or a line of a text begins with "9. " or "0. ". A text never breaks just before those, and is refused if a page has nowhere else to break.
 - A text may number its own lines from 1 to 8, though those keys only show the page again.
 - A menu file is refused if a choice can't fit on a page by itself. So is one in which a gift's Buy, number or Send screens can't fit. A receipt leaves out a bundle's name that doesn't fit, but never a gift's number.
-- A phone has one session, and a new call ends the one before. A repeated dial is recognized among the session's last 16 calls. An older one counts as a new call.
+- A phone has one session, and a new call ends the one before. A repeated dial is recognized by its call id, whatever its keys, among the session's last 16 calls. An older one counts as a new call.
 - A phone's choice of language is kept for good.
 - Resuming shows the current menu and prices. If a reload has removed the customer's page, its list starts again, and if the list or the bundle is gone, they're told so.
 - A Buy or Send screen sells at the price that it shows, whatever was reloaded. The helper is told that price, and may decline.
@@ -45,3 +50,7 @@
 - Send is a purchase, under all the rules for one. Its receipt and "Your last purchase" name the recipient, whose own session isn't touched.
 - A gift counts toward its payer's daily limit from its Send until 24 hours later, that moment included. One that's in progress or unconfirmed counts.
 - A Send that would leave those gifts above the limit buys nothing, and a redial from there gets the main menu. Reaching the limit exactly is allowed. If the limit is lowered, earlier gifts count toward the new one, and a phone that's already above it can't send even a free gift.
+- A dial string is at most 160 bytes, with * between its keys. They're followed from the main menu, through the current menu in the caller's language, and only the last screen is sent.
+- A dial string stops, with no message, at Buy, at Send, or at a key that its screen doesn't offer. A number screen takes any key, even an empty one, so the string goes on after an answer that's no number.
+- A language that a dial string chooses is kept, even if the string stops later.
+- A dial string takes the place of "Continue where you left off?", and the earlier place is forgotten, even if no key could be followed. A dial that would tell of a purchase still does, and none of its keys are followed.
