@@ -5,6 +5,7 @@
 // repeated or delayed keypress can't act a second time.
 import server/saved_state
 import server/store
+import ./dial_string
 import ./ledger { Ledger, Purchase, Status }
 import ./meaning
 import ./menu { Menu }
@@ -205,8 +206,18 @@ spec fn State.page_answered(self, phone: Str, press: Keypress, context: Context)
   }
 }
 
-// Begins a call, which takes the place of any other that the phone has.
-pub fn State.dial(edit self, phone: Str, call: Str, context: Context) -> Answer {
+// The dial has keys and is a new call, and no purchase would be told of if it had none.
+spec fn State.takes_keys(self, phone: Str, call: Str, keys: Str, context: Context) -> Bool {
+  if keys.is_empty() { return false }
+  was = @sessions.row(phone) else return true
+  not was.calls.has(call) and match @resumed_view(was, context) {
+    :receipt(number) | :last_purchase(number) => @ledger.purchases.row(number) is none
+    else => true
+  }
+}
+
+// Begins a call, which takes the place of any other that the phone has. `keys` is its dial string.
+pub fn State.dial(edit self, phone: Str, call: Str, context: Context, keys: Str = "") -> Answer {
   claim @is_showing(phone, result)
 
   // A repeated dial changes nothing.
@@ -214,12 +225,15 @@ pub fn State.dial(edit self, phone: Str, call: Str, context: Context) -> Answer 
     identical(self, old self)
   }
 
-  // A new call that comes in time offers the spot that was reached, even after other redials, or
-  // else tells of the purchase that was made. Any other starts at the main menu.
-  claim match (old @sessions).row(phone) {
-    none => @has_shown(phone, :menu(:top), result, context)
-    some(was) => was.calls.has(call)
-      or @has_shown(phone, (old self).resumed_view(was, context), result, context)
+  // Unless its keys are followed, a new call that comes in time offers the spot that was reached,
+  // even after other redials, or else tells of the purchase that was made. Any other starts at the
+  // main menu.
+  claim if not (old self).takes_keys(phone, call, keys, context) {
+    identical(@languages, old @languages) and match (old @sessions).row(phone) {
+      none => @has_shown(phone, :menu(:top), result, context)
+      some(was) => was.calls.has(call)
+        or @has_shown(phone, (old self).resumed_view(was, context), result, context)
+    }
   }
 
   // However late it comes, it gives no way to buy while the customer's purchase is in progress.
@@ -230,15 +244,32 @@ pub fn State.dial(edit self, phone: Str, call: Str, context: Context) -> Answer 
 
   // It buys nothing, and leaves other phones alone.
   claim identical(@ledger, old @ledger) and @sessions.differs_only_at(old @sessions, phone)
+  claim @languages.differs_only_at(old @languages, phone)
 
-  session = @sessions.get(phone) else return @show(phone, :menu(:top), [copy call], none, context)
-  if session.calls.has(call) {
-    is_repeat = session.calls.last() == call and session.last_press is none
-    return if is_repeat { session.answer(context) } else { :stale }
+  var view: View = :menu(:top), calls: List<Text> = [copy call]
+  if @sessions.get(phone) is some(session) {
+    if session.calls.has(call) {
+      is_repeat = session.calls.last() == call and session.last_press is none
+      return if is_repeat { session.answer(context) } else { :stale }
+    }
+
+    view = @view_on_redial(session, context)
+    calls = session.calls.last_items(remembered_calls - 1) + calls
   }
 
-  calls = session.calls.last_items(remembered_calls - 1) + [copy call]
-  @show(phone, @view_on_redial(session, context), calls, none, context)
+  if not keys.is_empty() and not @tells_of_purchase(view) {
+    reached = dial_string.follow(keys, phone, @language(phone, context.menu), context.menu)
+    if reached.chosen is some(language) { @languages.put(phone, language) }
+    view = :menu(reached.spot)
+  }
+
+  @show(phone, view, calls, none, context)
+}
+
+// Redials can keep a session going until its purchase is forgotten, and it then has nothing to
+// tell.
+fn State.tells_of_purchase(self, view: View) -> Bool {
+  view is :receipt(number) | :last_purchase(number) and @ledger.purchases.get(number) is not none
 }
 
 // A purchase keeps its session active until it ends. Its customer was told to dial again for the

@@ -40,13 +40,13 @@ fn Handset.display(edit self, answer: Answer) -> Text {
   }
 }
 
-fn Handset.dial_as(edit self, call: Int) -> Text {
-  @display(@state.dial(phone, "call-{call}", @context))
+fn Handset.dial_as(edit self, call: Int, keys: Str = "") -> Text {
+  @display(@state.dial(phone, "call-{call}", @context, keys))
 }
 
-fn Handset.dial(edit self) -> Text {
+fn Handset.dial(edit self, keys: Str = "") -> Text {
   @calls += 1
-  @dial_as(@calls)
+  @dial_as(@calls, keys)
 }
 
 fn Handset.press_on(edit self, screen: Int, key: Str) -> Text {
@@ -831,6 +831,89 @@ test "on a bad network, givers send just what their screens said, and all that t
   for gift in gifts {
     expect cost_of(gifts, gift.payer, gift.at, gift.at + 24h) <= 10
   }
+}
+
+const voice_screen = "Voice\n1. Daily 20 min 5 Br\n2. Weekly 100 min 25 Br\n0. Back"
+
+test "a dial string takes the place of the offer to resume, even if no key can be followed" {
+  var handset = after_pressing("1 9")
+  if each(true, false) { _ = handset.dial() }
+  (keys, shown, redialed) = each(("2", "Voice", "Continue"), ("8*2", "Welcome", "Welcome"))
+  expect handset.dial(keys).starts_with(shown) and handset.dial().starts_with(redialed)
+}
+
+test "a dial string leaves Buy and Send to the customer, who pays the price on that screen" {
+  (keys, shown, order) = each(
+    ("1*1", buy_screen, "buy day 5.00"),
+    ("1*2*0911000002*1*1", send_screen, "give day 5.00 251911000002"),
+  )
+
+  var handset = giving("")
+  expect handset.dial(keys) == shown and handset.orders().is_empty()
+  handset.reload(with_gift.replace(": 5,", ": 6,"))
+  _ = handset.press("1")
+  expect handset.orders() == [order]
+}
+
+test "a dial string stops at a Send that's over the limit, and the limit still holds there" {
+  var handset = giving("")
+  handset.context.gift_limit = 4
+  expect handset.dial("1*2*0911000002*1*0") == send_screen
+  expect handset.press("1") == over_limit_screen
+  expect handset.dial("1") == buy_screen and handset.orders().is_empty()
+}
+
+test "a dial that tells of a purchase follows none of its keys" {
+  (status, told) = each(
+    (Status.queued, "Daily 100MB\nIn progress."),
+    (:launched, "Daily 100MB\nIn progress."),
+    (:ended(:bought), "Your last purchase:"),
+    (:ended(:declined), "Your last purchase:"),
+  )
+
+  var handset = with_purchase(status)
+  for _ in 0..2 { expect handset.dial("4*1*2").starts_with(told) }
+  expect handset.state.languages.get(phone) is none
+
+  handset.context.now += 5m
+  expect handset.dial("2").starts_with(if status is :ended(_) { voice_screen } else { told })
+}
+
+test "a dial string is followed once the purchase that redials told of is forgotten" {
+  var handset = with_purchase(:ended(:bought))
+  handset.context.resume_within = 12h
+  for _ in 0..3 {
+    handset.context.now += 11h
+    expect handset.dial("2").starts_with("Your last purchase:")
+  }
+
+  expect handset.state.ledger.sweep(30s, handset.context.now)
+  expect handset.dial("2") == voice_screen
+}
+
+test "a repeated dial follows none of its keys" {
+  var handset = Handset.new()
+  expect handset.dial("2") == voice_screen
+  expect handset.dial_as(1, each("", "2", "4*1")) == voice_screen and handset.screen == 1
+  expect handset.press("0").starts_with("Welcome") and handset.dial_as(1, "4*1") == "(stale)"
+  expect handset.state.languages.get(phone) is none
+}
+
+test "a language is kept just if the string chose it" {
+  (keys, greeting) = each(("4*2*7", "Welcome"), ("4*0*2", "እንኳን ደህና መጡ"))
+  var handset = Handset.new()
+  _ = handset.dial(keys)
+  expect handset.state.forget_sessions(handset.context.now + 1ms)
+  handset.reload(sample.utf8_lossy())
+  expect handset.dial().starts_with(greeting)
+}
+
+test "a dial string's screen expires like any other, and can then be resumed" {
+  var handset = Handset.new()
+  _ = handset.dial("2")
+  handset.context.now += 1m
+  expect handset.press("1") == "(expired)" and handset.dial_as(1, "2") == "(expired)"
+  expect handset.dial().starts_with("Continue") and handset.press("1") == voice_screen
 }
 
 // The tests below break the store's rules on purpose. The daemon never does, so nothing else would
