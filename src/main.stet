@@ -6,7 +6,7 @@ import ./daemon
 import ./helpers { Helpers }
 import ./menu
 import ./page { Price }
-import ./protocol { CallId, Phone }
+import ./protocol { CallId, DialString, Phone }
 import ./requests { Limits }
 
 // There is no way to start a helper but the one that first saves its launch.
@@ -37,7 +37,8 @@ data Serve {
 data Dial {
   socket: cli.File,
   phone: Phone,
-  call: CallId,  // the gateway's id for this call
+  call: CallId,        // the gateway's id for this call
+  keys: cli.AnyText?,  // the keys that were dialed after the service's code, such as 1*9*9*3
 }
 
 data Press {
@@ -74,6 +75,17 @@ fn serve(options: Serve) -> u8 {
   0
 }
 
+fn begin_call(options: Dial) -> u8 {
+  var request = protocol.Dial { phone: options.phone, call: options.call }
+  if options.keys is some(typed) {
+    keys = DialString.of(typed.text())
+      else return cli.report(cli.invalid("menud", "--keys must be at most 160 bytes"))
+    request.keys = keys
+  }
+
+  client.run(options.socket.path(), :dial(request))
+}
+
 fn print_screens(file: Path) -> u8 {
   for page in menu.load(file).pages { Console.print("{page.screen.text}\n") }
   0
@@ -82,8 +94,7 @@ fn print_screens(file: Path) -> u8 {
 fn main() -> u8 {
   match cli.read<Command>("menud") {
     :serve(options) => serve(options)
-    :dial(Dial { socket, phone, call }) =>
-      client.run(socket.path(), :dial(protocol.Dial { phone, call }))
+    :dial(options) => begin_call(options)
     :press(Press { socket, phone, screen, key }) => {
       client.run(socket.path(), :press(protocol.Press { phone, screen, key }))
     }

@@ -60,7 +60,7 @@ fn respond(request: Request, limits: Limits) -> Reply {
   match request {
     :dial(dial) => {
       answer = database.change(rules.no_caller(), (state, tx) => {
-        state.dial(dial.phone, dial.call, limits.context(current, tx.now))
+        state.dial(dial.phone, dial.call, limits.context(current, tx.now), dial.keys else "")
       })
 
       reply_for(answer, dial.phone, current)
