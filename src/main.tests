@@ -813,3 +813,38 @@ test "a dial string follows the menu that was last reloaded" {
     expect dial_keys("b", "1*2").stdout.contains("ዋጋ 19 ብር")
   })
 }
+
+test "two dial strings that race leave just the later one's screen taking keys" {
+  with_daemon(() => {
+    set_helper(Script {})
+    shown = simulate(only: [], () => tasks.map_index(2, i => dial_keys("call-{i}", "2*{i + 1}*1")))
+    expect shown[0].stdout.contains("Price 5 Br") and shown[1].stdout.contains("Price 25 Br")
+    expect press(1, "1").exit_code == 3 and Exec.calls.is_empty()
+    _ = press(2, "1")
+    sold = if number_of(shown[0]) == 2 { "day-20min 5.00" } else { "week-100min 25.00" }
+    expect helper_runs() == ["/helpers/buy-bundle {abebe} {sold}"]
+  })
+}
+
+test "a Buy that races a dial string for the same bundle is charged once" {
+  with_daemon(() => {
+    set_helper(Script {})
+    _ = dial_keys("a", "1*1")
+    (bought, dialed) =
+      simulate(only: [], () => tasks.all(() => press(1, "1"), () => dial_keys("b", "1*1*1")))
+    expect dialed.stdout.contains("1. Buy") == (bought.exit_code == 3)
+    _ = press(2, "1")
+    wait(10s)
+    expect Exec.calls.size == 1
+  })
+}
+
+test "whatever fails, a repeated dial string shows one screen, and its language is kept" {
+  with_sample(flags: "--idle-timeout 1h", () => {
+    simulate(() => { _ = dial_keys("a", "4*2*2*2*1") })
+    expect dial_keys("a", "4*2*2*2*1").stdout
+      == "continue 1 gsm7\nWeekly 100 min\nPrice 25 Br\n1. Buy\n0. Back\n"
+    cut_power_and_restart()
+    expect press(1, "0").stdout.starts_with("continue 2 gsm7\nVoice\n") and Exec.calls.is_empty()
+  })
+}

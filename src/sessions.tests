@@ -301,10 +301,10 @@ type Customer {
 }
 
 // Every request is sent twice, as when its reply is lost.
-fn Customer.dial(edit self, edit state: State, context: Context) {
+fn Customer.dial(edit self, edit state: State, context: Context, keys: Str = "") {
   @calls += 1
-  answer = state.dial(@phone, "call-{@calls}", context)
-  expect state.dial(@phone, "call-{@calls}", context) == answer
+  answer = state.dial(@phone, "call-{@calls}", context, keys)
+  expect state.dial(@phone, "call-{@calls}", context, keys) == answer
   @read(answer, context.now)
 }
 
@@ -818,6 +818,11 @@ test "on a bad network, givers send just what their screens said, and all that t
         if state.ledger.launch(number, context.now) is none { continue }
         state.ledger.end(number, outcomes[rng.below([2, 6][rng.below(2)])], context.now)
       }
+      10 => {
+        purchases = state.ledger.purchases.size()
+        customer.dial(edit state, context, "1*2*091100000{rng.below(4)}*1")
+        expect state.ledger.purchases.size() == purchases
+      }
       else => customer.press_in_gift(customer.choose_key(edit rng), edit gifts, edit state, context)
     }
 
@@ -914,6 +919,71 @@ test "a dial string's screen expires like any other, and can then be resumed" {
   handset.context.now += 1m
   expect handset.press("1") == "(expired)" and handset.dial_as(1, "2") == "(expired)"
   expect handset.dial().starts_with("Continue") and handset.press("1") == voice_screen
+}
+
+fn asks_for_number(screen: Str) -> Bool {
+  screen.contains("\nEnter ") or screen.contains("ቁጥር ያስገቡ")
+}
+
+// Whether a dial string should follow this key, going by the screen's text alone.
+fn is_followed(key: Str, screen: Str) -> Bool {
+  label = screen.lines().filter_map(line => line.strip_prefix("{key}. ")).first()
+  asks_for_number(screen) or (label is some(word) and word is not "Buy" | "ግዛ" | "Send" | "ላክ")
+}
+
+// Returns any key at all now and then, but mostly one that the screen takes.
+fn key_at(screen: Str, edit rng: random.Rng) -> Text {
+  if asks_for_number(screen) or rng.below(20) == 0 {
+    return ["", "0", "1", "7", "9", "0811", "0911000001", "0911000002", "711000003"][rng.below(9)]
+  }
+
+  offered = screen.lines().filter(line => line.bytes is [_, '.', ' ', ..])
+  if offered.is_empty() { "1" } else { offered[rng.below(offered.size)][..1] }
+}
+
+test "a dial string and its keys pressed one at a time lead to one screen, and go on alike" (
+  seed: u32,
+) {
+  var rng = random.new(seed), pressing = Handset.new()
+  menus = [
+    drawn_menu.draw(edit rng).loaded,
+    pressing.context.menu,
+    giving("").context.menu,
+    giving("", gift_menu.in_amharic(5)).context.menu,
+  ]
+
+  for _ in 0..10 {
+    pressing = Handset.new()
+    pressing.context.menu = menus[rng.below(4)]
+    if rng.below(2) == 0 {
+      pressing.state.languages.put(phone, Language.all[rng.below(2)])
+    }
+
+    var dialing = copy pressing, screen = pressing.dial(), keys = List<Text>(), has_stopped = false
+    for _ in 0..=rng.below(14) {
+      key = key_at(screen, edit rng)
+      keys.push(key)
+      has_stopped = has_stopped or not is_followed(key, screen)
+      if not has_stopped { screen = pressing.press_on(pressing.screen, key) }
+    }
+
+    expect dialing.dial(keys.join("*")) == screen and dialing.orders().is_empty()
+    for _ in 0..10 {
+      if rng.below(8) == 0 { pressing.context.menu = menus[rng.below(4)] }
+      pressing.context.now += [1s, 1s, 1s, 1s, 1m - 1ms, 1m, 5m][rng.below(7)]
+      dialing.context = pressing.context
+      if rng.below(4) == 0 {
+        screen = pressing.dial()
+        expect dialing.dial() == screen
+      } else {
+        key = key_at(screen, edit rng)
+        screen = pressing.press_on(pressing.screen, key)
+        expect dialing.press_on(dialing.screen, key) == screen
+      }
+    }
+
+    expect dialing.orders() == pressing.orders()
+  }
 }
 
 // The tests below break the store's rules on purpose. The daemon never does, so nothing else would
