@@ -114,6 +114,22 @@ def test_bad_requests_are_refused():
         assert json.loads(exchange(line))["type"] == "invalid", line
 
 
+def test_the_longest_dial_string_pages_as_its_keys_do():
+    for first in "456":
+        keys = first + "9" * 78
+        string = "*".join(keys + "1") + "*"
+        assert len(string) == 160
+        shown = ask(type="dial", phone="25161" + first, call="first", keys=string)
+        assert shown["text"] == dial("25162" + first, keys + "1")["text"]
+
+        too_long = {"type": "dial", "phone": "25161" + first, "call": "second", "keys": string + "1"}
+        assert json.loads(exchange(json.dumps(too_long).encode()))["type"] == "invalid"
+        command = [PROGRAM, "dial", "--socket", "menud.sock", "--phone", "25163" + first]
+        printed = subprocess.check_output(command + ["--call", "first", "--keys", string], text=True)
+        assert printed.split("\n", 1)[1] == shown["text"] + "\n"
+        assert press("25161" + first, shown, "0")["type"] == "display"
+
+
 def test_sighup_reloads():
     write_menu("Reloaded")
     daemon.send_signal(signal.SIGHUP)
