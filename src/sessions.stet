@@ -5,7 +5,7 @@
 // repeated or delayed keypress can't act a second time.
 import server/saved_state
 import server/store
-import ./dial_string
+import ./dial_string { Destination }
 import ./ledger { Ledger, Purchase, Status }
 import ./meaning
 import ./menu { Menu }
@@ -236,13 +236,23 @@ pub fn State.dial(edit self, phone: Str, call: Str, context: Context, keys: Str 
     }
   }
 
+  // Keys that are followed lead from the main menu, in the caller's language. The session is then
+  // on that page, just as a pressed key would have left it, and keeps any language that they chose.
+  claim if (old self).takes_keys(phone, call, keys, context) {
+    had_chosen = (old @languages).row(phone)
+    language = had_chosen else context.menu.default_language
+    reached = Destination { spot: :top, chosen: none }.after(keys, 0, phone, language, context.menu)
+    @has_shown(phone, :menu(reached.spot), result, context)
+      and @languages.row(phone) == (reached.chosen else had_chosen)
+  }
+
   // However late it comes, it gives no way to buy while the customer's purchase is in progress.
   claim if (old @sessions).row(phone)?.view is some(:receipt(number))
       and @ledger.purchases.row(number)?.status is some(:queued | :launched) {
     result is not :show(_, _) and @sessions.row(phone)?.view == :receipt(number)
   }
 
-  // It buys nothing, and leaves other phones alone.
+  // It buys nothing, whatever its keys, and leaves other phones alone.
   claim identical(@ledger, old @ledger) and @sessions.differs_only_at(old @sessions, phone)
   claim @languages.differs_only_at(old @languages, phone)
 
