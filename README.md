@@ -39,6 +39,22 @@ Run `dial` with a new `--call` id for each call. Then run `press` for each key, 
 
 A gateway can also use the socket directly, with a line of JSON each way (src/protocol.stet), such as `{"type":"press","phone":"251911000001","screen":1,"key":"1"}`. Whoever can write to the socket can act for any phone, so set the daemon's umask, or the socket's folder, to admit only the gateway.
 
+## Dial strings
+A customer who dials `*999*1*9*9*3#` skips the screens that they know. The gateway passes what's between `*999*` and `#` as `--keys`, or as `"keys"` in a dial on the socket. More than 160 bytes is malformed.
+
+    $ tmp/main dial --socket tmp/menud.sock --phone 251911000001 --call b --keys '1*9*9*3'
+    continue 3 ucs2
+    ወርሃዊ 50GB
+    ዋጋ 1200 ብር
+    1. ግዛ
+    0. ተመለስ
+
+The keys are followed from the main menu, and can page, go back, choose a language and give a gift's number. The string stops at the first key that its screen doesn't offer. **It also stops at Buy or Send,** so that the customer sees the price and confirms it themselves.
+
+**The same string can lead elsewhere in the other language, or after a reload,** since it follows the current menu's pages, and an Amharic page holds less. In English, this one stops at the second page of data bundles.
+
+A dial with keys isn't offered "Continue where you left off?". But one that would tell of a purchase still does, and its keys are dropped. Restart the daemon on this release before the gateway passes keys, since an earlier one refuses them as malformed.
+
 ## The menu file
 See sample/menu.json. An item's `type` is `menu`, `bundle`, `text` or `language`. Its `id` is unique in the file and is how a session finds it after a reload, so never reuse an id for something else. `tmp/main check --menu sample/menu.json` prints every screen, or the file's mistake.
 
@@ -76,7 +92,7 @@ Allow the daemon at least 1,024 open files. With too few, a burst of purchases l
 - No native speaker has read the built-in Amharic (src/words.stet) or the sample menu.
 
 ## What's proved, and what's only tested
-The proofs take it that the store, the listener and the starting of programs work as documented, and they cover the calls that return. The rules about saved data (`State.rules` in src/sessions.stet) are proved for every change, and are also checked as each is saved. src/meaning.stet says what a menu file's pages should be. That a request reaches these rules with its own phone, key and time is only tested.
+The proofs take it that the store, the listener and the starting of programs work as documented, and they cover the calls that return. The rules about saved data (`State.rules` in src/sessions.stet) are proved for every change, and are also checked as each is saved. src/meaning.stet says what a menu file's pages should be. That a request reaches these rules with its own phone, keys and time is only tested.
 
 | Rule in NOTES.md | Proved | Only tested |
 |-|-|-|
@@ -85,8 +101,10 @@ The proofs take it that the store, the listener and the starting of programs wor
 | 3. A digit means what was shown | No two choices on a page have the same digit, and the digit on a choice's line is the key that's taken for it. An entry's label and action are the same item's. A key does what the session's saved page says, whatever the menu is now, and the reply is the current menu's page for the place that it named. If the menu has a page for a place in a list, it has that entry, and a bundle's page is its own Buy screen, with Gift just if it has a gift helper. | Reading the menu file, refusing an id that's used twice, and using the latest reload. That no title, label or line of a text passes for one of its page's choices. That a text's page has that text's words. The daemon's own words. |
 | 4. Nobody pays twice | A key for any screen but the phone's latest changes nothing. A purchase uses up its screen, whose number is never used again. A helper starts once at most for each launch, and only after the saved change that took its purchase from queued to launched. A purchase never goes back, and its outcome is final unless it's unconfirmed. It's kept until a day after it ends, or 30 days if it's unconfirmed. A sweep never marks a launched purchase as not charged. | That a saved change survives kills, power cuts and disk faults. That a queued purchase does get run, that overdue ones get ended however many there are, what each exit code or failed start means, and which receipt it gives. |
 | 5. Only what was confirmed | Each purchase is an offer from that phone's latest page, and keeps its bundle and price. Only a Buy or Send screen has an offer, and its words are that bundle's name and exact price. The helper's arguments are the purchase's reference, phone, bundle and price, and a gift's recipient. | That the program which is started is the bundle's helper, or its gift helper for a gift. |
-| 6. Resuming and expiry | A new call that comes in time is offered the place that was reached, even after other redials. For either number screen that's the first, and after a Send that was over the limit it gets the main menu. After a purchase, it's shown that purchase's page instead. While the purchase is in progress, no call gets a menu, however late it comes. A sweep forgets no session that has been active since the time it's given, or whose purchase is in progress. A key after the idle timeout changes nothing. | Resuming after a restart or a reload. That the timeouts are the ones on the command line, and that old sessions do get forgotten, however many there are. |
+| 6. Resuming and expiry | A new call that comes in time, with no dial string, is offered the place that was reached, even after other redials. For either number screen that's the first, and after a Send that was over the limit it gets the main menu. After a purchase, it's shown that purchase's page instead. While the purchase is in progress, no call gets a menu, however late it comes. A sweep forgets no session that has been active since the time it's given, or whose purchase is in progress. A key after the idle timeout changes nothing. | Resuming after a restart or a reload. That the timeouts are the ones on the command line, and that old sessions do get forgotten, however many there are. |
 | 7. No page is blank | Nothing. | That every page of a text has something other than white space. |
 | 8. A gift is what was shown | A Send screen's words are its offer's name, recipient and exact price, and 1 is the key for that offer. A Buy screen's offer has no recipient. Rules 4 and 5 hold for gifts, and a purchase's recipient never changes. | That a bundle with a gift helper has all three of a gift's screens. That a receipt and "Your last purchase" name the recipient, and that `unconfirmed` does. |
 | 9. A number is no choice | Just the spellings under Gifts are read as a number, and each as its last nine digits. Only a bundle's two number screens ask for one. There, 0 is Back, and any other answer buys nothing: another phone's number leads to that bundle's Send screen for that number, the caller's own to its Buy screen, and the rest to the second number screen. If the menu no longer has that screen, the customer is told so. | That the gateway's answer arrives whole. |
 | 10. The gift limit | No key takes a phone's saved gifts of the last 24 hours above the limit, or further above it, leaving out only those that ended without a charge. A Send is refused just if it would leave them above it, and a purchase for oneself never is. A gift's time is that of its Send, and never changes. By rule 4, it's kept until at least a day after it ends, and one that ended without a charge stays so. | That these add up to the rule for any 24 hours, across sweeps and restarts. That the limit is the one on the command line. |
+| 11. A dial string leads where its keys do | A new call's keys are followed from the main menu, through the current menu in the caller's language, until one would buy or isn't offered. The reply is the page that they reach, and the last language that they chose is kept. No dial buys anything, whatever its keys. A repeated dial, or one that tells of a purchase, follows none. | That pressing the same keys one at a time shows the same screen. The two have separate claims, and are compared on generated menus and keys. The limit of 160 bytes. |
+| 12. The call goes on | The session is saved at the place and page that were sent, timed from the dial, so rules 3 to 6 cover its next key or redial. | That it then goes on just as one reached by pressing does, through keys, Back, timeouts, redials and reloads. |
