@@ -92,19 +92,46 @@ Allow the daemon at least 1,024 open files. With too few, a burst of purchases l
 - No native speaker has read the built-in Amharic (src/words.stet) or the sample menu.
 
 ## What's proved, and what's only tested
-The proofs take it that the store, the listener and the starting of programs work as documented, and they cover the calls that return. The rules about saved data (`State.rules` in src/sessions.stet) are proved for every change, and are also checked as each is saved. src/meaning.stet says what a menu file's pages should be. That a request reaches these rules with its own phone, keys and time is only tested.
+The rules are numbered as in NOTES.md. These gaps apply to all of them:
+- The proofs trust Stet's store, its sockets and its starting of programs. They assume that the data folder keeps what was saved, so restoring a backup or cutting a file short can let a recent purchase run again.
+- They say that an answer is right, but not that one always comes.
+- It's only tested that a request reaches the rules with its own phone, keys and time, that the timeouts and the gift limit are those on the command line, and that `dial` and `press` print the reply as it came.
+- It's only tested that saved changes survive kills, power cuts and disk faults.
 
-| Rule in NOTES.md | Proved | Only tested |
-|-|-|-|
-| 1. Screens fit | Every screen in a reply fits in the encoding that the reply names: 182 units of the GSM alphabet, or 80 of UCS-2, where a character above U+FFFF counts as two. No text that would fit is turned down. | That no screen from an accepted menu file has a character above U+FFFF. That the alphabet has the standard's code points, which is tried for every character. That `dial` and `press` print the reply as it came. That the daemon's own messages fit, and that a Send screen fits with its recipient, is checked on every call. |
-| 2. Nothing is cut | A page shows the whole line of each of its choices. A list's entries are divided among pages with none lost, repeated or reordered. More and Back name the next and the previous page. | That a text's pages hold all of its words, and break no character, including ፡፡. That long words load as quickly as short ones. That every item of the file can be reached, and that Back from an item returns to its page. That paging across a reload or an upgrade skips nothing, which relies on 64-bit hashes not colliding. |
-| 3. A digit means what was shown | No two choices on a page have the same digit, and the digit on a choice's line is the key that's taken for it. An entry's label and action are the same item's. A key does what the session's saved page says, whatever the menu is now, and the reply is the current menu's page for the place that it named. If the menu has a page for a place in a list, it has that entry, and a bundle's page is its own Buy screen, with Gift just if it has a gift helper. | Reading the menu file, refusing an id that's used twice, and using the latest reload. That no title, label or line of a text passes for one of its page's choices. That a text's page has that text's words. The daemon's own words. |
-| 4. Nobody pays twice | A key for any screen but the phone's latest changes nothing. A purchase uses up its screen, whose number is never used again. A helper starts once at most for each launch, and only after the saved change that took its purchase from queued to launched. A purchase never goes back, and its outcome is final unless it's unconfirmed. It's kept until a day after it ends, or 30 days if it's unconfirmed. A sweep never marks a launched purchase as not charged. | That a saved change survives kills, power cuts and disk faults. That a queued purchase does get run, that overdue ones get ended however many there are, what each exit code or failed start means, and which receipt it gives. |
-| 5. Only what was confirmed | Each purchase is an offer from that phone's latest page, and keeps its bundle and price. Only a Buy or Send screen has an offer, and its words are that bundle's name and exact price. The helper's arguments are the purchase's reference, phone, bundle and price, and a gift's recipient. | That the program which is started is the bundle's helper, or its gift helper for a gift. |
-| 6. Resuming and expiry | A new call that comes in time, with no dial string, is offered the place that was reached, even after other redials. For either number screen that's the first, and after a Send that was over the limit it gets the main menu. After a purchase, it's shown that purchase's page instead. While the purchase is in progress, no call gets a menu, however late it comes. A sweep forgets no session that has been active since the time it's given, or whose purchase is in progress. A key after the idle timeout changes nothing. | Resuming after a restart or a reload. That the timeouts are the ones on the command line, and that old sessions do get forgotten, however many there are. |
-| 7. No page is blank | Nothing. | That every page of a text has something other than white space. |
-| 8. A gift is what was shown | A Send screen's words are its offer's name, recipient and exact price, and 1 is the key for that offer. A Buy screen's offer has no recipient. Rules 4 and 5 hold for gifts, and a purchase's recipient never changes. | That a bundle with a gift helper has all three of a gift's screens. That a receipt and "Your last purchase" name the recipient, and that `unconfirmed` does. |
-| 9. A number is no choice | Just the spellings under Gifts are read as a number, and each as its last nine digits. Only a bundle's two number screens ask for one. There, 0 is Back, and any other answer buys nothing: another phone's number leads to that bundle's Send screen for that number, the caller's own to its Buy screen, and the rest to the second number screen. If the menu no longer has that screen, the customer is told so. | That the gateway's answer arrives whole. |
-| 10. The gift limit | No key takes a phone's saved gifts of the last 24 hours above the limit, or further above it, leaving out only those that ended without a charge. A Send is refused just if it would leave them above it, and a purchase for oneself never is. A gift's time is that of its Send, and never changes. By rule 4, it's kept until at least a day after it ends, and one that ended without a charge stays so. | That these add up to the rule for any 24 hours, across sweeps and restarts. That the limit is the one on the command line. |
-| 11. A dial string leads where its keys do | A new call's keys are followed from the main menu, through the current menu in the caller's language, until one would buy or isn't offered. The reply is the page that they reach, and the last language that they chose is kept. No dial buys anything, whatever its keys. A repeated dial, or one that tells of a purchase, follows none. | That pressing the same keys one at a time shows the same screen. The two have separate claims, and are compared on generated menus and keys. The limit of 160 bytes. |
-| 12. The call goes on | The session is saved at the place and page that were sent, timed from the dial, so rules 3 to 6 cover its next key or redial. | That it then goes on just as one reached by pressing does, through keys, Back, timeouts, redials and reloads. |
+The rules about saved data (`State.rules` in src/sessions.stet) are proved for every change, and are also checked as each is saved. src/meaning.stet says what a menu file's pages should be.
+
+1. **Screens fit.**
+   - Proved: every screen fits in the encoding that its reply names. That's 182 units of the GSM alphabet, or 80 of UCS-2, where a character above U+FFFF counts as two. The size check is exact, so it wastes no room.
+   - Checked on every call: the daemon's own messages fit, and so does a Send screen with its recipient.
+   - Only tested: a menu file whose screens can fit is accepted, and none of its screens has a character above U+FFFF. The GSM alphabet is the standard's, which is tried for every character.
+2. **Nothing is cut.**
+   - Proved: a page shows the whole line of each choice. When a list is divided into pages, no entry is lost, repeated or reordered, and each More and Back is aimed at the next or the previous page.
+   - Only tested: pressing More or Back arrives at that page, every item can be reached, and Back from an item returns to its page. A text's pages hold all of its words and break no character, including ፡፡. Long words load as quickly as short ones. Paging across a reload or an upgrade skips nothing, as long as two 64-bit hashes don't collide.
+3. **A digit means what was shown.**
+   - Proved: no two choices on a page have the same digit, and the digit on a choice's line is its key. An entry opens the item that it names. A key does what the customer's last page said, even after a reload, and the next page comes from the current menu. A bundle's page is its own Buy screen, with Gift just if it has a gift helper.
+   - Only tested: the menu file is read correctly, an id that's used twice is refused, and the latest reload is used. No title, label or line of a text passes for a choice. A text's pages, and the daemon's own messages, have the right words.
+4. **Nobody pays twice.**
+   - Proved: only a phone's latest screen takes a key. A purchase uses up its screen, whose number is never used again. A purchase's helper starts once at most, and only after its start has been saved. An outcome is final unless it's unconfirmed, and is kept for a day, or 30 days if it's unconfirmed. A purchase that's overdue after its helper started is never marked as not charged.
+   - Only tested: a waiting purchase does get run, and overdue ones get ended however many there are. Each exit code or failed start gives the right outcome. A receipt and "Your last purchase" tell that outcome.
+5. **Only what was confirmed is bought.**
+   - Proved: each purchase was offered on that phone's latest page, and keeps its bundle and price. Only a Buy or Send screen offers one, and it shows that bundle's name and exact price. The helper is told the purchase's reference, phone, bundle and price, and a gift's recipient.
+   - Only tested: the program that's started is the bundle's helper, or its gift helper for a gift.
+6. **Resuming and expiry.**
+   - Proved: a redial that comes in time, with no dial string, is offered the place that was reached, even after other redials. From either number screen that's the first one, and after a Send that was over the limit it gets the main menu. After a purchase, it's told of that purchase instead. While one is in progress, no call gets a menu, however late it comes, and the session isn't forgotten. Nor is a recently active one. A key after the idle timeout changes nothing.
+   - Only tested: resuming works after a restart or a reload, and old sessions do get forgotten, however many there are.
+7. **No page is blank.**
+   - Only tested: every page of a text has something other than white space.
+8. **A gift is what was shown.**
+   - Proved: a Send screen shows the bundle, recipient and exact price that 1 sends, and that recipient never changes. A Buy screen buys only for the caller. Rules 4 and 5 cover gifts too.
+   - Only tested: a bundle with a gift helper has all three of a gift's screens. A receipt, "Your last purchase" and `unconfirmed` name the recipient.
+9. **A number is no choice.**
+   - Proved: just the spellings under Gifts are read as a number, and only at a bundle's two number screens. There, 0 is Back, and no answer buys anything. Another phone's number leads to the Send screen for that bundle and number, the caller's own to the Buy screen, and anything else asks again. If the menu no longer has that screen, the customer is told so.
+10. **The gift limit.**
+    - Proved: no key takes a phone's gifts of the last 24 hours above the limit, or further above it. Each gift counts from its Send, unless it ended without a charge, and by rule 4 it's kept for long enough. A Send is refused just if it would leave them above the limit, and a purchase for oneself never is.
+    - Only tested: these add up to the rule for any 24 hours, across restarts and as old purchases are forgotten.
+11. **A dial string leads where its keys do.**
+    - Proved: a new call's keys are followed from the main menu, through the current menu in the caller's language, until one would buy or isn't offered. The reply is the page that they reach, and the last language that they chose is kept. No dial buys anything. A dial follows no keys if it tells of a purchase, or if the session remembers its call id.
+    - Only tested: call ids do get remembered, so that a repeated dial is known and gets the same screen. Pressing the same keys one at a time shows the same screen, which is compared on generated menus and keys. More than 160 bytes is refused.
+12. **The call goes on after a dial string.**
+    - Proved: the session is saved at the page that was sent, and is timed from the dial. So rules 3 to 6 cover its next key or redial.
+    - Only tested: it then goes on just as if the keys had been pressed, through Back, timeouts, redials and reloads.
