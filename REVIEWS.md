@@ -32,3 +32,42 @@ Each of these was tried. Only the first is news to README.md and NOTES.md.
 - A menu replaced in place, by a rename, by a swapped link and with its folder. A second daemon on the same socket or data.
 - Helpers that are missing, linked, not runnable or leave children, and folders with odd names. SIGTERM during a helper of 100 s.
 - Three callers racing one phone to its gift limit, and 50,000 unconfirmed purchases across a kill.
+
+## 2027-01-07, at 2f43265
+This one looked where the review above didn't. Four small bugs, and none charges anyone twice. The code is unchanged since that review, so its two are still open.
+
+### Bugs
+**1. A disk fault of a second or two loses a helper's answer for good.**
+- Input: the sample menu, and a gift helper that runs `sleep 1; exit 200`. Dial `4*2*1*7*2*0911000002`, and press 1 to send 750 Br. From 0.9 s to 2.4 s later, make the daemon's writes fail (I lowered its file size limit with `prlimit`, and put it back). Redial until there's a result, and then send a gift of 480 Br.
+- Right answer: "Your balance is too low." once the disk works again, and the second gift goes to its helper. README.md says that 200 means that, and that a gift doesn't count if it's known not to have been charged. The helper ended in time, the daemon never stopped, and its log gives the outcome as `no_balance`.
+- What it did: it said "In progress" for 45 s, with no menu, though those redials were being saved. It then said "Not confirmed. Check your balance.", listed the gift as unconfirmed, and refused the second gift as over the limit. With `exit 0`, a sale that was made is "Not confirmed" too. A fault of 0.2 s did no harm.
+
+**2. A helper that's being copied into place makes purchases unconfirmed, though it never ran.**
+- Input: hold `gift-bundle` open for writing, as `cp` or `scp` does during an update, and send that gift of 750 Br. Close the file, and send one of 480 Br.
+- Right answer: "Purchase failed. You were not charged.", and the second gift is sent. Linux refuses to start a file that's open for writing, and README.md says that a helper which certainly couldn't be started has charged nobody.
+- What it did: it logged "it's busy", said "Not confirmed. Check your balance.", and refused the second gift as over the limit.
+
+**3. A page can break inside a time of day that's written with ፡.**
+- Input: a text whose Amharic is `ውድ የሌሊት ጥቅል ከቀሪ ሂሳብዎ ላይ ይቀነሳል። ጥቅሉ የሚያገለግለው ከምሽቱ 5፡30 እስከ ንጋቱ 12፡30 ድረስ ብቻ ነው።`
+- Right answer: "12፡30" is on one page. NOTES.md says that a text breaks between words, and here ፡ is a colon between digits, in a text that has spaces.
+- What it did: the first page ends "እስከ ንጋቱ 12፡", which reads as "until 12", and the second begins "30 ድረስ". A closing quote is cut off in the same way: `።”` can leave a page that begins with "”".
+
+**4. A text that's edited and then put back resumes pages ahead of the reader's last screen.**
+- Input: the sample with English as its default, and "w0 w1 … w199" as its help. Dial `3*9*9`. Add a word at the start of the text, reload, and press 9, which rightly shows the first page. Put the old text back, and reload. Redial, and press 1 to continue.
+- Right answer: the first page. That's where the reader was, and NOTES.md says that an edited text starts again when they resume.
+- What it did: it showed the fourth page, which begins "w121". No word is skipped. It's much like the earlier review's second bug.
+
+### For the owner to decide
+- **Helpers can't gain rights.** They run with `NoNewPrivs: 1`, though the daemon was started without it, and README.md doesn't say so. That stops `sudo` and set-id programs, so a helper that reaches billing that way would leave its purchases unconfirmed. I saw the flag, but didn't try `sudo`.
+- **An edit in place that keeps the menu's size and modification time isn't reloaded.** After a price went from 25 to 35 that way, new callers were still offered 25 until a SIGHUP. README.md says that the file is reloaded when it changes.
+- **Other spellings of a choice are accepted in a text,** such as the lines "0.Agent" and "0) Agent" above "0. Back". A page can also begin with a line that's just "0.".
+- **A daemon whose socket is removed keeps running,** with nothing in its log, and no call reaches it until it's restarted.
+
+### Tried, and found right
+- 600,000 unconfirmed purchases from 100 connections, through several rewrites of the log. Listing them took 0.9 s, a restart took 2 s, and none was lost. The slowest dial took 2.9 s.
+- Filling a memory limit of 48 MB with 180,000 purchases. Requests got `try_again`, no purchase failed, and it recovered by itself.
+- Every character from U+0021 to U+FFFF in one text. Each that's accepted arrives in order, and `press` prints just what the socket sent.
+- A menu with a byte order mark, a repeated or misspelled field, half a surrogate pair, or 20,000 levels.
+- Half-closed, pipelined and CRLF requests, a gateway that hangs up just after Buy, and `--key` values that look like options. A frozen daemon, and a log that nobody reads.
+- Helpers that stop themselves, read their input, or catch the timeout's signal and exit with 0 or 201. A helper and its detached child both die with a killed daemon. SIGINT, SIGHUP and SIGTERM sent to the daemon's whole group spare a running helper.
+- Links to the socket, the data and the helpers, and a helpers link that's swapped while in use. `--helpers .`, a folder name that isn't UTF-8, and `--socket` naming the menu file. A data folder that's removed or replaced while in use sells nothing more.
