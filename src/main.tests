@@ -6,8 +6,8 @@ import sim
 import streams
 import tasks
 import server/scenarios {
-  CommandResult, checkpoint, main_host, power_loss, read_file, run_command, send_sigterm, start,
-  stored_rows, wait, write_file,
+  CommandResult, DiskFault, checkpoint, main_host, power_loss, read_file, run_command, send_sigterm,
+  start, stored_rows, wait, write_file,
 }
 import ./gift_menu { in_amharic, with_gift, without_gift }
 import ./ledger
@@ -846,5 +846,47 @@ test "whatever fails, a repeated dial string shows one screen, and its language 
       == "continue 1 gsm7\nWeekly 100 min\nPrice 25 Br\n1. Buy\n0. Back\n"
     cut_power_and_restart()
     expect press(1, "0").stdout.starts_with("continue 2 gsm7\nVoice\n") and Exec.calls.is_empty()
+  })
+}
+
+fn set_gift_helper(script: Script) { Exec.register("/helpers/gift-bundle", script) }
+
+fn list_unconfirmed() -> Text { run_command("unconfirmed --socket menud.sock").stdout }
+
+// Opens the Send screen for 750 Br, in English, and returns its number.
+fn offer_large_gift() -> Int { number_of(dial_keys("a", "4*2*1*7*2*0911000002")) }
+
+// Goes from "Your last purchase" to a gift of 480 Br, which is over the limit if the first counts.
+fn send_second_gift(told: CommandResult) -> CommandResult {
+  _ = follow(told, "0")
+  follow(dial_keys("c", "1*6*2*0911000002"), "1")
+}
+
+// Presses 1, and has the disk fail from a time after that.
+fn press_before_fault(screen: Int, delay: Duration, length: Duration, fault: DiskFault = :error) {
+  _ = tasks.all(
+    () => press(screen, "1"),
+    () => {
+      wait(delay)
+      main_host().set_disk_fault(fault)
+      wait(length)
+      main_host().set_disk_fault(:ok)
+    },
+  )
+}
+
+test "a helper's answer is saved once a disk fault is over" {
+  (exit, length) = each((Exit.no_balance, 1.5s), (Exit.bought, 1m))
+  with_sample(() => {
+    set_gift_helper(Script { steps: [:sleep(1s)], code: exit.code })
+    press_before_fault(offer_large_gift(), 900ms, length, each(DiskFault.error, DiskFault.full))
+    wait(10s)
+
+    told = dial("b")
+    expect told.stdout.lines()[1..]
+      == ["Your last purchase:", "Monthly 20GB", "For 0911000002", exit.news, "0. Main menu"]
+    expect list_unconfirmed().is_empty() and Exec.calls.size == 1
+    expect is_over_limit(send_second_gift(told)) == (exit is :bought)
+    expect Exec.calls.size == if exit is :bought { 1 } else { 2 }
   })
 }
