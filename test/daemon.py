@@ -3,6 +3,7 @@
 import json
 import os
 import pathlib
+import resource
 import signal
 import socket
 import subprocess
@@ -164,6 +165,20 @@ def test_sigterm_lets_a_helper_finish():
     assert daemon.wait(60) == 0
     start()
     assert "Purchase complete" in dial("2514", call="second")["text"]
+
+
+def limit_file_size(size):
+    resource.prlimit(daemon.pid, resource.RLIMIT_FSIZE, (size, resource.RLIM_INFINITY))
+
+
+def test_an_answer_outlasts_failing_writes():
+    assert "In progress" in dial("2517", "21")["text"]
+    limit_file_size(0)
+    time.sleep(3)
+    limit_file_size(resource.RLIM_INFINITY)
+    mended = time.monotonic()
+    wait_until(lambda: "Purchase complete" in dial("2517", call=str(time.monotonic()))["text"])
+    assert time.monotonic() - mended < 10
 
 
 def test_a_hung_helper_is_killed_with_its_children():
