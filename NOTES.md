@@ -16,6 +16,7 @@
 10. My gifts in any 24 hours never cost more than the limit, whatever is repeated, resumed or restarted.
 11. A dial string opens the screen that I'd have reached by pressing its keys one at a time from the main menu, as far as they were followed.
 12. From that screen my call goes on like any other, with its keys, Back, timeouts and resuming.
+13. While the daemon runs, my helper's answer isn't lost. I'm never told "not charged" if I may have been.
 
 ## Other rules
 - A screen's limit is 160 bytes: 182 characters of the GSM alphabet, or 80 once it has any other character, as every Amharic screen does.

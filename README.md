@@ -82,6 +82,8 @@ A bundle's `helper` names a program in the `--helpers` folder, which is run as `
 
 A `gift_helper` is run as `HELPER REFERENCE PHONE BUNDLE_ID PRICE RECIPIENT`, where PHONE pays and RECIPIENT is written as 251911000002. It has the same exit codes, and also 202 if that number can't receive the bundle and nobody was charged. `unconfirmed` gives a gift's recipient as a fifth word.
 
+If the disk fails, the daemon holds a helper's answer for however long that lasts, and saves it within ten seconds of the disk working again. After SIGTERM it tries until about 3 seconds after its last helper has ended. A purchase whose answer is still unsaved is then unconfirmed.
+
 Allow the daemon at least 1,024 open files. With too few, a burst of purchases leaves none for its helpers, and those purchases fail without a charge.
 
 ## Limits
@@ -135,3 +137,6 @@ The rules about saved data (`State.rules` in src/sessions.stet) are proved for e
 12. **The call goes on after a dial string.**
     - Proved: the session is saved at the page that was sent, and is timed from the dial. So rules 3 to 6 cover its next key or redial.
     - Only tested: it then goes on just as if the keys had been pressed, through Back, timeouts, redials and reloads.
+13. **A helper's answer isn't lost.**
+    - Proved: the outcome that a helper's worker saves is that helper's, for the purchase that it launched.
+    - Only tested: it does get saved after a disk fault, and SIGTERM stops a daemon whose disk stays broken. "You were not charged" is only said where that's certain.

@@ -1,5 +1,4 @@
 // Runs the helper command of each queued purchase.
-import backoff
 import exec
 import tasks
 import server/rules
@@ -12,8 +11,20 @@ const max_running = 64
 // A purchase is normally announced. This finds one whose request ended just after it was saved.
 const poll_interval = 10s
 
+const save_retry_interval = 500ms
+
+// Once its helpers have ended, a shutdown tries this many times to save an outcome.
+const max_last_tries = 6
+
 const purchase_queued = tasks.Notify.new()
 const purchase_ended = tasks.Notify.new()
+
+shared port RunningHelpers = Tally { add, is_zero }
+type Tally { count: Int = 0 }
+
+fn Tally.add(edit self, change: Int) { @count += change }
+
+fn Tally.is_zero(self) -> Bool { @count == 0 }
 
 pub data Helpers { folder: Path, timeout: Duration }
 
@@ -30,19 +41,21 @@ pub fn wait_for(number: Int, timeout: Duration) {
 
 // Works until it's canceled, and then lets the running helpers finish.
 pub fn Helpers.keep_running(self) {
-  tasks.each_index(max_running, _ => {
-    while not tasks.is_canceled() {
-      has_work = purchase_queued.wait_until(poll_interval, () => {
-        database.state().ledger.next_in_line(Clock.now()) is not none
-      })
+  with RunningHelpers = Tally {} { tasks.each_index(max_running, _ => @work()) }
+}
 
-      if not has_work or tasks.is_canceled() { continue }
-      tasks.uncanceled(forever, () => @process_next()) catch e {
-        Log.line("couldn't save a purchase: {e}")
-        _ = tasks.sleep(1s)
-      }
+fn Helpers.work(self) {
+  while not tasks.is_canceled() {
+    has_work = purchase_queued.wait_until(poll_interval, () => {
+      database.state().ledger.next_in_line(Clock.now()) is not none
+    })
+
+    if not has_work or tasks.is_canceled() { continue }
+    @process_next() catch e {
+      Log.line("couldn't save a purchase: {e}")
+      _ = tasks.sleep(1s)
     }
-  })
+  }
 }
 
 // The launch is on disk before the helper starts. So a crash may leave a purchase unconfirmed, but
@@ -60,15 +73,29 @@ fn Helpers.process_next(self) {
       and any Helpers.run(_, _) returned reported { reported == outcome }
   }
 
-  (number, purchase) = save_launch() else return
-  outcome = @run(purchase)
+  (number, purchase) = tasks.uncanceled(forever, () => save_launch()) else return
+  RunningHelpers.add(1)
+  outcome = tasks.uncanceled(forever, () => @run(purchase))
+  RunningHelpers.add(-1)
   Log.line("purchase {purchase.reference} of {purchase.offer.product}: {outcome}")
-  backoff.retry_any_failure(() => database.change(rules.no_caller(), (state, tx) => {
-    tx.allow_when_full()
-    state.ledger.end(number, outcome, tx.now)
-  }))
-
+  save_outcome(number, outcome)
   purchase_ended.derive(number).wake_all()
+}
+
+// Nothing else knows the outcome, so this only fails if the daemon has nothing left to do but stop.
+fn save_outcome(number: Int, outcome: Outcome) {
+  var last_tries = 0
+  loop {
+    return tasks.uncanceled(forever, () => database.change(rules.no_caller(), (state, tx) => {
+      tx.allow_when_full()
+      state.ledger.end(number, outcome, tx.now)
+    })) catch e {
+      if tasks.is_canceled() and RunningHelpers.is_zero() { last_tries += 1 }
+      if last_tries == max_last_tries { fail e }
+      _ = tasks.uncanceled(forever, () => tasks.sleep(save_retry_interval))
+      continue
+    }
+  }
 }
 
 fn save_launch() -> (Int, Purchase)? {
