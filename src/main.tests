@@ -5,6 +5,7 @@ import net
 import sim
 import streams
 import tasks
+import unix
 import server/scenarios {
   CommandResult, DiskFault, checkpoint, main_host, power_loss, read_file, run_command, send_sigterm,
   start, stored_rows, wait, write_file,
@@ -965,5 +966,23 @@ test "SIGTERM stops a daemon whose disk stays broken, and its purchases are then
     wait(1m)
     expect_both_told(:broken)
     expect list_unconfirmed().lines().size == 2
+  })
+}
+
+// The next start of a helper fails with this error of Linux's, or with none behind it.
+fn fail_next_start(failure: system.FsError, error_number: Int?) {
+  Exec.spawn.answer_next(:failed(failure))
+  FileInfo.take_cause.answer_next(error_number.map(number => unix.SystemError { number }))
+}
+
+test "a helper that's open for writing has charged nobody, and leaves the gift limit free" {
+  with_sample(() => {
+    set_gift_helper(Script {})
+    screen = offer_large_gift()
+    fail_next_start(:busy, error_number: 26)  // This is ETXTBSY.
+    expect press(screen, "1").stdout
+      == "end - gsm7\nMonthly 20GB\nFor 0911000002\nPurchase failed. You were not charged.\n"
+    expect list_unconfirmed().is_empty()
+    expect send_second_gift(dial("b")).stdout.ends_with("Purchase complete.\n")
   })
 }

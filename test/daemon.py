@@ -181,6 +181,13 @@ def test_an_answer_outlasts_failing_writes():
     assert time.monotonic() - mended < 10
 
 
+def test_a_helper_that_is_open_for_writing_charges_nobody():
+    with open("helpers/sell", "a"):
+        assert dial("2518", "11")["text"] == "sell\nPurchase failed. You were not charged."
+    assert " 2518 " not in pathlib.Path("sold").read_text()
+    assert dial("2518", "011", call="second")["text"] == "sell\nPurchase complete."
+
+
 def test_a_hung_helper_is_killed_with_its_children():
     daemon.terminate()
     daemon.wait(60)
