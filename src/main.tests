@@ -986,3 +986,22 @@ test "a helper that's open for writing has charged nobody, and leaves the gift l
     expect send_second_gift(dial("b")).stdout.ends_with("Purchase complete.\n")
   })
 }
+
+test "whatever error is behind a failed start, it's uncharged just if Linux refused it" {
+  set_time_limit(120s)
+  with_daemon(() => {
+    // Each of these may also mean that the helper started, and was then killed.
+    failure = each(system.FsError.busy, system.FsError.canceled, system.FsError.other)
+    for number in 0..=133 {
+      phone = "2512{number}"
+      screen = number_of(dial_keys("a", "1*1", phone))
+      fail_next_start(failure, if number == 0 { none } else { number })
+
+      // These say that the file is open for writing, and that there can be no new process.
+      was_refused =
+        failure is :busy and unix.SystemError { number }.name() is some("ETXTBSY" | "EAGAIN")
+      news = if was_refused { Exit.declined.news } else { Exit.broken.news }
+      expect press(screen, "1", phone).stdout == "end - gsm7\nDaily 100MB\n{news}\n"
+    }
+  })
+}
