@@ -78,9 +78,11 @@ The gateway passes the whole number as one `--key`. It's nine digits beginning w
 Earlier menu files, helpers and data folders work as they did. But once this release has saved a purchase or a gift's screen, going back to an earlier one takes a backup of the data folder.
 
 ## Helpers
-A bundle's `helper` names a program in the `--helpers` folder, which is run as `HELPER REFERENCE PHONE BUNDLE_ID PRICE`. It exits with 0 if it made the sale, 200 if the balance is too low, or 201 if it declined without charging. A helper that certainly couldn't be started has charged nobody. Any other ending, including a timeout or a crash of the daemon, leaves the purchase *unconfirmed*, and it isn't run again. `tmp/main unconfirmed --socket tmp/menud.sock` lists those, to look up in the billing system.
+A bundle's `helper` names a program in the `--helpers` folder, which is run as `HELPER REFERENCE PHONE BUNDLE_ID PRICE`. It exits with 0 if it made the sale, 200 if the balance is too low, or 201 if it declined without charging. A helper that certainly couldn't be started, as when its file is open for writing, has charged nobody. Any other ending, including a timeout or a crash of the daemon, leaves the purchase *unconfirmed*, and it isn't run again. `tmp/main unconfirmed --socket tmp/menud.sock` lists those, to look up in the billing system.
 
 A `gift_helper` is run as `HELPER REFERENCE PHONE BUNDLE_ID PRICE RECIPIENT`, where PHONE pays and RECIPIENT is written as 251911000002. It has the same exit codes, and also 202 if that number can't receive the bundle and nobody was charged. `unconfirmed` gives a gift's recipient as a fifth word.
+
+To replace a helper, write the new one under another name in that folder, and `mv` it over the old. Copying over it fails the purchases that start meanwhile, and can change a script while it runs.
 
 If the disk fails, the daemon holds a helper's answer for however long that lasts, and saves it within ten seconds of the disk working again. After SIGTERM it tries until about 3 seconds after its last helper has ended. A purchase whose answer is still unsaved is then unconfirmed.
 

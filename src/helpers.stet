@@ -142,12 +142,20 @@ fn Helpers.run(self, purchase: Purchase) -> Outcome {
 
   // A helper may be a script, and nothing that it starts may go on to charge after it has ended.
   options = exec.Start { output: :discard, error: :inherit, group: :tree(0s) }
+  FileInfo.forget_causes()  // An earlier error mustn't be taken for this start's.
   result = exec.run(command, options, timeout: @timeout) catch e {
     Log.line("purchase {purchase.reference}: {e}")
+    if e.result.status is :failed(:busy) and was_start_refused() { return :not_started }
     e.result
   }
 
   outcome_of(result.status, is_gift: purchase.offer.recipient is not none)
+}
+
+// A start is "busy" if it timed out, and also if Linux refused it because the file is open for
+// writing or there can be no new process. Only the system's own error tells them apart.
+fn was_start_refused() -> Bool {
+  FileInfo.take_cause(:busy) is some(cause) and cause.name() is some("ETXTBSY" | "EAGAIN")
 }
 
 // A customer is only told that they weren't charged if that's certain. A script that breaks halfway
