@@ -219,3 +219,42 @@ test "a gift's screens go with its helper, and don't give way to the Buy screen"
   menu = parse(each(without_gift(with_gift), with_gift.replace(`"day"`, `"night"`)))
   expect menu.page(:en, spot).screen.text == "That choice is no longer offered.\n0. Main menu"
 }
+
+// Returns the sample with this help in one language.
+fn sample_with_help(language: Language, help: Str) -> Text {
+  opening = if language is :am { `"ጥቅል ለመግዛት` } else { `"To buy` }
+  text = sample.utf8_lossy()
+  (before, some(rest)) = text.cut_text(opening) else panic("the sample has a help")
+  (_, some(after)) = rest.cut('"') else panic("its help has an end")
+  before + json.encode(copy help) + after
+}
+
+fn help_screens(language: Language, help: Str) -> List<Text> {
+  menu = parse(sample_with_help(language, help))
+  var screens = List<Text>(), spot = Spot.inside("help", 0)
+  loop {
+    page = menu.page(language, spot)
+    screens.push(page.screen.text)
+    some(:go(more)) = page.action_for("9") else return screens
+    spot = more
+  }
+}
+
+test "a page doesn't begin with 0, a full stop and a no-break space" {
+  first = "Your bundle renews each day at midnight until your balance"
+  second = "is 0.\u{a0}Top up to go on."
+  expect help_screens(:en, "{first} {second}") == ["{first}\n9. More\n0. Back", "{second}\n0. Back"]
+}
+
+test "a line or a label passes for a choice with any white space, or none, after its full stop" {
+  line = each("0.\u{a0}Call an agent", "\u{a0}9. Stop", "\u{200b}9. Stop", "0.")
+  expect verdict_on(sample_with_help(:en, "Need help?\n{line}")).contains("would pass for")
+  label = each("2.\u{a0}Voice", "\u{a0}2. Voice", "\u{200b}2. Voice", "2.")
+  expect complaint_about("Voice", label).contains("would pass for")
+}
+
+test "a line or a label that's only like a choice is accepted" {
+  line = each("1.\u{a0}Dial", "0.50 Br a minute", "0.Agent", "0) Agent")
+  expect help_screens(:en, "Need help?\n{line}") == ["Need help?\n{line}\n0. Back"]
+  expect complaint_about("Voice", each("2.5GB", "0.Agent", "0) Agent")) == "accepted"
+}
