@@ -258,3 +258,57 @@ test "a line or a label that's only like a choice is accepted" {
   expect help_screens(:en, "Need help?\n{line}") == ["Need help?\n{line}\n0. Back"]
   expect complaint_about("Voice", each("2.5GB", "0.Agent", "0) Agent")) == "accepted"
 }
+
+// All the white space that a line of a menu file may have.
+const spaces = " \u{a0}\u{1680}\u{2000}\u{2001}\u{2002}\u{2003}\u{2004}\u{2005}\u{2006}\u{2007}"
+  + "\u{2008}\u{2009}\u{200a}\u{200b}\u{200c}\u{200d}\u{202f}\u{205f}\u{2060}\u{3000}\u{feff}"
+
+// Whether a customer would take this line for the choice with this digit.
+fn reads_as_choice(line: Str, digit: Int) -> Bool {
+  plain = line.char_list().map(char => if spaces.contains("{char}") { " " } else { "{char}" })
+  (plain.join("") + " ").trim_start().starts_with("{digit}. ")
+}
+
+// Returns what may or may not pass for a choice, with any white space on each side.
+fn draw_lookalike(edit rng: random.Rng) -> Text {
+  kinds = spaces.char_list()
+  sides = List.filled_by(2, _ => "{kinds[rng.below(kinds.size)]}".repeat(rng.below(3)))
+  number = ["0", "9", "2", "10"][rng.below(4)] + [".", ".", ".", ")"][rng.below(4)]
+  sides[0] + number + sides[1] + ["", "5", "Stop"][rng.below(3)]
+}
+
+test "whatever its white space, a wording is refused just if a line would pass for a choice" (
+  seed: u32,
+) {
+  var rng = random.new(seed)
+  line = draw_lookalike(edit rng)
+  expect (complaint_about(["Welcome", "Voice", "Daily 100MB"][rng.below(3)], line) == "accepted")
+    == not [0, 2, 9].any(digit => reads_as_choice(line, digit))
+  help = [line, "Codes:\n{line}", "Codes:\n{line}\nBye"][rng.below(3)]
+  expect (verdict_on(sample_with_help(:en, help)) == "accepted")
+    == not (reads_as_choice(line, 9) or reads_as_choice(line, 0))
+}
+
+test "wherever a text's pages break, just one line passes for each of their choices" (seed: u32) {
+  var rng = random.new(seed)
+  lookalike = draw_lookalike(edit rng)
+  rest = ["", "\nBye for now", " and wait for it", "x".repeat(200)][rng.below(4)]
+  is_own_line = rng.below(2) == 0
+    and not [9, 0].any(digit => reads_as_choice(lookalike + rest.cut('\n').0, digit))
+  before = if is_own_line { "\n" } else { [" ", "", "።"][rng.below(3)] }
+
+  // This moves it across the end of the first page, in either alphabet.
+  for length in List.filled_by(20, i => 52 + i) + List.filled_by(20, i => 154 + i) {
+    for screen in help_screens(:en, "{"x".repeat(length)}{before}{lookalike}{rest}") {
+      lines = screen.lines()
+      expect lines.count(line => reads_as_choice(line, 0)) == 1
+      expect lines.count(line => reads_as_choice(line, 9)) == lines.count(line => line == "9. More")
+    }
+  }
+}
+
+test "a word longer than a page doesn't break where that would leave a line of just 0." {
+  (first, long) = ("x".repeat(163), "5".repeat(170))
+  expect help_screens(:en, "{first}\n0.{long}")
+    == ["{first}\n0\n9. More\n0. Back", ".{long}\n0. Back"]
+}
