@@ -17,6 +17,7 @@
 11. A dial string opens the screen that I'd have reached by pressing its keys one at a time from the main menu, as far as they were followed.
 12. From that screen my call goes on like any other, with its keys, Back, timeouts and resuming.
 13. While the daemon runs, my helper's answer isn't lost. I'm never told "not charged" if I may have been.
+14. No line passes for a choice.
 
 ## Other rules
 - A screen's limit is 160 bytes: 182 characters of the GSM alphabet, or 80 once it has any other character, as every Amharic screen does.
@@ -30,7 +31,7 @@
 - More, Back and resuming keep the customer's place in a reloaded list if the entries before that place, or those after it, are as they were. Otherwise the list starts again, so that paging skips no entry that it had throughout. One that was added behind them is reached by Back.
 - Back from an item leads to the page that has that item, by the same rule. Only reloads since the item's own screen was shown count.
 - A text that a reload has edited starts again from its first page, at the reader's next key or when they resume. So does one whose page breaks an upgrade may have moved.
-- No line of a screen may pass for one of its choices. So a menu file is refused if a title or a label begins like one, as "2. Voice" does, or a line of a text begins with "9. " or "0. ". A text never breaks just before those, and is refused if a page has nowhere else to break.
+- A menu file is refused if a title or a label passes for a choice, as "2. Voice" does, or a line of a text passes for 9 or 0. A text never breaks where that would leave such a line, and is refused if a page has nowhere else to break.
 - A text may number its own lines from 1 to 8, though those keys only show the page again.
 - A menu file is refused if a choice can't fit on a page by itself. So is one in which a gift's Buy, number or Send screens can't fit. A receipt leaves out a bundle's name that doesn't fit, but never a gift's number.
 - A phone has one session, and a new call ends the one before. A repeated dial is recognized by its call id, whatever its keys, among the session's last 16 calls. An older one counts as a new call.

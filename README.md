@@ -58,7 +58,11 @@ A dial with keys isn't offered "Continue where you left off?". But one that woul
 ## The menu file
 See sample/menu.json. An item's `type` is `menu`, `bundle`, `text` or `language`. Its `id` is unique in the file and is how a session finds it after a reload, so never reuse an id for something else. `tmp/main check --menu sample/menu.json` prints every screen, or the file's mistake.
 
-No title, label or text may have a character above U+FFFF, since UCS-2 lacks them. That rules out most emoji, such as 🔥, but not ★. **Run the new program's `check` on your menu before upgrading,** since earlier releases accepted them, and the daemon won't start on a file that it refuses. Sessions and purchases that were saved with one work as before.
+No title, label or text may have a character above U+FFFF, since UCS-2 lacks them. That rules out most emoji, such as 🔥, but not ★.
+
+No title or label may pass for a choice, and no line of a text may pass for 9 or 0. A line does if, after any white space, it has one digit, a full stop, and then white space or the line's end. No-break, wide and zero-width spaces all count.
+
+**Run the new program's `check` on your menu before upgrading,** since earlier releases accepted some of what these two rules refuse, and the daemon won't start on a file that it refuses. Sessions and purchases that were saved with such wording work as before.
 
 The daemon reloads the file when it changes, or at SIGHUP. A bad file is logged, and the old menu stays in use.
 
@@ -93,6 +97,7 @@ Allow the daemon at least 1,024 open files. With too few, a burst of purchases l
 - A reload that gives an old id to something else isn't refused, so a digit that named the old item opens the new one. Nothing is bought without its own Buy or Send screen.
 - The machine's date is trusted, so that timeouts carry across restarts. Setting it back lengthens sessions and the time to resume, and delays the ending of overdue purchases. Setting it forward expires sessions early, and can fail a queued purchase without a charge or make a running one unconfirmed. Setting it forward by 30 days erases the list of unconfirmed purchases. The gift limit's 24 hours go by the same date, so setting it forward frees the limit early.
 - Invisible characters other than white space, such as soft hyphens, count as something to read. So a page of a text that has only those looks blank.
+- "0.50 Br", "2.5GB", "0.Agent" and "0) Agent" don't count as choices and are accepted, though a customer might take the last two for one.
 - No native speaker has read the built-in Amharic (src/words.stet) or the sample menu.
 
 ## What's proved, and what's only tested
@@ -113,7 +118,7 @@ The rules about saved data (`State.rules` in src/sessions.stet) are proved for e
    - Only tested: pressing More or Back arrives at that page, every item can be reached, and Back from an item returns to its page. A text's pages hold all of its words and break no character, including ፡፡. Long words load as quickly as short ones. Paging across a reload or an upgrade skips nothing, as long as two 64-bit hashes don't collide.
 3. **A digit means what was shown.**
    - Proved: no two choices on a page have the same digit, and the digit on a choice's line is its key. An entry opens the item that it names. A key does what the customer's last page said, even after a reload, and the next page comes from the current menu. A bundle's page is its own Buy screen, with Gift just if it has a gift helper.
-   - Only tested: the menu file is read correctly, an id that's used twice is refused, and the latest reload is used. No title, label or line of a text passes for a choice. A text's pages, and the daemon's own messages, have the right words.
+   - Only tested: the menu file is read correctly, an id that's used twice is refused, and the latest reload is used. A text's pages, and the daemon's own messages, have the right words.
 4. **Nobody pays twice.**
    - Proved: only a phone's latest screen takes a key. A purchase uses up its screen, whose number is never used again. A purchase's helper starts once at most, and only after its start has been saved. An outcome is final unless it's unconfirmed, and is kept for a day, or 30 days if it's unconfirmed. A purchase that's overdue after its helper started is never marked as not charged.
    - Only tested: a waiting purchase does get run, and overdue ones get ended however many there are. Each exit code or failed start gives the right outcome. A receipt and "Your last purchase" tell that outcome.
@@ -142,3 +147,5 @@ The rules about saved data (`State.rules` in src/sessions.stet) are proved for e
 13. **A helper's answer isn't lost.**
     - Proved: the outcome that a helper's worker saves is that helper's, for the purchase that it launched.
     - Only tested: it does get saved after a disk fault, and SIGTERM stops a daemon whose disk stays broken. "You were not charged" is only said where that's certain.
+14. **No line passes for a choice.**
+    - Only tested: a title, a label or a line of a text is refused just if it would, and no page break leaves such a line.

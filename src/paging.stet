@@ -1,7 +1,10 @@
 // Splits a long list or a long text into pages.
 import fnv
 import unicode
-import ./page { Action, Choice, Fingerprint, Neighbors, Page, Spot, apparent_digit }
+import ./page {
+  Action, Choice, Fingerprint, Neighbors, Page, Spot, apparent_digit, is_white_space,
+  without_indent,
+}
 import ./words { Language }
 
 // 9 and 0 always mean More and Back, which leaves 1 to 8 for a list's entries.
@@ -173,6 +176,7 @@ pub fn Article.new(language: Language, item: Str, text: Str, parent: Spot) -> Ar
   // The language counts too, since the size of More and Back decides where a page ends.
   var edition = fnv.hash_64("{language.name} {text}")
   if may_have_new_breaks(text) { edition = fnv.hash_64("new breaks", edition) }
+  if may_have_newer_breaks(text.trim()) { edition = fnv.hash_64("newer breaks", edition) }
   Article { language, item, text: text.trim(), parent, edition }
 }
 
@@ -186,6 +190,21 @@ fn may_have_new_breaks(text: Str) -> Bool {
   }
 
   text.contains("፡፡")
+}
+
+// The same goes for a later release. It only kept "9." and "0." from a page's start if a plain
+// space followed, and could end a page just after those that begin a line.
+fn may_have_newer_breaks(text: Str) -> Bool {
+  chars = text.char_list()
+  for at in 0..chars.size {
+    match chars[at..] {
+      ['9' | '0', '.'] => return true
+      ['9' | '0', '.', next, ..] if next != ' ' and is_white_space(next) => return true
+      else => {}
+    }
+  }
+
+  text.lines().any(line => without_indent(line).bytes is ['9' | '0', '.', ..])
 }
 
 pub fn Article.spot(self, number: Int) -> Spot {
@@ -267,6 +286,11 @@ fn Article.may_begin_page(self, parts: [Extent]) -> Bool {
   not passes_for_navigation(@text[first.start..])
 }
 
+// Nor must a break inside a long word, such as one that begins a line with "0.5".
+fn Article.may_be_page(self, parts: [Extent]) -> Bool {
+  not @text_at(across(parts)).lines().any(passes_for_navigation)
+}
+
 // Returns how many of these a page has room for. Only the last page does without More.
 fn Article.room_for(self, rest: [Extent]) -> Size {
   if @fits(across(rest), has_more: false) { return rest.size }
@@ -293,7 +317,9 @@ pub fn Article.pages(self) -> List<Page> {
     parts.size,
     start => @room_for(parts[start..]),
     span => {
-      @may_begin_page(parts[span.end..]) and @page_of(parts, span, 0) is not none
+      @may_begin_page(parts[span.end..])
+        and @may_be_page(parts[span.start..span.end])
+        and @page_of(parts, span, 0) is not none
     },
   )
 

@@ -182,6 +182,14 @@ test may_have_new_breaks {
   "ሀ፡፡"                      => true
 }
 
+test may_have_newer_breaks {
+  "dial 9. Then pay 0.50 Br\n1. Or not." => false
+  "dial 9.\u{a0}Then"                    => true
+  "dial 9.\nThen"                        => true
+  "dial 0."                              => true
+  "a\n\u{a0}0.5"                         => true
+}
+
 // Returns a run of white space, which may be empty or longer than a page.
 fn draw_gap(is_latin: Bool, edit rng: random.Rng) -> List<Text> {
   kinds: List<Text> = [" ", "\n", "\u{a0}", "\u{3000}", "\u{200b}"]
