@@ -1,3 +1,4 @@
+import fnv
 import random
 import ./drawn_menu { first_word }
 import ./gift_menu { in_amharic, with_gift, without_gift }
@@ -311,4 +312,25 @@ test "a word longer than a page doesn't break where that would leave a line of j
   (first, long) = ("x".repeat(163), "5".repeat(170))
   expect help_screens(:en, "{first}\n0.{long}")
     == ["{first}\n0\n9. More\n0. Back", ".{long}\n0. Back"]
+}
+
+const night_terms = "ውድ የሌሊት ጥቅል ከቀሪ ሂሳብዎ ላይ ይቀነሳል። ጥቅሉ የሚያገለግለው ከምሽቱ 5፡30 እስከ ንጋቱ 12፡30 ድረስ ብቻ ነው።"
+
+test "a page doesn't break inside a time of day, whether or not the text has spaces" {
+  gap = each(" ", "፡")
+  screens = help_screens(:am, night_terms.replace(" ", gap))
+  expect screens[0].lines()[0].ends_with("እስከ{gap}ንጋቱ{gap}".trim())
+  expect screens[1..] == ["12፡30 ድረስ ብቻ ነው።".replace(" ", gap) + "\n0. ተመለስ"]
+}
+
+test "a closing quote or bracket stays with the full stop before it" {
+  (opening, closing) = each(("“", "”"), ("«", "»"), ("(", ")"))
+  (first, second) = ("ሀ".repeat(59), "{opening}ሰላም።{closing} {"ለ".repeat(20)}")
+  expect help_screens(:am, "{first} {second}") == ["{first}\n9. ቀጣይ\n0. ተመለስ", "{second}\n0. ተመለስ"]
+}
+
+test "a reader who was past a time of day before its page break moved starts again" {
+  // This is where the last release had saved the second page.
+  spot = Spot.text_page("help", 1, fnv.hash_64("am {night_terms}"))
+  expect parse(sample_with_help(:am, night_terms)).page(:am, spot).screen.text.starts_with("ውድ")
 }
