@@ -252,3 +252,55 @@ test "every page of a text has something to read, and no white space where it br
     if number < bodies.size - 1 { expect is_blank.last() == false }
   }
 }
+
+// Returns the words of an Amharic text, each with any space after it. None is longer than a page.
+fn draw_words(edit rng: random.Rng) -> List<Text> {
+  marks = ["፡", "።", "፣", "፤", "፥", "፦", "፧", "፨", "፡፡"]
+  var words = List<Text>()
+  for _ in 0..=rng.below(60) {
+    mark = marks[rng.below(marks.size)]
+    body = [
+      "ሀ".repeat(1 + rng.below(9)),
+      "{rng.below(24)}{mark}{rng.below(60)}",
+      "{rng.below(99)}",
+      "፲",
+    ]
+    var word = ["", "", "“", "«", "(", "[", "\"", "'"][rng.below(8)] + body[rng.below(4)]
+
+    // Two numbers with only a mark between them would be one word.
+    if word[0].is_digit()
+        and words.last() is some(last)
+        and not last.ends_with(" ")
+        and last.bytes.any(byte => byte.is_digit()) {
+      word.insert(0, "ከ")
+    }
+
+    has_mark = rng.below(4) > 0
+    if has_mark { word.add(marks[rng.below(marks.size)]) }
+    for _ in 0..rng.below(3) { word.add(["”", "’", "»", "›", ")", "]"][rng.below(6)]) }
+    if not has_mark or rng.below(2) == 0 { word.add(" ") }
+    words.push(word)
+  }
+
+  words
+}
+
+test "each page of an Amharic text has as many whole words as fit, with their times and quotes" (
+  seed: u32,
+) {
+  var rng = random.new(seed), at = 0
+  words = draw_words(edit rng)
+  for body in bodies_of(:am, words.join("")) {
+    room = if words[at..].join("").trim().char_count() <= 72 { 72 } else { 65 }
+    start = at
+    while at < words.size and words[start..at + 1].join("").trim().char_count() <= room { at += 1 }
+    expect body == words[start..at].join("").trim()
+  }
+
+  expect at == words.size
+}
+
+test "a run of times or of closing quotes that's longer than a page still breaks" {
+  text = each("1፡".repeat(60), "ሀ።" + "”".repeat(118))
+  expect bodies_of(:am, text).map(body => body.char_count()) == [65, 55]
+}
