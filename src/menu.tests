@@ -294,13 +294,19 @@ test "wherever a text's pages break, just one line passes for each of their choi
   var rng = random.new(seed)
   lookalike = draw_lookalike(edit rng)
   rest = ["", "\nBye for now", " and wait for it", "x".repeat(200)][rng.below(4)]
-  is_own_line = rng.below(2) == 0
-    and not [9, 0].any(digit => reads_as_choice(lookalike + rest.cut('\n').0, digit))
-  before = if is_own_line { "\n" } else { [" ", "", "።"][rng.below(3)] }
+  would_pass = [9, 0].any(digit => reads_as_choice((lookalike + rest).lines()[0], digit))
+  before = if rng.below(2) == 0 and not would_pass { "\n" } else { [" ", "", "።"][rng.below(3)] }
+  last_word = ["", " dial"][rng.below(2)]
 
   // This moves it across the end of the first page, in either alphabet.
   for length in List.filled_by(20, i => 52 + i) + List.filled_by(20, i => 154 + i) {
-    for screen in help_screens(:en, "{"x".repeat(length)}{before}{lookalike}{rest}") {
+    help = "x".repeat(length - last_word.size) + "{last_word}{before}{lookalike}{rest}"
+    screens = help_screens(:en, help) catch _ {
+      expect would_pass and last_word.is_empty()  // The first page has nowhere else to break.
+      continue
+    }
+
+    for screen in screens {
       lines = screen.lines()
       expect lines.count(line => reads_as_choice(line, 0)) == 1
       expect lines.count(line => reads_as_choice(line, 9)) == lines.count(line => line == "9. More")
