@@ -25,6 +25,7 @@
 - A page numbers up to eight entries from 1. 9 is More, and 0 is Back or Main menu.
 - A pressed key that the screen doesn't offer shows the same place again, unless the screen asks for a number.
 - A text breaks between words. A word longer than a page breaks between the characters that a person sees.
+- Ethiopic punctuation ends a word, unless it's one character with a digit from 0 to 9 on each side, as in 12፡30. Any of ” ’ » › ) ] directly after it stay with it, and the word ends after them.
 - Two word separators (፡፡) are a full stop, like ።: one character, which ends its word and is never split. It's shown as typed, and takes two of a screen's places. A longer run is paired from the left.
 - White space where a page breaks is dropped, however long it is, and within a page it stays as written. No-break, wide and zero-width spaces count as white space, but don't end a word. They're kept at a text's two ends if there's room, where plain spaces and newlines are always dropped.
 - Where a reload means that a customer can't both keep their place and miss nothing, the list or text starts again.

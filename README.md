@@ -98,6 +98,7 @@ Allow the daemon at least 1,024 open files. With too few, a burst of purchases l
 - The machine's date is trusted, so that timeouts carry across restarts. Setting it back lengthens sessions and the time to resume, and delays the ending of overdue purchases. Setting it forward expires sessions early, and can fail a queued purchase without a charge or make a running one unconfirmed. Setting it forward by 30 days erases the list of unconfirmed purchases. The gift limit's 24 hours go by the same date, so setting it forward frees the limit early.
 - Invisible characters other than white space, such as soft hyphens, count as something to read. So a page of a text that has only those looks blank.
 - "0.50 Br", "2.5GB", "0.Agent" and "0) Agent" don't count as choices and are accepted, though a customer might take the last two for one.
+- A straight quote after Ethiopic punctuation could be an opening one, so a page may begin with the `"` of `።"`. Write ” or » to keep it with its word. A word that's longer than a page may break between any two characters, even in a time or before a closing quote.
 - No native speaker has read the built-in Amharic (src/words.stet) or the sample menu.
 
 ## What's proved, and what's only tested
@@ -115,7 +116,7 @@ The rules about saved data (`State.rules` in src/sessions.stet) are proved for e
    - Only tested: a menu file whose screens can fit is accepted, and none of its screens has a character above U+FFFF. The GSM alphabet is the standard's, which is tried for every character.
 2. **Nothing is cut.**
    - Proved: a page shows the whole line of each choice. When a list is divided into pages, no entry is lost, repeated or reordered, and each More and Back is aimed at the next or the previous page.
-   - Only tested: pressing More or Back arrives at that page, every item can be reached, and Back from an item returns to its page. A text's pages hold all of its words and break no character, including ፡፡. Long words load as quickly as short ones. Paging across a reload or an upgrade skips nothing, as long as two 64-bit hashes don't collide.
+   - Only tested: pressing More or Back arrives at that page, every item can be reached, and Back from an item returns to its page. A text's pages hold all of its words and break no character, including ፡፡. A time such as 12፡30 is one word, and a closing quote stays with its punctuation. Long words load as quickly as short ones. Paging across a reload or an upgrade skips nothing, as long as two 64-bit hashes don't collide.
 3. **A digit means what was shown.**
    - Proved: no two choices on a page have the same digit, and the digit on a choice's line is its key. An entry opens the item that it names. A key does what the customer's last page said, even after a reload, and the next page comes from the current menu. A bundle's page is its own Buy screen, with Gift just if it has a gift helper.
    - Only tested: the menu file is read correctly, an id that's used twice is refused, and the latest reload is used. A text's pages, and the daemon's own messages, have the right words.

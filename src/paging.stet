@@ -193,13 +193,17 @@ fn may_have_new_breaks(text: Str) -> Bool {
 }
 
 // The same goes for a later release. It only kept "9." and "0." from a page's start if a plain
-// space followed, and could end a page just after those that begin a line.
+// space followed, and could end a page just after those that begin a line. It also ended a word at
+// every Ethiopic mark.
 fn may_have_newer_breaks(text: Str) -> Bool {
   chars = text.char_list()
   for at in 0..chars.size {
     match chars[at..] {
       ['9' | '0', '.'] => return true
       ['9' | '0', '.', next, ..] if next != ' ' and is_white_space(next) => return true
+      ['0'..='9', '፡'..='፨', '0'..='9', ..] => return true
+      ['0'..='9', '፡', '፡', '0'..='9', ..] => return true
+      [mark, next, ..] if is_ethiopic_mark(mark) and is_closing_mark(next) => return true
       else => {}
     }
   }
@@ -249,8 +253,25 @@ fn Article.characters(self) -> List<Extent> {
   characters
 }
 
+fn is_ethiopic_mark(char: Char) -> Bool { char is '፡'..='፨' }
+
+// Straight quotes aren't here, since they could be opening ones.
+fn is_closing_mark(char: Char) -> Bool { char is '”' | '’' | '»' | '›' | ')' | ']' }
+
 // Amharic may be written with no spaces, and then its word separator or punctuation ends a word.
-fn ends_word(character: Str) -> Bool { character.chars.all(char => char is ' ' | '\n' | '፡'..='፨') }
+// That's after any closing marks, and never between two digits, as in the time 12፡30.
+fn Article.ends_word(self, character: Extent) -> Bool {
+  written = @text_at(character)
+  next = @text[character.end..].chars.first() else return true
+  if written is " " | "\n" { return true }
+  if is_closing_mark(next) { return false }
+  if written.chars.all(is_ethiopic_mark) {
+    return not (next.is_digit() and @text.get(character.start - 1)?.is_digit() == true)
+  }
+
+  closed = unicode.split_suffix_where(@text[..character.end], is_closing_mark).0
+  closed.chars.next_back() is some(last) and is_ethiopic_mark(last)
+}
 
 // Returns the parts that a page may end after. They're whole words, except that a word too long
 // for any page comes as its characters. White space is never a part, so a page only shows what's
@@ -259,8 +280,7 @@ fn Article.parts(self) -> List<Extent> {
   var parts = List<Extent>(), word = List<Extent>()
   for character in @characters() {
     if not @text_at(character).is_blank() { word.push(character) }
-    has_ended = ends_word(@text_at(character)) or character.end == @text.size
-    if word.is_empty() or not has_ended { continue }
+    if word.is_empty() or not @ends_word(character) { continue }
     if @fits(across(word), has_more: true) { parts.push(across(word)) } else { parts.extend(word) }
     word.clear()
   }

@@ -188,6 +188,10 @@ test may_have_newer_breaks {
   "dial 9.\nThen"                        => true
   "dial 0."                              => true
   "a\n\u{a0}0.5"                         => true
+  "ቀን፡12፡ሰዓት። “ሀ” (ለ)።"                  => false
+  "12፡30"                                => true
+  "12፡፡30"                               => true
+  "“ሀ።”"                                 => true
 }
 
 // Returns a run of white space, which may be empty or longer than a page.
