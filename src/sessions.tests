@@ -1068,3 +1068,44 @@ test "the store refuses a screen's number that has been used" {
   expect broken_rule(after_pressing("1 1"), after_pressing(each("1", "1 2")))
     == "a screen's number is never used again"
 }
+
+// Shows the customer's place again, by resuming or by a key that no page offers.
+fn Handset.show_again(edit self, by_redial: Bool) -> Text {
+  if by_redial { _ = @dial() }
+  @press(if by_redial { "1" } else { "*" })
+}
+
+fn new_bundle(id: Str) -> Text {
+  `{"type": "bundle", "price": 9, "helper": "buy-bundle", "id": "`
+    + id
+    + `", "label": `
+    + wording("አዲስ {id}")
+    + "}"
+}
+
+test "a reload from before a list's page was shown doesn't lose that page" {
+  last = `1200, "helper": "buy-bundle"}`
+  longer = sample.utf8_lossy().replace(last, "{last}, {new_bundle("z")}")
+  first = `{"type": "bundle", "id": "day-100mb"`
+
+  var handset = Handset.new()
+  handset.reload(sample.utf8_lossy())
+  _ = handset.dial("1")
+  handset.reload(longer)
+  shown = handset.press("9")
+  expect shown
+    == "ኢንተርኔት\n1. ሳምንታዊ 1GB 60 ብር\n2. ሳምንታዊ 3GB 150 ብር\n3. ወርሃዊ 2GB 130 ብር\n9. ቀጣይ\n0. ተመለስ"
+  handset.reload(longer.replace(first, "{new_bundle("a")}, {first}"))
+  expect handset.show_again(by_redial: each(true, false)) == shown
+}
+
+test "a text that's edited and put back stays on the page that was last shown" {
+  written = List.filled_by(200, i => "w{i}")
+  var handset = Handset.new()
+  handset.context.menu = menu_with_text(written)
+  expect not handset.dial("1*9*9").starts_with("w0 w1")
+  handset.context.menu = menu_with_text(["new"] + written)
+  expect handset.press("9").starts_with("new w0 w1")
+  handset.context.menu = menu_with_text(written)
+  expect handset.show_again(by_redial: each(true, false)).starts_with("w0 w1")
+}
