@@ -1109,3 +1109,79 @@ test "a text that's edited and put back stays on the page that was last shown" {
   handset.context.menu = menu_with_text(written)
   expect handset.show_again(by_redial: each(true, false)).starts_with("w0 w1")
 }
+
+// Takes one of the steps that show another page of the same list or text.
+fn Handset.wander(edit self, screen: Str, is_first_page: Bool, edit rng: random.Rng) -> Text {
+  match rng.below(6) {
+    0 if not is_first_page => @press("0")
+    1 if screen.contains("\n1. ") => @press("1 0")
+    _ if screen.contains("\n9. ") => @press("9")
+    else => @press("*")
+  }
+}
+
+test "whatever came before, a place in a list depends just on its page and the reloads since" (
+  seed: u32,
+) {
+  var rng = random.new(seed), handset = Handset.new()
+  var letters = "abcdefghijkl", spare = "mnopqrstuvwxyzMNOPQRSTUVWXYZ"
+  handset.context.menu = menu_with_list(letters)
+  var screen = handset.dial("1")
+  for _ in 0..12 {
+    first = copy letters_on(screen)[..1]
+    then = copy letters
+    for _ in 0..rng.below(3) {
+      at = [0, letters.size, rng.below(letters.size)][rng.below(3)]
+      if rng.below(3) == 0 and at < letters.size and letters.size > 1 {
+        letters = letters[..at] + letters[at + 1..]
+      } else {
+        letters.insert(at, "{spare.pop() else panic("there are enough")}")
+      }
+    }
+
+    handset.context.menu = menu_with_list(letters)
+    if rng.below(2) == 0 {
+      screen = handset.wander(screen, is_first_page: then.starts_with(first), edit rng)
+      continue
+    }
+
+    (was, now) = (then.cut_text(first), letters.cut_text(first))
+    keeps_place = now.1 is not none and (was.0 == now.0 or was.1 == now.1)
+    screen = handset.show_again(by_redial: rng.below(2) == 0)
+    expect letters_on(screen).contains(if keeps_place { first } else { letters[..1] })
+  }
+}
+
+test "whatever came before, a text is shown again at its last page, unless it's now another text" (
+  seed: u32,
+) {
+  written = numbered_words(100)
+  menus = [written, ["word0"] + written, written[..70]].map(words => menu_with_text(words))
+  var rng = random.new(seed), handset = Handset.new(), edition = 0
+  handset.context.menu = menus[edition]
+  var screen = handset.dial("1")
+  for _ in 0..30 {
+    then = edition
+    if rng.below(3) == 0 { edition = rng.below(menus.size) }
+    handset.context.menu = menus[edition]
+    if rng.below(3) > 0 {
+      screen = handset.wander(screen, is_first_page: screen.starts_with("word0"), edit rng)
+      continue
+    }
+
+    again = handset.show_again(by_redial: rng.below(2) == 0)
+    expect if edition == then { again == screen } else { again.starts_with("word0") }
+    screen = again
+  }
+}
+
+test "a list or a text that was said to be gone starts again if it comes back" {
+  var handset = Handset.new()
+  before = each(menu_with_list("abcdefghijkl"), menu_with_text(numbered_words(100)))
+  handset.context.menu = before
+  first = handset.dial("1")
+  handset.reload(with_gift)
+  expect handset.press("9") == withdrawn_screen
+  handset.context.menu = before
+  expect handset.show_again(by_redial: each(true, false)) == first
+}
