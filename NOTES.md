@@ -18,6 +18,7 @@
 12. From that screen my call goes on like any other, with its keys, Back, timeouts and resuming.
 13. While the daemon runs, my helper's answer isn't lost. I'm never told "not charged" if I may have been.
 14. No line passes for a choice.
+15. I resume from the page that I last saw, and miss nothing.
 
 ## Other rules
 - A screen's limit is 160 bytes: 182 characters of the GSM alphabet, or 80 once it has any other character, as every Amharic screen does.
@@ -29,9 +30,10 @@
 - Two word separators (፡፡) are a full stop, like ።: one character, which ends its word and is never split. It's shown as typed, and takes two of a screen's places. A longer run is paired from the left.
 - White space where a page breaks is dropped, however long it is, and within a page it stays as written. No-break, wide and zero-width spaces count as white space, but don't end a word. They're kept at a text's two ends if there's room, where plain spaces and newlines are always dropped.
 - Where a reload means that a customer can't both keep their place and miss nothing, the list or text starts again.
+- A customer's place in a list or a text is the page that they were last shown, and only reloads since then count. That goes for resuming, and for a key that the page doesn't offer. A list's page is found again by its first entry, but one who has just opened a list, or had it start again, stays at its start.
 - More, Back and resuming keep the customer's place in a reloaded list if the entries before that place, or those after it, are as they were. Otherwise the list starts again, so that paging skips no entry that it had throughout. One that was added behind them is reached by Back.
 - Back from an item leads to the page that has that item, by the same rule. Only reloads since the item's own screen was shown count.
-- A text that a reload has edited starts again from its first page, at the reader's next key or when they resume. So does one whose page breaks an upgrade may have moved.
+- A text that a reload has edited starts again from its first page, at the reader's next key or when they resume, unless it's been put back by then. So does one whose page breaks an upgrade may have moved, and a list or a text that they were told was gone.
 - A menu file is refused if a title or a label passes for a choice, as "2. Voice" does, or a line of a text passes for 9 or 0. A text never breaks where that would leave such a line, and is refused if a page has nowhere else to break.
 - A text may number its own lines from 1 to 8, though those keys only show the page again.
 - A menu file is refused if a choice can't fit on a page by itself. So is one in which a gift's Buy, number or Send screens can't fit. A receipt leaves out a bundle's name that doesn't fit, but never a gift's number.

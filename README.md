@@ -150,3 +150,7 @@ The rules about saved data (`State.rules` in src/sessions.stet) are proved for e
     - Only tested: it does get saved after a disk fault, and SIGTERM stops a daemon whose disk stays broken. "You were not charged" is only said where that's certain.
 14. **No line passes for a choice.**
     - Only tested: a title, a label or a line of a text is refused just if it would, and no page break leaves such a line.
+15. **Resuming starts from the last page.**
+    - Proved: the place that's saved with a screen of the menu leads to that same page, and carries nothing from before the latest reload. Rules 3 and 6 then cover a redial, and a key that the page doesn't offer.
+    - Checked on every call: the entry that a list's page is saved by does lead to that page.
+    - Only tested: that entry is the page's first, and after more reloads the right page is found from it. That nothing is missed is under rule 2.

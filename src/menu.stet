@@ -20,6 +20,7 @@ pub type Menu {
   pub readonly pages: List<Page> = [],
   positions: Map<(Language, Spot), Size> = Map(),
   neighbors: Map<Text, Neighbors> = Map(),
+  first_items: Map<Size, Text> = Map(),  // for the position of each page of a list
 }
   claim every _, at in @positions { at < @pages.size }
 
@@ -67,7 +68,7 @@ fn check_unique_ids(items: [Item], edit seen: Set<Text>) fails error.Error {
 // Returns the page at a spot. If a reload has removed it, its list or text starts again. If that's
 // gone too, the customer is told so, and isn't sent to whatever took its place.
 pub fn Menu.page(self, language: Language, spot: Spot) -> Page {
-  claim match @page_for(language, spot) else @page_at(language, start_around(spot)) {
+  claim match @page_or_start(language, spot) {
     some(page) => match spot {
       :send_gift(_, number) => page.action_for("1") is some(:buy(offer))
         and meaning.is_send_page(result, language, Offer { ..offer, recipient: number })
@@ -89,6 +90,33 @@ pub fn Menu.page(self, language: Language, spot: Spot) -> Page {
   }
 
   Page.of(language.say(:withdrawn), [paging.main_menu(language)]) else panic("a phrase fits")
+}
+
+// Returns where a customer is once they've been shown a spot's page. The spot may come from an
+// earlier menu, but their place is just that page of this one, however they reached it.
+pub fn Menu.place_of(self, language: Language, spot: Spot) -> Spot {
+  // It has the page that they were shown.
+  claim @page_or_start(language, result) == @page_or_start(language, spot)
+
+  // It has no fingerprint from an earlier menu.
+  claim if result is :list_page(_, item, neighbors) { @neighbors.get(item) == neighbors }
+  claim if result is :text_page(_, _, _) { @page_at(language, result) is not none }
+
+  // The start of a list or a text is its own place, and so is each of a bundle's screens.
+  claim if spot is :top | :inside(_, 0) | :ask_number(_) | :ask_again(_) | :send_gift(_, _) {
+    result == spot
+  }
+
+  at = @position(language, spot) else return spot.first_page()
+  :listing(list, _) | :list_page(list, _, _) = spot else return spot
+  first = @first_items.get(at) else panic("a list's page has an entry")
+  place = Spot.list_page(list, first, @neighbors.get(first) else panic("each entry has them"))
+  if @position(language, place) != at { panic("a page's first entry leads to that page") }
+  place
+}
+
+spec fn Menu.page_or_start(self, language: Language, spot: Spot) -> Page? {
+  @page_for(language, spot) else @page_at(language, start_around(spot))
 }
 
 // More and Back lead to their entry's page as long as one side of that entry is unchanged.
@@ -199,6 +227,7 @@ fn Menu.add_list_pages(
     prove meaning.lists(listed.page.choices, language, items, listed.span)
     prove every spot in spots { meaning.is_spot_in(spot, id, items, listed.span) }
     @add_page(language, spots, listed.page)
+    @first_items[@pages.size - 1] = entries[listed.span.start].item
   }
 }
 

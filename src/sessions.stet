@@ -171,7 +171,12 @@ spec fn State.has_shown(self, phone: Str, view: View, answer: Answer, context: C
       or context.now + context.idle_timeout <= context.now
   }
 
-  session.view == view and session.shown_at == context.now and is_its_page and is_answered
+  is_its_place = match view {
+    :menu(spot) => session.view == :menu(context.menu.place_of(language, spot))
+    else => session.view == view
+  }
+
+  is_its_place and session.shown_at == context.now and is_its_page and is_answered
 }
 
 // The session has shown a screen after this time, or its purchase hadn't ended by then.
@@ -380,9 +385,24 @@ fn State.show(
   last_press: Keypress?,
   context: Context,
 ) -> Answer {
-  page = @draw(view, @language(phone, context.menu), context.menu)
+  language = @language(phone, context.menu)
+  page = @draw(view, language, context.menu)
+  place: View = if view is :menu(spot) {
+    :menu(context.menu.place_of(language, spot))
+  } else {
+    view
+  }
+
   @last_screen += 1
-  session = Session { calls, last_press, screen: @last_screen, view, page, shown_at: context.now }
+  session = Session {
+    calls,
+    last_press,
+    screen: @last_screen,
+    view: place,
+    page,
+    shown_at: context.now,
+  }
+
   @sessions.put(phone, session)
   session.answer(context)
 }
