@@ -1,8 +1,5 @@
 # Notes
 
-## Open question
-- Should a dial string be able to press Buy or Send? Its ticket follows keys as if they were pressed one at a time, but that would buy at a price that the customer never saw, against rules 5 and 8. So the string stops at that screen, even where Send would be over the gift limit, and the customer confirms there.
-
 ## Rules that must always hold
 1. Every screen fits on my phone, and every screen from an accepted menu file can be sent in the encoding that it names.
 2. No character that I see and no menu choice is cut in two, and paging leaves out no entry of a list and no word of a text.
@@ -56,6 +53,6 @@
 - A gift counts toward its payer's daily limit from its Send until 24 hours later, that moment included. One that's in progress or unconfirmed counts.
 - A Send that would leave those gifts above the limit buys nothing, and a redial from there gets the main menu. Reaching the limit exactly is allowed. If the limit is lowered, earlier gifts count toward the new one, and a phone that's already above it can't send even a free gift.
 - A dial string is at most 160 bytes, with * between its keys. They're followed from the main menu, through the current menu in the caller's language, and only the last screen is sent.
-- A dial string stops, with no message, at Buy, at Send, or at a key that its screen doesn't offer. A number screen takes any key, even an empty one, so the string goes on after an answer that's no number.
+- A dial string stops, with no message, at Buy, at Send, or at a key that its screen doesn't offer. It stops at Send even where that would be over the gift limit. A number screen takes any key, even an empty one, so the string goes on after an answer that's no number.
 - A language that a dial string chooses is kept, even if the string stops later.
 - A dial string takes the place of "Continue where you left off?", and the earlier place is forgotten, even if no key could be followed. A dial that would tell of a purchase still does, and none of its keys are followed.

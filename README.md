@@ -92,6 +92,9 @@ If the disk fails, the daemon holds a helper's answer for however long that last
 
 Allow the daemon at least 1,024 open files. With too few, a burst of purchases leaves none for its helpers, and those purchases fail without a charge.
 
+## Restoring a backup
+**After restoring the data folder, keep the daemon stopped for the idle timeout, and for a minute at least.** Otherwise a Buy or Send screen in the backup can take its key again, or a purchase that was waiting can be run again, and charge twice. Purchases since the backup may be forgotten or misreported, so look them up in the billing system.
+
 ## Limits
 - If a reload moves an entry between its list being shown and its being opened, Back follows it. The entries that it passed are reached by going Back again.
 - A reload that gives an old id to something else isn't refused, so a digit that named the old item opens the new one. Nothing is bought without its own Buy or Send screen.
