@@ -1114,7 +1114,11 @@ test "a text that's edited and put back stays on the page that was last shown" {
 fn Handset.wander(edit self, screen: Str, is_first_page: Bool, edit rng: random.Rng) -> Text {
   match rng.below(6) {
     0 if not is_first_page => @press("0")
-    1 if screen.contains("\n1. ") => @press("1 0")
+    1 if screen.contains("\n1. ") => {
+      // From an entry that's gone, 0 leads to the main menu, and the list has to be opened again.
+      is_gone = @press("1") == withdrawn_screen
+      @press(if is_gone { "0 1" } else { "0" })
+    }
     _ if screen.contains("\n9. ") => @press("9")
     else => @press("*")
   }
