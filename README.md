@@ -149,11 +149,11 @@ The rules about saved data (`State.rules` in src/sessions.stet) are proved for e
     - Proved: the session is saved at the page that was sent, and is timed from the dial. So rules 3 to 6 cover its next key or redial.
     - Only tested: it then goes on just as if the keys had been pressed, through Back, timeouts, redials and reloads.
 13. **A helper's answer isn't lost.**
-    - Proved: the outcome that a helper's worker saves is that helper's, for the purchase that it launched.
+    - Proved: when a helper ends, the only outcome that's saved from it is its own, for the purchase that it was started for.
     - Only tested: it does get saved after a disk fault, and SIGTERM stops a daemon whose disk stays broken. "You were not charged" is only said where that's certain.
 14. **No line passes for a choice.**
     - Only tested: a title, a label or a line of a text is refused just if it would, and no page break leaves such a line.
 15. **Resuming starts from the last page.**
-    - Proved: the place that's saved with a screen of the menu leads to that same page, and carries nothing from before the latest reload. Rules 3 and 6 then cover a redial, and a key that the page doesn't offer.
+    - Proved: the place that's saved with a screen of the menu leads to that same page, and names it by the menu that it was shown from. Rules 3 and 6 then cover a redial, and a key that the page doesn't offer.
     - Checked on every call: the entry that a list's page is saved by does lead to that page.
     - Only tested: that entry is the page's first, and after more reloads the right page is found from it. That nothing is missed is under rule 2.
