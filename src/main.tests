@@ -922,7 +922,7 @@ test "however long the disk fails, each answer is on it ten seconds after it wor
   working_syncs: u8,
 ) {
   set_time_limit(120s)
-  with_daemon(() => {
+  with_daemon(flags: "--resume-within 1h", () => {
     start_two_purchases(exit, second_takes: 6s)
     main_host().set_disk_fault(if is_full { :full } else { :error_after(working_syncs % 3) })
     wait(1s * fault_seconds)
