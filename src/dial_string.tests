@@ -1,7 +1,7 @@
-const sample: [u8] = embed "../sample/menu.json"
+import ./test_menus { load, sample }
 
 fn destination(keys: Str, language: Language = :am) -> Destination {
-  follow(keys, "251911000001", language, menu.parse(sample.utf8_lossy()) catch e { panic("{e}") })
+  follow(keys, "251911000001", language, load(sample))
 }
 
 fn spot_for(keys: Str) -> Spot { destination(keys).spot }

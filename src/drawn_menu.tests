@@ -1,10 +1,10 @@
 // Draws menus for other tests. Each item's wording begins with its id, so that a test can tell from
 // a screen's text alone which item it shows.
-import json
 import random { Rng }
 import ./menu { Menu }
 import ./menu_file { Bundle, Item, LanguageSwitch, MenuFile, Notice, Submenu, Translated }
 import ./page { Birr }
+import ./test_menus { load, text_of }
 import ./words { Language }
 
 pub data DrawnMenu { file: MenuFile, loaded: Frozen<Menu> }
@@ -36,8 +36,7 @@ pub fn draw(edit rng: Rng) -> DrawnMenu {
     items: shuffled(others + bundles("c", 3, edit rng), edit rng),
   }
 
-  loaded = menu.parse(json.encode_deep(file)) catch e { panic("{e}") }
-  DrawnMenu { file, loaded: Frozen.of(loaded) }
+  DrawnMenu { file, loaded: load(text_of(file)) }
 }
 
 // These are short enough that any title fits on a page with any entry, as a menu file requires.

@@ -10,10 +10,8 @@ import server/scenarios {
   CommandResult, DiskFault, checkpoint, main_host, power_loss, read_file, run_command, send_sigterm,
   start, stored_rows, wait, write_file,
 }
-import ./gift_menu { in_amharic, with_gift, without_gift }
 import ./ledger
-
-const sample: [u8] = embed "../sample/menu.json"
+import ./test_menus { buy_helper, english_sample, gift_helper, gift_menu, sample }
 
 const abebe = "251911000001"
 const serve_command = "serve --socket menud.sock --menu menu.json --data data --helpers /helpers"
@@ -21,8 +19,7 @@ const serve_command = "serve --socket menud.sock --menu menu.json --data data --
 with scenarios
 
 fn with_daemon(flags: Str = "", scene: fn()) {
-  in_english = sample.replace(`"default_language": "am"`, `"default_language": "en"`)
-  scenarios.run(main, autostart: false, files: [("menu.json", in_english)], () => {
+  scenarios.run(main, autostart: false, files: [("menu.json", english_sample.bytes)], () => {
     main_host().start_service("{serve_command} {flags}")
     scene()
   })
@@ -55,7 +52,7 @@ fn follow(first: CommandResult, keys: Str, phone: Str = abebe) -> CommandResult 
 }
 
 test "check prints a menu's screens, or its mistake" {
-  scenarios.run(main, autostart: false, files: [("menu.json", sample)], () => {
+  scenarios.run(main, autostart: false, files: [("menu.json", sample.bytes)], () => {
     expect run_command("check --menu menu.json").stdout.contains("Welcome\n1. Internet\n2. Voice\n")
 
     write_file("menu.json", sample.replace("day-20min", "help"))
@@ -336,7 +333,7 @@ test "each bundle is sold by its own helper" {
 }
 
 test "a customer reads and buys in Amharic, which is the sample's default" {
-  scenarios.run(main, autostart: false, files: [("menu.json", sample)], () => {
+  scenarios.run(main, autostart: false, files: [("menu.json", sample.bytes)], () => {
     main_host().start_service(serve_command)
     set_helper(Script {})
     offered = follow(dial("a"), "1 9 1")
@@ -375,12 +372,14 @@ test "whatever fails, a repeated Buy runs one helper at most, and the receipt is
   })
 }
 
-fn edit_menu(before: Str, after: Str) {
-  write_file(
-    "menu.json",
-    (read_file("menu.json") else panic("there's a menu")).replace(before, after),
-  )
+// Writes the menu file, and waits until the daemon has noticed.
+fn reload(menu_text: Str) {
+  write_file("menu.json", menu_text)
   wait(5s)
+}
+
+fn edit_menu(before: Str, after: Str) {
+  reload((read_file("menu.json") else panic("there's a menu")).replace(before, after))
 }
 
 test "a caller resumes in a menu that has been reloaded" {
@@ -433,9 +432,8 @@ test "a reload with an emoji is refused, and one with a star is sent as UCS-2" {
 const old_data = embed "old_data/"
 const old_data_saved_at = Moment.from_seconds(1_799_251_916)
 
-fn with_old_data(menu_text: [u8], scene: fn()) {
-  in_english = menu_text.replace(`"default_language": "am"`, `"default_language": "en"`)
-  scenarios.run(main, autostart: false, files: [("menu.json", in_english)], () => {
+fn with_old_data(menu_text: Str, scene: fn()) {
+  scenarios.run(main, autostart: false, files: [("menu.json", menu_text.bytes)], () => {
     for (name, contents) in old_data { write_file("data/{name}", contents) }
     main_host().move_clock(old_data_saved_at - Clock.now())
     main_host().start_service(serve_command)
@@ -444,7 +442,7 @@ fn with_old_data(menu_text: [u8], scene: fn()) {
 }
 
 test "a Buy screen that was saved with an emoji still buys, and just once" {
-  with_old_data(sample.replace("Daily 100MB", "Hot"), () => {
+  with_old_data(english_sample.replace("Daily 100MB", "Hot"), () => {
     set_helper(Script {})
     expect press(2, "1").stdout == "continue 3 ucs2\nHot 🔥\nPrice 5 Br\n1. Buy\n0. Back\n"
     for _ in 0..2 {
@@ -456,7 +454,7 @@ test "a Buy screen that was saved with an emoji still buys, and just once" {
 }
 
 test "a purchase that was saved with an emoji is still told to its customer" {
-  with_old_data(sample, () => {
+  with_old_data(english_sample, () => {
     expect dial("b", phone: "251911000002").stdout
       == "continue 15 ucs2\nYour last purchase:\nHot 🔥\nPurchase complete.\n0. Main menu\n"
   })
@@ -464,14 +462,14 @@ test "a purchase that was saved with an emoji is still told to its customer" {
 
 test "a reader whose text now has other pages starts it again, and so skips nothing" {
   gap = `\n`.repeat(400)
-  with_old_data(sample.replace("To buy", "a{gap}b{gap}To buy"), () => {
+  with_old_data(english_sample.replace("To buy", "a{gap}b{gap}To buy"), () => {
     // They were on the blank page after "a". The page with the next number now comes after "b".
     expect press(10, "9", phone: "251911000003").stdout == "continue 15 gsm7\na\n9. More\n0. Back\n"
   })
 }
 
 test "a reader of any other text keeps the place that an earlier release saved" {
-  with_old_data(sample, () => {
+  with_old_data(english_sample, () => {
     expect press(14, "9", phone: "251911000004").stdout.starts_with("continue 15 ucs2\nካቆሙበት")
   })
 }
@@ -480,7 +478,7 @@ const mother = "251911000002"
 const gift_receipt = "end - gsm7\nDaily\nFor 0911000002\nPurchase complete.\n"
 
 // Runs the daemon on a menu whose one bundle has a gift helper.
-fn with_gifts(flags: Str = "", menu_text: Str = with_gift, scene: fn()) {
+fn with_gifts(flags: Str = "", menu_text: Str = gift_menu(), scene: fn()) {
   scenarios.run(main, autostart: false, files: [("menu.json", menu_text.bytes)], () => {
     main_host().start_service("{serve_command} {flags}")
     exit_with(0)
@@ -489,7 +487,7 @@ fn with_gifts(flags: Str = "", menu_text: Str = with_gift, scene: fn()) {
 }
 
 fn exit_with(code: Int) {
-  for helper in ["buy", "give"] { Exec.register("/helpers/{helper}", Script { code }) }
+  for helper in [buy_helper, gift_helper] { Exec.register("/helpers/{helper}", Script { code }) }
 }
 
 // Makes a new call, takes Main menu if it's offered, and presses the keys.
@@ -514,7 +512,7 @@ test "a gift is sent once, by the gift helper, and leaves its recipient's sessio
     for _ in 0..2 { expect press(4, "1").stdout == gift_receipt }
     cut_power_and_restart()
     expect press(4, "1").stdout == gift_receipt
-    expect helper_runs() == ["/helpers/give 251911000001 day 5.00 251911000002"]
+    expect helper_runs() == ["/helpers/gift-bundle 251911000001 day 5.00 251911000002"]
     expect dial("a", mother).stdout == "continue 6 gsm7\nWelcome\n1. Daily 5 Br\n"
   })
 }
@@ -530,17 +528,17 @@ test "a resumed Send screen shows the current price, and then sells what it show
   with_gifts(() => {
     _ = from_main_menu("1 2 0911000002")
     main_host().send_sigterm()
-    write_file("menu.json", with_gift.replace(": 5,", ": 6,"))
+    write_file("menu.json", gift_menu(price: 6))
     main_host().start()
     resumed = follow(dial("b"), "1")
     expect resumed.stdout.ends_with("\nDaily\nFor 0911000002\nPrice 6 Br\n1. Send\n0. Back\n")
 
     asked = from_main_menu("1 2", "251911000003")
-    edit_menu(`6, "helper": "buy", "gift_helper": "give"`, `7, "helper": "buy"`)
+    reload(gift_menu(price: 7, can_be_given: false))
     expect follow(resumed, "1").stdout == gift_receipt
     expect follow(asked, "0911000002", "251911000003").stdout
       .ends_with("gsm7\nThat choice is no longer offered.\n0. Main menu\n")
-    expect helper_runs() == ["/helpers/give 251911000001 day 6.00 251911000002"]
+    expect helper_runs() == ["/helpers/gift-bundle 251911000001 day 6.00 251911000002"]
   })
 }
 
@@ -561,7 +559,7 @@ test "202 is a refusal for gifts alone, and an unconfirmed gift is listed with i
 }
 
 test "a gift's last screen leaves out a long label, and keeps the number" {
-  with_gifts(menu_text: in_amharic(44), () => {
+  with_gifts(menu_text: gift_menu(amharic_letters: 44), () => {
     label = "ሀ".repeat(44)
     expect from_main_menu("1 2 0911000002").stdout
       == "continue 4 ucs2\n{label}\nለ 0911000002\nዋጋ 5 ብር\n1. ላክ\n0. ተመለስ\n"
@@ -572,10 +570,10 @@ test "a gift's last screen leaves out a long label, and keeps the number" {
 
 test "check refuses a label that's too long only for a gift's screens" {
   scenarios.run(main, autostart: false, () => {
-    write_file("menu.json", in_amharic(45))
+    write_file("menu.json", gift_menu(amharic_letters: 45))
     checked = run_command("check --menu menu.json")
     expect checked.exit_code == 1 and checked.stderr.contains(" day ")
-    write_file("menu.json", without_gift(in_amharic(45)))
+    write_file("menu.json", gift_menu(can_be_given: false, amharic_letters: 45))
     expect run_command("check --menu menu.json").exit_code == 0
   })
 }
@@ -585,7 +583,7 @@ const data_before_gifts = embed "data_before_gifts/"
 const data_before_gifts_saved_at = Moment.from_seconds(1_799_307_662)
 
 test "a purchase and a Buy screen that were saved before there were gifts work as they did" {
-  scenarios.run(main, autostart: false, files: [("menu.json", with_gift.bytes)], () => {
+  scenarios.run(main, autostart: false, files: [("menu.json", gift_menu().bytes)], () => {
     for (name, contents) in data_before_gifts { write_file("data/{name}", contents) }
     main_host().move_clock(data_before_gifts_saved_at - Clock.now())
     main_host().start_service(serve_command)
@@ -596,7 +594,7 @@ test "a purchase and a Buy screen that were saved before there were gifts work a
     expect press(5, "2", "251911000003").stdout
       == "continue 6 gsm7\nDaily\nPrice 5 Br\n1. Buy\n2. Gift\n0. Back\n"
     expect press(6, "1", "251911000003").stdout == "end - gsm7\nDaily\nPurchase complete.\n"
-    expect helper_runs() == ["/helpers/buy 251911000003 day 5.00"]
+    expect helper_runs() == ["/helpers/buy-bundle 251911000003 day 5.00"]
   })
 }
 
@@ -645,22 +643,22 @@ test "the limit is on any 24 hours, and not on each day" {
 }
 
 test "the limit is written like a price, is 1000 by default, and can be reached exactly" {
-  (flags, price, is_allowed) = each(
-    ("--gift-limit 0", "5", false),
-    ("--gift-limit 0", "0", true),
-    ("--gift-limit 17.5", "17.50", true),
-    ("--gift-limit 17.49", "17.50", false),
-    ("", "1000", true),
-    ("", "1000.01", false),
+  (flags, price, is_allowed): (Str, Price, Bool) = each(
+    ("--gift-limit 0", 5, false),
+    ("--gift-limit 0", 0, true),
+    ("--gift-limit 17.5", 17.50, true),
+    ("--gift-limit 17.49", 17.50, false),
+    ("", 1000, true),
+    ("", 1000.01, false),
   )
 
-  with_gifts(flags, with_gift.replace(": 5,", ": {price},"), () => {
+  with_gifts(flags, gift_menu(price: price), () => {
     expect is_over_limit(give()) != is_allowed and Exec.calls.is_empty() != is_allowed
   })
 }
 
 test "serve refuses a limit that isn't a price" {
-  scenarios.run(main, autostart: false, files: [("menu.json", with_gift.bytes)], () => {
+  scenarios.run(main, autostart: false, files: [("menu.json", gift_menu().bytes)], () => {
     refused = run_command("{serve_command} --gift-limit {each("-1", "1.005", "ten")}")
     expect refused.exit_code == 2 and refused.stderr.contains("--gift-limit")
   })
@@ -681,7 +679,8 @@ test "givers who each press Send twice at once, and redial, give once and stay w
       expect is_over_limit(give(phone))
     }
 
-    expect helper_runs().sorted() == phones.map(phone => "/helpers/give {phone} day 5.00 {mother}")
+    expect helper_runs().sorted()
+      == phones.map(phone => "/helpers/gift-bundle {phone} day 5.00 {mother}")
   })
 }
 
@@ -693,13 +692,13 @@ test "two numbers that race for one screen leave a Send screen for just the one 
     last_digit = if replies[0].exit_code == 0 { 2 } else { 3 }
     expect replies[last_digit - 2].stdout.contains("For 091100000{last_digit}\n")
     _ = press(4, "1")
-    expect helper_runs() == ["/helpers/give {abebe} day 5.00 25191100000{last_digit}"]
+    expect helper_runs() == ["/helpers/gift-bundle {abebe} day 5.00 25191100000{last_digit}"]
   })
 }
 
 test "whatever fails, a gift that may have been sent counts toward the limit" {
   with_gifts(flags: "--gift-limit 5 --idle-timeout 1h", () => {
-    Exec.register("/helpers/give", Script { steps: [:sleep(1s)] })
+    Exec.register("/helpers/gift-bundle", Script { steps: [:sleep(1s)] })
     _ = from_main_menu("1 2 0911000002")
     simulate(() => { _ = press(4, "1") })
     _ = press(4, "1")
@@ -717,7 +716,7 @@ const amharic_voice = "ድምፅ\n1. ዕለታዊ 20 ደቂቃ 5 ብር\n2. ሳ�
 
 // Runs the daemon on the sample menu as it is, in Amharic.
 fn with_sample(flags: Str = "", scene: fn()) {
-  scenarios.run(main, autostart: false, files: [("menu.json", sample)], () => {
+  scenarios.run(main, autostart: false, files: [("menu.json", sample.bytes)], () => {
     main_host().start_service("{serve_command} {flags}")
     set_helper(Script {})
     scene()

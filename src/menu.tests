@@ -1,21 +1,10 @@
 import fnv
 import random
 import ./drawn_menu { first_word }
-import ./gift_menu { in_amharic, with_gift, without_gift }
-
-const sample: [u8] = embed "../sample/menu.json"
-
-fn sample_with(before: Str, after: Str) -> Menu {
-  parse(sample.utf8_lossy().replace(before, after))
-}
+import ./test_menus { gift_helper, gift_menu, sample, sample_with_help, verdict_on }
 
 fn screen_at(language: Language, spot: Spot) -> Text {
-  parse(sample.utf8_lossy()).page(language, spot).screen.text
-}
-
-fn complaint_about(before: Str, after: Str) -> Text {
-  _ = sample_with(before, after) catch e { return "{e}" }
-  "accepted"
+  parse(sample).page(language, spot).screen.text
 }
 
 test "the same list takes more pages in Amharic" {
@@ -41,7 +30,7 @@ test "a spot that's gone says so, and a page past a text's end is its first" {
 }
 
 test "every choice leads to a page of the menu" {
-  menu = parse(sample.utf8_lossy())
+  menu = parse(sample)
   for (language, _), at in menu.positions {
     for choice in menu.pages[at].choices {
       if choice.action is :go(spot) { expect menu.position(language, spot) is not none }
@@ -50,19 +39,21 @@ test "every choice leads to a page of the menu" {
 }
 
 test "a menu file is refused with its mistake" {
-  expect complaint_about("ዕለታዊ 100MB", "ሀ".repeat(60))
+  expect verdict_on(sample.replace("ዕለታዊ 100MB", "ሀ".repeat(60)))
     == "the am wording of day-100mb doesn't fit on a screen"
 
   // This fits in its list, but not beside its price and the keys for Buy and Back.
-  expect complaint_about("Weekly 100 min", "x".repeat(157))
+  expect verdict_on(sample.replace("Weekly 100 min", "x".repeat(157)))
     == "the en wording of week-100min doesn't fit on a screen"
-  expect complaint_about("day-20min", "day-100mb") == "two items have the id day-100mb"
-  expect complaint_about("Daily 100MB", `Daily\n2. Free`).contains("must be one line")
-  expect complaint_about("Daily 100MB", each(`Daily\r2. Free`, `Daily\u20282. Free`, " "))
-    .contains("control character")
-  expect complaint_about("buy-bundle", each("../sh", "-x", "")).contains("must be letters")
-  expect complaint_about("17.50", each("-1", "17.505")).contains("price")
-  expect complaint_about(`"title"`, `"titel"`).contains("titel")
+  expect verdict_on(sample.replace("day-20min", "day-100mb")) == "two items have the id day-100mb"
+  expect verdict_on(sample.replace("Daily 100MB", `Daily\n2. Free`)).contains("must be one line")
+  expect verdict_on(
+    sample.replace("Daily 100MB", each(`Daily\r2. Free`, `Daily\u20282. Free`, " "))
+  ).contains("control character")
+  expect verdict_on(sample.replace("buy-bundle", each("../sh", "-x", "")))
+    .contains("must be letters")
+  expect verdict_on(sample.replace("17.50", each("-1", "17.505"))).contains("price")
+  expect verdict_on(sample.replace(`"title"`, `"titel"`)).contains("titel")
 }
 
 test "a menu file is refused if a line of its wording would pass for a choice" {
@@ -74,18 +65,19 @@ test "a menu file is refused if a line of its wording would pass for a choice" {
     ("To buy a bundle", "0. Call us to buy a bundle"),
   )
 
-  expect complaint_about(before, after).contains("would pass for")
+  expect verdict_on(sample.replace(before, after)).contains("would pass for")
 }
 
 test "a wording may begin with a number, and a text may number its steps" {
-  expect complaint_about("Daily 100MB", each("1.5GB", "1 day", "10. Daily")) == "accepted"
-  expect complaint_about("To buy a bundle", `1. Dial.\n2. To buy a bundle`) == "accepted"
+  expect verdict_on(sample.replace("Daily 100MB", each("1.5GB", "1 day", "10. Daily")))
+    == "accepted"
+  expect verdict_on(sample.replace("To buy a bundle", `1. Dial.\n2. To buy a bundle`)) == "accepted"
 }
 
 // Puts a character at the start of one of the sample's titles, labels and texts.
 fn sample_with_char(char: Char, language: Language, place: Size) -> Menu {
   opening = "\"{language.name}\": \""
-  var pieces = sample.utf8_lossy().split_text(opening).map(piece => copy piece)
+  var pieces = sample.split_text(opening).map(piece => copy piece)
   quoted = json.encode("{char}")
   pieces[1 + place % (pieces.size - 1)].insert(0, quoted[1..quoted.size - 1])
   parse(pieces.join(opening))
@@ -132,7 +124,7 @@ test "whatever the wording, a digit that a screen takes begins just one of its l
     draw_wording(if is_text { 60 } else { 2 }, edit rng)
   })
 
-  menu = sample_with(place, lines.join(`\n`)) catch _ {
+  menu = parse(sample.replace(place, lines.join(`\n`))) catch _ {
     expect lines.any(line => line.trim_start()[0].is_digit())
     return
   }
@@ -174,7 +166,7 @@ test "every item of a menu is reached once, and Back returns to the page that li
 }
 
 test "a gift's screens come after its bundle's Buy screen" {
-  expect parse(with_gift).pages.map(page => copy page.screen.text) == [
+  expect parse(gift_menu()).pages.map(page => copy page.screen.text) == [
     "ሰላም\n1. ዕለታዊ 5 ብር",
     "ዕለታዊ\nዋጋ 5 ብር\n1. ግዛ\n2. ስጦታ\n0. ተመለስ",
     "ዕለታዊ\nየተቀባዩን ቁጥር ያስገቡ።\n0. ተመለስ",
@@ -188,46 +180,36 @@ test "a gift's screens come after its bundle's Buy screen" {
   ]
 }
 
-fn verdict_on(text: Str) -> Text {
-  _ = parse(text) catch e { return "{e}" }
-  "accepted"
-}
-
 test "a menu file is refused if a gift's screen can't fit" {
   too_long = "the am wording of day doesn't fit on a screen"
-  expect verdict_on(in_amharic(44)) == "accepted" and verdict_on(in_amharic(45)) == too_long
-  expect verdict_on(without_gift(in_amharic(45))) == "accepted"
+  expect verdict_on(gift_menu(amharic_letters: 44)) == "accepted"
+    and verdict_on(gift_menu(amharic_letters: 45)) == too_long
+  expect verdict_on(gift_menu(can_be_given: false, amharic_letters: 45)) == "accepted"
 
   // With a longer price, the Send screen is the only one that doesn't fit.
-  expect verdict_on(in_amharic(44).replace(": 5,", ": 50,")) == "accepted"
-  expect verdict_on(in_amharic(44).replace(": 5,", ": 500,")) == too_long
+  expect verdict_on(gift_menu(price: 50, amharic_letters: 44)) == "accepted"
+  expect verdict_on(gift_menu(price: 500, amharic_letters: 44)) == too_long
 }
 
 test "a gift helper is named like a helper" {
-  expect verdict_on(with_gift.replace("give", each("../sh", "-x", ""))).contains("must be letters")
+  expect verdict_on(gift_menu().replace(gift_helper, each("../sh", "-x", "")))
+    .contains("must be letters")
 }
 
 test "the fullest Send screen can be drawn for any number" (number: u32) {
   digits = "{each(7, 9)}{(number % 100_000_000).zero_pad(8)}"
   to = recipient.read(digits) else panic("it's a number")
-  page = parse(in_amharic(44).replace(": 5,", ": 50,")).page(:am, :send_gift("day", to))
+  page = parse(gift_menu(price: 50, amharic_letters: 44)).page(:am, :send_gift("day", to))
   expect page.screen.text.char_count() == 80 and page.screen.text.lines()[1] == "ለ 0{digits}"
-  expect page.action_for("1") is some(:buy(gift)) and gift.recipient == to and gift.helper == "give"
+  expect page.action_for("1") is some(:buy(gift))
+    and gift.recipient == to
+    and gift.helper == gift_helper
 }
 
 test "a gift's screens go with its helper, and don't give way to the Buy screen" {
   spot = each(Spot.ask_number("day"), Spot.ask_again("day"), Spot.send_gift("day", "251911000002"))
-  menu = parse(each(without_gift(with_gift), with_gift.replace(`"day"`, `"night"`)))
+  menu = parse(each(gift_menu(can_be_given: false), gift_menu(id: "night")))
   expect menu.page(:en, spot).screen.text == "That choice is no longer offered.\n0. Main menu"
-}
-
-// Returns the sample with this help in one language.
-fn sample_with_help(language: Language, help: Str) -> Text {
-  opening = if language is :am { `"ጥቅል ለመግዛት` } else { `"To buy` }
-  text = sample.utf8_lossy()
-  (before, some(rest)) = text.cut_text(opening) else panic("the sample has a help")
-  (_, some(after)) = rest.cut('"') else panic("its help has an end")
-  before + json.encode(copy help) + after
 }
 
 fn help_screens(language: Language, help: Str) -> List<Text> {
@@ -251,13 +233,13 @@ test "a line or a label passes for a choice with any white space, or none, after
   line = each("0.\u{a0}Call an agent", "\u{a0}9. Stop", "\u{200b}9. Stop", "0.")
   expect verdict_on(sample_with_help(:en, "Need help?\n{line}")).contains("would pass for")
   label = each("2.\u{a0}Voice", "\u{a0}2. Voice", "\u{200b}2. Voice", "2.")
-  expect complaint_about("Voice", label).contains("would pass for")
+  expect verdict_on(sample.replace("Voice", label)).contains("would pass for")
 }
 
 test "a line or a label that's only like a choice is accepted" {
   line = each("1.\u{a0}Dial", "0.50 Br a minute", "0.Agent", "0) Agent")
   expect help_screens(:en, "Need help?\n{line}") == ["Need help?\n{line}\n0. Back"]
-  expect complaint_about("Voice", each("2.5GB", "0.Agent", "0) Agent")) == "accepted"
+  expect verdict_on(sample.replace("Voice", each("2.5GB", "0.Agent", "0) Agent"))) == "accepted"
 }
 
 // All the white space that a line of a menu file may have.
@@ -283,7 +265,8 @@ test "whatever its white space, a wording is refused just if a line would pass f
 ) {
   var rng = random.new(seed)
   line = draw_lookalike(edit rng)
-  expect (complaint_about(["Welcome", "Voice", "Daily 100MB"][rng.below(3)], line) == "accepted")
+  label = ["Welcome", "Voice", "Daily 100MB"][rng.below(3)]
+  expect (verdict_on(sample.replace(label, line)) == "accepted")
     == not [0, 2, 9].any(digit => reads_as_choice(line, digit))
   help = [line, "Codes:\n{line}", "Codes:\n{line}\nBye"][rng.below(3)]
   expect (verdict_on(sample_with_help(:en, help)) == "accepted")

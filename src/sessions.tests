@@ -1,32 +1,25 @@
-import json
 import random
 import ./drawn_menu { DrawnMenu, first_word }
-import ./gift_menu { with_gift, without_gift }
+import ./test_menus {
+  bundle, english_sample, gift_helper, gift_menu, list_menu, load, sample, sample_with_bundles,
+  text_menu,
+}
 
-const sample: [u8] = embed "../sample/menu.json"
 const phone = "251911000001"
 
-// Returns the sample menu in English, with one edit.
-fn edited_menu(before: Str, after: Str) -> Frozen<Menu> {
-  text = sample.utf8_lossy().replace(`"default_language": "am"`, `"default_language": "en"`)
-  Frozen.of(menu.parse(text.replace(before, after)) catch e { panic("{e}") })
+fn context_with(loaded: Frozen<Menu>) -> Context {
+  now = Moment.from_seconds(1_800_000_000)
+  Context { menu: loaded, idle_timeout: 1m, resume_within: 5m, gift_limit: 1000, now }
 }
 
 // One customer's phone, and the daemon's state.
 type Handset { state: State = State {}, context: Context, calls: Int = 0, screen: Int = 0 }
 
-fn Handset.new() -> Handset {
-  now = Moment.from_seconds(1_800_000_000)
-  Handset {
-    context: Context {
-      menu: edited_menu("Help", "Help"),
-      idle_timeout: 1m,
-      resume_within: 5m,
-      gift_limit: 1000,
-      now,
-    },
-  }
+fn Handset.new(menu_text: Str = english_sample) -> Handset {
+  Handset { context: context_with(load(menu_text)) }
 }
+
+fn Handset.reload(edit self, menu_text: Str) { @context.menu = load(menu_text) }
 
 fn Handset.display(edit self, answer: Answer) -> Text {
   match answer {
@@ -64,8 +57,8 @@ fn Handset.bought(self) -> List<Text> {
   @state.ledger.purchases.all().values().map(row => "{row.offer.product} {row.offer.price}")
 }
 
-fn after_pressing(keys: Str) -> Handset {
-  var handset = Handset.new()
+fn after_pressing(keys: Str, menu_text: Str = english_sample) -> Handset {
+  var handset = Handset.new(menu_text)
   _ = handset.dial()
   _ = handset.press(keys)
   handset
@@ -127,20 +120,20 @@ test "a session expires after a minute of silence, and no sooner" {
 
 test "after a reload, a digit doesn't choose what has taken its item's place" {
   var handset = after_pressing("1")
-  handset.context.menu = edited_menu("100mb", "200mb")
+  handset.reload(english_sample.replace("100mb", "200mb"))
   expect handset.press("1") == "That choice is no longer offered.\n0. Main menu"
 }
 
 test "after a reload, More and Back stay in their list though the item they led to has gone" {
   (keys, item, key) = each(("1", "month-50gb", "9"), ("1 1", "day-100mb", "0"))
   var handset = after_pressing(keys)
-  handset.context.menu = edited_menu(item, "another")
+  handset.reload(english_sample.replace(item, "another"))
   expect handset.press(key).starts_with("Internet\n1. Daily 100MB")
 }
 
 test "after a reload, Buy pays the price that was on the screen" {
   var handset = after_pressing("1 2")
-  handset.context.menu = edited_menu("17.50", "99")
+  handset.reload(english_sample.replace("17.50", "99"))
   _ = handset.press("1")
   expect handset.bought() == ["day-500mb 17.50"]
 }
@@ -163,11 +156,11 @@ test "a late redial starts at the main menu" {
 
 test "resuming after a reload shows the new price, or that the bundle is gone" {
   var handset = after_pressing("1 2")
-  handset.context.menu = edited_menu("17.50", "99")
+  handset.reload(english_sample.replace("17.50", "99"))
   _ = handset.dial()
   expect handset.press("1") == "Daily 500MB\nPrice 99 Br\n1. Buy\n0. Back"
 
-  handset.context.menu = edited_menu("500mb", "600mb")
+  handset.reload(english_sample.replace("500mb", "600mb"))
   _ = handset.dial()
   expect handset.press("1") == "That choice is no longer offered.\n0. Main menu"
 }
@@ -255,7 +248,12 @@ test "sweeping until there are no more leaves just the sessions that are recent 
 
 // The customer in this test knows only the text on their screen.
 test "on a bad network, what's bought is just what the customer read and confirmed" (seed: u32) {
-  menus = [edited_menu("Help", "Help"), edited_menu(": 5,", ": 6,"), edited_menu("100", "200")]
+  menus = [
+    load(english_sample),
+    load(english_sample.replace(": 5,", ": 6,")),
+    load(english_sample.replace("100", "200")),
+  ]
+
   var handset = Handset.new(), rng = random.new(seed)
   var text = handset.dial(), sent = List<Keypress>(), confirmed = List<Text>()
   for _ in 0..200 {
@@ -369,14 +367,7 @@ test "on a bad network, several customers in both languages each get what their 
 ) {
   var rng = random.new(seed), state = State {}
   var drawn = drawn_menu.draw(edit rng)
-  var context = Context {
-    menu: drawn.loaded,
-    idle_timeout: 1m,
-    resume_within: 5m,
-    gift_limit: 1000,
-    now: Moment.from_seconds(1_800_000_000),
-  }
-
+  var context = context_with(drawn.loaded)
   var customers = List.filled_by(3, i => Customer { phone: "25191100000{i}" })
   for _ in 0..300 {
     overheard = copy customers[rng.below(3)].sent
@@ -409,21 +400,6 @@ test "on a bad network, several customers in both languages each get what their 
   for customer in customers { customer.check_purchases(state) }
 }
 
-// Returns a menu of one item, whose own fields are given as JSON.
-fn menu_of(fields: Str, language: Language = :en) -> Frozen<Menu> {
-  item = `{"id": "only", "label": ` + wording("Only") + ", {fields}}"
-  text = `{"default_language": "` + language.name + `", "title": ` + wording("Welcome")
-  Frozen.of(menu.parse(text + `, "items": [` + item + "]}") catch e { panic("{e}") })
-}
-
-fn wording(text: Text) -> Text {
-  `{"am": ` + json.encode(text) + `, "en": ` + json.encode(text) + "}"
-}
-
-fn menu_with_text(written: [Text], language: Language = :en) -> Frozen<Menu> {
-  menu_of(`"type": "text", "text": ` + wording(written.join(" ")), language)
-}
-
 fn numbered_words(count: Size) -> List<Text> { List.filled_by(count, i => "word{i}") }
 
 // Opens the menu's first item, and presses More until it's on the page with this number.
@@ -447,12 +423,11 @@ fn words_on(screens: [Text]) -> List<Text> {
 
 test "a text that's edited while it's being read starts again, so no word is skipped" {
   written = numbered_words(100)
-  var handset = Handset.new()
-  handset.context.menu = menu_with_text(written)
+  var handset = Handset.new(text_menu(written))
   _ = handset.open_at(2)
 
   edited = each(written[10..], numbered_words(9) + written, written.reversed(), written[..5])
-  handset.context.menu = menu_with_text(edited)
+  handset.reload(text_menu(edited))
   keys = each("9", "0", "7", "1")
   if keys == "1" { _ = handset.dial() }
   expect words_on(handset.read_on(keys)) == edited
@@ -460,10 +435,9 @@ test "a text that's edited while it's being read starts again, so no word is ski
 
 test "a text starts again if a reload changes the language, which moves its page breaks" {
   written = numbered_words(100)
-  var handset = Handset.new()
-  handset.context.menu = menu_with_text(written, :am)
+  var handset = Handset.new(text_menu(written, :am))
   _ = handset.open_at(1)
-  handset.context.menu = menu_with_text(written, :en)
+  handset.reload(text_menu(written, :en))
   expect words_on(handset.read_on("9")) == written
 }
 
@@ -471,30 +445,15 @@ test "a reload that leaves a text alone keeps the reader's place" {
   var handset = after_pressing("3")
   second = handset.press("9")
   first = handset.press("0")
-  handset.context.menu = edited_menu("Voice", "Calls")
+  handset.reload(english_sample.replace("Voice", "Calls"))
   expect handset.press("9") == second and second != first
 }
 
 test "Back retraces a text's pages, and then leaves it" {
-  var handset = Handset.new()
-  handset.context.menu = menu_with_text(numbered_words(100), each(Language.all))
+  var handset = Handset.new(text_menu(numbered_words(100), each(Language.all)))
   screens = handset.open_at(3)
   for earlier in reverse screens[..3] { expect handset.press("0") == earlier }
   expect handset.press("0").starts_with("Welcome")
-}
-
-// Returns a menu with a list that has a bundle for each letter, three to a page in English.
-fn menu_with_list(letters: Str, language: Language = :en) -> Frozen<Menu> {
-  bundles = letters.char_list().map(letter => {
-    label = wording("{letter}".repeat(if language is :en { 40 } else { 12 }))
-    `{"type": "bundle", "price": 5, "helper": "buy", "id": "`
-      + "{letter}"
-      + `", "label": `
-      + label
-      + "}"
-  })
-
-  menu_of(`"type": "menu", "items": [` + bundles.join(", ") + "]", language)
 }
 
 fn letters_on(screen: Text) -> Text {
@@ -504,10 +463,9 @@ fn letters_on(screen: Text) -> Text {
 
 // The customer is on the page with d, e and f when the list is reloaded, and then presses the keys.
 fn pages_after_reload(letters: Str, keys: Str) -> Text {
-  var handset = Handset.new()
-  handset.context.menu = menu_with_list("abcdefghijkl")
+  var handset = Handset.new(list_menu("abcdefghijkl"))
   _ = handset.open_at(1)
-  handset.context.menu = menu_with_list(letters)
+  handset.reload(list_menu(letters))
   if keys.starts_with("1") { _ = handset.dial() }
   handset.read_on(keys).map(letters_on).join(" ")
 }
@@ -531,14 +489,13 @@ test pages_after_reload {
 }
 
 test "a customer who has looked at an entry skips nothing when a reload moves it to the end" {
-  var handset = Handset.new()
-  handset.context.menu = menu_with_list("abcdefghijkl")
+  var handset = Handset.new(list_menu("abcdefghijkl"))
   _ = handset.open_at(0)
 
   // The reload comes before Back, or after it and before a wrong key or a redial.
   (before, after) = each(("1", "0"), ("1 0", "7"), ("1 0", "1"))
   _ = handset.press(before)
-  handset.context.menu = menu_with_list("bcdefghijkla")
+  handset.reload(list_menu("bcdefghijkla"))
   if after == "1" { _ = handset.dial() }
   expect handset.read_on(after).map(letters_on).join(" ") == "bcd efg hij kla"
 }
@@ -550,7 +507,7 @@ test "however a list is reloaded, paging to its end shows each entry that it had
   var rng = random.new(seed), handset = Handset.new()
   var letters = "abcdefghijkl".char_list(), spare = "mnopqrstuvwx".char_list()
   var throughout = copy letters
-  handset.context.menu = menu_with_list("abcdefghijkl", language)
+  handset.reload(list_menu("abcdefghijkl", language))
   var screen = copy handset.open_at(0)[0], seen = letters_on(screen)
   while screen.contains("\n9. ") {
     is_first_page = letters_on(screen).starts_with("{letters[0]}")
@@ -574,7 +531,7 @@ test "however a list is reloaded, paging to its end shows each entry that it had
       throughout.retain(letter => letters.has(letter))
     }
 
-    handset.context.menu = menu_with_list(letters.map(letter => "{letter}").join(""), language)
+    handset.reload(list_menu(letters.map(letter => "{letter}").join(""), language))
     screen = match rng.below(7) {
       _ if detour == "1" => handset.press("0")
       0 => {
@@ -598,19 +555,6 @@ const second_number_screen = "Daily\nEnter a number like 09xxxxxxxx.\n0. Back"
 const send_screen = "Daily\nFor 0911000002\nPrice 5 Br\n1. Send\n0. Back"
 const withdrawn_screen = "That choice is no longer offered.\n0. Main menu"
 
-fn Handset.reload(edit self, text: Str) {
-  @context.menu = Frozen.of(menu.parse(text) catch e { panic("{e}") })
-}
-
-// Returns a handset that has pressed these keys, in a menu whose bundle can be given.
-fn giving(keys: Str, text: Str = with_gift) -> Handset {
-  var handset = Handset.new()
-  handset.reload(text)
-  _ = handset.dial()
-  _ = handset.press(keys)
-  handset
-}
-
 // Returns each purchase's helper, and what it's told after the reference and the payer.
 fn Handset.orders(self) -> List<Text> {
   purchases = @state.ledger.purchases.all().values()
@@ -618,7 +562,7 @@ fn Handset.orders(self) -> List<Text> {
 }
 
 test "either number screen takes a number in any of its spellings" {
-  var handset = giving(each("1 2", "1 2 x"))
+  var handset = after_pressing(each("1 2", "1 2 x"), gift_menu())
   expect handset.press(each("0911000002", "911000002", "251911000002", "+251911000002"))
     == send_screen
   expect handset.press("0 0711000002") == send_screen.replace("0911", "0711")
@@ -626,7 +570,7 @@ test "either number screen takes a number in any of its spellings" {
 }
 
 test "an answer that's no number asks again, and isn't taken for a choice" {
-  var handset = giving(each("1 2", "1 2 x"))
+  var handset = after_pressing(each("1 2", "1 2 x"), gift_menu())
   key = each(
     "1",
     "2",
@@ -645,25 +589,25 @@ test "an answer that's no number asks again, and isn't taken for a choice" {
 }
 
 test "0 and the caller's own number lead to the Buy screen" {
-  var handset = giving(each("1 2", "1 2 x"))
+  var handset = after_pressing(each("1 2", "1 2 x"), gift_menu())
   expect handset.press(each("0", "0911000001", "911000001", "+251911000001")) == buy_screen
   _ = handset.press("1")
-  expect handset.orders() == ["buy day 5.00"]
+  expect handset.orders() == ["buy-bundle day 5.00"]
 }
 
 test "a Send screen keeps its recipient until the customer goes back" {
-  var handset = giving("1 2 x 0911000002")
+  var handset = after_pressing("1 2 x 0911000002", gift_menu())
   expect handset.press(each("0911000003", "0911000001", "2", "9")) == send_screen
   expect handset.press("0") == number_screen
   expect handset.press("0911000003 1")
     == "Daily\nFor 0911000003\nIn progress. Dial again for the result."
-  expect handset.orders() == ["give day 5.00 251911000003"]
+  expect handset.orders() == ["gift-bundle day 5.00 251911000003"]
 }
 
 test "resuming shows the first number screen, or the Send screen with its recipient" {
   (keys, resumed) =
     each(("1 2", number_screen), ("1 2 x", number_screen), ("1 2 0911000002", send_screen))
-  var handset = giving(keys)
+  var handset = after_pressing(keys, gift_menu())
   for _ in 0..each(1, 2) { _ = handset.dial() }
   expect handset.press("0911000003").starts_with("Continue where you left off?")
   expect handset.press("1") == resumed and handset.orders().is_empty()
@@ -677,8 +621,8 @@ test "once a reload removes a gift, each step to one of its screens says so" {
     ("1 2 0911000002", "0"),
     ("1 2 0911000002", "7"),
   )
-  var handset = giving(before)
-  handset.reload(each(without_gift(with_gift), with_gift.replace(`"day"`, `"night"`)))
+  var handset = after_pressing(before, gift_menu())
+  handset.reload(each(gift_menu(can_be_given: false), gift_menu(id: "night")))
   expect handset.press(after) == withdrawn_screen
   expect handset.press(each("1", "0911000002", "0911000001")) == withdrawn_screen
   _ = handset.dial()
@@ -687,23 +631,23 @@ test "once a reload removes a gift, each step to one of its screens says so" {
 }
 
 test "a number screen still leads back to a bundle that has lost its gift helper" {
-  var handset = giving("1 2")
-  handset.reload(without_gift(with_gift))
+  var handset = after_pressing("1 2", gift_menu())
+  handset.reload(gift_menu(can_be_given: false))
   expect handset.press(each("0", "0911000001")) == "Daily\nPrice 5 Br\n1. Buy\n0. Back"
 }
 
 test "a screen that says a gift is gone takes no number, though the gift comes back" {
-  var handset = giving("1")
-  handset.reload(without_gift(with_gift))
+  var handset = after_pressing("1", gift_menu())
+  handset.reload(gift_menu(can_be_given: false))
   expect handset.press("2") == withdrawn_screen
-  handset.reload(with_gift)
+  handset.reload(gift_menu())
   expect handset.press("0911000002") == number_screen
 }
 
 const over_limit_screen = "That is over your daily gift limit.\n0. Main menu"
 
 test "a Send that's over the limit buys nothing, however it's repeated or resumed" {
-  var handset = giving("1 2 0911000002")
+  var handset = after_pressing("1 2 0911000002", gift_menu())
   handset.context.gift_limit = 4.99
   sent_on = handset.screen
   expect handset.press("1") == over_limit_screen
@@ -750,7 +694,7 @@ fn Customer.press_in_gift(
 
     made = state.ledger.purchases.get(screen) else panic("Send is a purchase")
     expect made.arguments()[1..] == [@phone, "day", "{price}", for_line.replace("For 0", "251")]
-    expect made.offer.helper == "give"
+    expect made.offer.helper == gift_helper
     gifts.push(SentGift { number: screen, payer: @phone, at: context.now, price })
   } else if key == "1" and before.contains("1. Buy") {
     expect state.ledger.purchases.get(screen) is some(own) and own.arguments().size == 4
@@ -785,12 +729,13 @@ fn Customer.choose_key(self, edit rng: random.Rng) -> Text {
 test "on a bad network, givers send just what their screens said, and all that the limit allows" (
   seed: u32,
 ) {
-  texts: List<Text> = [
-    with_gift,
-    with_gift.replace(": 5,", ": 2.50,"),
-    with_gift.replace(": 5,", ": 7.51,"),
+  menus = [
+    load(gift_menu()),
+    load(gift_menu(price: 2.50)),
+    load(gift_menu(price: 7.51)),
+    load(gift_menu(can_be_given: false)),
   ]
-  menus = (texts + [without_gift(with_gift)]).map(text => giving("", text).context.menu)
+
   outcomes = [
     ledger.Outcome.bought,
     :unconfirmed,
@@ -799,7 +744,7 @@ test "on a bad network, givers send just what their screens said, and all that t
     :not_started,
     :cannot_receive,
   ]
-  var rng = random.new(seed), state = State {}, context = giving("").context
+  var rng = random.new(seed), state = State {}, context = context_with(menus[0])
   var customers = List.filled_by(2, i => Customer { phone: "25191100000{i}" })
   var gifts = List<SentGift>()
   context.gift_limit = 10
@@ -849,19 +794,19 @@ test "a dial string takes the place of the offer to resume, even if no key can b
 
 test "a dial string leaves Buy and Send to the customer, who pays the price on that screen" {
   (keys, shown, order) = each(
-    ("1*1", buy_screen, "buy day 5.00"),
-    ("1*2*0911000002*1*1", send_screen, "give day 5.00 251911000002"),
+    ("1*1", buy_screen, "buy-bundle day 5.00"),
+    ("1*2*0911000002*1*1", send_screen, "gift-bundle day 5.00 251911000002"),
   )
 
-  var handset = giving("")
+  var handset = after_pressing("", gift_menu())
   expect handset.dial(keys) == shown and handset.orders().is_empty()
-  handset.reload(with_gift.replace(": 5,", ": 6,"))
+  handset.reload(gift_menu(price: 6))
   _ = handset.press("1")
   expect handset.orders() == [order]
 }
 
 test "a dial string stops at a Send that's over the limit, and the limit still holds there" {
-  var handset = giving("")
+  var handset = after_pressing("", gift_menu())
   handset.context.gift_limit = 4
   expect handset.dial("1*2*0911000002*1*0") == send_screen
   expect handset.press("1") == over_limit_screen
@@ -909,7 +854,7 @@ test "a language is kept just if the string chose it" {
   var handset = Handset.new()
   _ = handset.dial(keys)
   expect handset.state.forget_sessions(handset.context.now + 1ms)
-  handset.reload(sample.utf8_lossy())
+  handset.reload(sample)
   expect handset.dial().starts_with(greeting)
 }
 
@@ -948,8 +893,8 @@ test "a dial string and its keys pressed one at a time lead to one screen, and g
   menus = [
     drawn_menu.draw(edit rng).loaded,
     pressing.context.menu,
-    giving("").context.menu,
-    giving("", gift_menu.in_amharic(5)).context.menu,
+    load(gift_menu()),
+    load(gift_menu(amharic_letters: 5)),
   ]
 
   for _ in 0..10 {
@@ -1075,38 +1020,25 @@ fn Handset.show_again(edit self, by_redial: Bool) -> Text {
   @press(if by_redial { "1" } else { "*" })
 }
 
-fn new_bundle(id: Str) -> Text {
-  `{"type": "bundle", "price": 9, "helper": "buy-bundle", "id": "`
-    + id
-    + `", "label": `
-    + wording("አዲስ {id}")
-    + "}"
-}
-
 test "a reload from before a list's page was shown doesn't lose that page" {
-  last = `1200, "helper": "buy-bundle"}`
-  longer = sample.utf8_lossy().replace(last, "{last}, {new_bundle("z")}")
-  first = `{"type": "bundle", "id": "day-100mb"`
-
-  var handset = Handset.new()
-  handset.reload(sample.utf8_lossy())
+  (first, last) = (bundle("a", "አዲስ a", price: 9), bundle("z", "አዲስ z", price: 9))
+  var handset = Handset.new(sample)
   _ = handset.dial("1")
-  handset.reload(longer)
+  handset.reload(sample_with_bundles(last: [last]))
   shown = handset.press("9")
   expect shown
     == "ኢንተርኔት\n1. ሳምንታዊ 1GB 60 ብር\n2. ሳምንታዊ 3GB 150 ብር\n3. ወርሃዊ 2GB 130 ብር\n9. ቀጣይ\n0. ተመለስ"
-  handset.reload(longer.replace(first, "{new_bundle("a")}, {first}"))
+  handset.reload(sample_with_bundles([first], [last]))
   expect handset.show_again(by_redial: each(true, false)) == shown
 }
 
 test "a text that's edited and put back stays on the page that was last shown" {
   written = List.filled_by(200, i => "w{i}")
-  var handset = Handset.new()
-  handset.context.menu = menu_with_text(written)
+  var handset = Handset.new(text_menu(written))
   expect not handset.dial("1*9*9").starts_with("w0 w1")
-  handset.context.menu = menu_with_text(["new"] + written)
+  handset.reload(text_menu(["new"] + written))
   expect handset.press("9").starts_with("new w0 w1")
-  handset.context.menu = menu_with_text(written)
+  handset.reload(text_menu(written))
   expect handset.show_again(by_redial: each(true, false)).starts_with("w0 w1")
 }
 
@@ -1129,7 +1061,7 @@ test "whatever came before, a place in a list depends just on its page and the r
 ) {
   var rng = random.new(seed), handset = Handset.new()
   var letters = "abcdefghijkl", spare = "mnopqrstuvwxyzMNOPQRSTUVWXYZ"
-  handset.context.menu = menu_with_list(letters)
+  handset.reload(list_menu(letters))
   var screen = handset.dial("1")
   for _ in 0..12 {
     first = copy letters_on(screen)[..1]
@@ -1143,7 +1075,7 @@ test "whatever came before, a place in a list depends just on its page and the r
       }
     }
 
-    handset.context.menu = menu_with_list(letters)
+    handset.reload(list_menu(letters))
     if rng.below(2) == 0 {
       screen = handset.wander(screen, is_first_page: then.starts_with(first), edit rng)
       continue
@@ -1160,7 +1092,7 @@ test "whatever came before, a text is shown again at its last page, unless it's 
   seed: u32,
 ) {
   written = numbered_words(100)
-  menus = [written, ["word0"] + written, written[..70]].map(words => menu_with_text(words))
+  menus = [written, ["word0"] + written, written[..70]].map(words => load(text_menu(words)))
   var rng = random.new(seed), handset = Handset.new(), edition = 0
   handset.context.menu = menus[edition]
   var screen = handset.dial("1")
@@ -1180,12 +1112,11 @@ test "whatever came before, a text is shown again at its last page, unless it's 
 }
 
 test "a list or a text that was said to be gone starts again if it comes back" {
-  var handset = Handset.new()
-  before = each(menu_with_list("abcdefghijkl"), menu_with_text(numbered_words(100)))
-  handset.context.menu = before
+  before = each(list_menu("abcdefghijkl"), text_menu(numbered_words(100)))
+  var handset = Handset.new(before)
   first = handset.dial("1")
-  handset.reload(with_gift)
+  handset.reload(gift_menu())
   expect handset.press("9") == withdrawn_screen
-  handset.context.menu = before
+  handset.reload(before)
   expect handset.show_again(by_redial: each(true, false)) == first
 }
