@@ -18,14 +18,34 @@ const serve_command = "serve --socket menud.sock --menu menu.json --data data --
 
 with scenarios
 
-fn with_daemon(flags: Str = "", scene: fn()) {
-  scenarios.run(main, autostart: false, files: [("menu.json", english_sample.bytes)], () => {
+// Runs a scene on a machine that has this menu file, where the daemon hasn't been started.
+fn with_machine(menu_text: Str, scene: fn()) {
+  scenarios.run(main, autostart: false, files: [("menu.json", menu_text.bytes)], scene)
+}
+
+// A data folder that an earlier version of the program left, and when it did.
+data SavedData { files: [(Str, [u8])], saved_at: Moment }
+
+// Runs a scene once the daemon has started. Both helpers sell at once, unless the scene sets them.
+fn with_daemon(
+  menu_text: Str = english_sample,
+  flags: Str = "",
+  data: SavedData? = none,
+  scene: fn(),
+) {
+  with_machine(menu_text, () => {
+    if data is some(saved) {
+      for (name, contents) in saved.files { write_file("data/{name}", contents) }
+      main_host().move_clock(saved.saved_at - Clock.now())
+    }
+
     main_host().start_service("{serve_command} {flags}")
+    for name in [buy_helper, gift_helper] { set_helper(name, Script {}) }
     scene()
   })
 }
 
-fn set_helper(script: Script) { Exec.register("/helpers/buy-bundle", script) }
+fn set_helper(name: Str, script: Script) { Exec.register("/helpers/{name}", script) }
 
 fn cut_power_and_restart() {
   main_host().power_loss()
@@ -40,6 +60,8 @@ fn press(screen: Int, key: Str, phone: Str = abebe) -> CommandResult {
   run_command("press --socket menud.sock --phone {phone} --screen {screen} --key={key}")
 }
 
+fn list_unconfirmed() -> Text { run_command("unconfirmed --socket menud.sock").stdout }
+
 fn number_of(shown: CommandResult) -> Int {
   shown.stdout.words().get(1)?.to_int() else panic("the call isn't continuing: {shown}")
 }
@@ -52,7 +74,7 @@ fn follow(first: CommandResult, keys: Str, phone: Str = abebe) -> CommandResult 
 }
 
 test "check prints a menu's screens, or its mistake" {
-  scenarios.run(main, autostart: false, files: [("menu.json", sample.bytes)], () => {
+  with_machine(sample, () => {
     expect run_command("check --menu menu.json").stdout.contains("Welcome\n1. Internet\n2. Voice\n")
 
     write_file("menu.json", sample.replace("day-20min", "help"))
@@ -168,15 +190,15 @@ table Exit   | code: Int | news: Str {
 test "a helper is told what to sell, and its exit code is the receipt" {
   with_daemon(() => {
     exit = each(Exit.all)
-    set_helper(Script { code: exit.code })
+    set_helper(buy_helper, Script { code: exit.code })
     expect follow(dial("a"), "1 2 1").stdout == "end - gsm7\nDaily 500MB\n{exit.news}\n"
     expect Exec.calls.size == 1 and Exec.calls[0][2..] == [abebe, "day-500mb", "17.50"]
-    expect run_command("unconfirmed --socket menud.sock").stdout.is_empty() == (exit is not :broken)
+    expect list_unconfirmed().is_empty() == (exit is not :broken)
   })
 }
 
 test "a helper that's missing has charged nobody" {
-  with_daemon(() => {
+  with_daemon(english_sample.replace(buy_helper, "missing"), () => {
     Exec.only_scripts = true
     expect follow(dial("a"), "1 1 1").stdout.contains("You were not charged.")
   })
@@ -186,7 +208,7 @@ test "a helper that can't start for want of descriptors has charged nobody" {
   with_daemon(() => {
     Exec.spawn.answer_next(:failed(:too_many))
     expect follow(dial("a"), "1 1 1").stdout.contains("You were not charged.")
-    expect run_command("unconfirmed --socket menud.sock").stdout.is_empty()
+    expect list_unconfirmed().is_empty()
   })
 }
 
@@ -196,14 +218,14 @@ test "a start that fails is unconfirmed just if the helper may have run" (cause:
     may_have_run = cause is :busy | :canceled | :other  // See `stet doc exec.ExitStatus`.
     news = if may_have_run { Exit.broken.news } else { Exit.declined.news }
     expect follow(dial("a"), "1 1 1").stdout == "end - gsm7\nDaily 100MB\n{news}\n"
-    expect run_command("unconfirmed --socket menud.sock").stdout.is_empty() != may_have_run
+    expect list_unconfirmed().is_empty() != may_have_run
     expect Exec.spawn.calls.size == 1
   })
 }
 
 test "a helper that hangs holds nobody else up, and isn't run again" {
   with_daemon(() => {
-    set_helper(Script { steps: [:sleep(1h)], ignores_signals: true })
+    set_helper(buy_helper, Script { steps: [:sleep(1h)], ignores_signals: true })
     expect follow(dial("a"), "1 1 1").stdout.contains("In progress.")
     expect dial("b").stdout.contains("In progress.")
     expect dial("c", phone: "251911000002").stdout.contains("Welcome")
@@ -215,7 +237,7 @@ test "a helper that hangs holds nobody else up, and isn't run again" {
 
 test "a helper that outlasts the time to resume keeps the menu shut, and its result is told" {
   with_daemon(flags: "--helper-timeout 10m --resume-within 1m", () => {
-    set_helper(Script { steps: [:sleep(5m)] })
+    set_helper(buy_helper, Script { steps: [:sleep(5m)] })
     _ = follow(dial("a"), "1 1 1")
     wait(3m)
     if each(true, false) { expect dial("b").stdout.contains("In progress.") }
@@ -228,7 +250,7 @@ test "a helper that outlasts the time to resume keeps the menu shut, and its res
 
 test "a shutdown lets a running helper finish" {
   with_daemon(() => {
-    set_helper(Script { steps: [:sleep(20s)] })
+    set_helper(buy_helper, Script { steps: [:sleep(20s)] })
     _ = follow(dial("a"), "1 1 1")
     main_host().send_sigterm()
     main_host().start()
@@ -238,13 +260,12 @@ test "a shutdown lets a running helper finish" {
 
 test "a purchase that a power cut interrupts is unconfirmed, and isn't run again" {
   with_daemon(() => {
-    set_helper(Script { steps: [:sleep(20s)] })
+    set_helper(buy_helper, Script { steps: [:sleep(20s)] })
     _ = follow(dial("a"), "1 1 1")
     cut_power_and_restart()
     wait(1m)
     expect press(3, "1").stdout.contains("Not confirmed.") and Exec.calls.size == 1
-    expect run_command("unconfirmed --socket menud.sock").stdout
-      == Exec.calls[0][1..].join(" ") + "\n"
+    expect list_unconfirmed() == Exec.calls[0][1..].join(" ") + "\n"
   })
 }
 
@@ -253,7 +274,7 @@ test "customers who each send Buy twice at once are each charged once" {
   is_prompt = each(true, false)
   if is_prompt { sim.set_max_delay(50ms) }
   with_daemon(() => {
-    set_helper(Script { steps: [:sleep(1s)] })
+    set_helper(buy_helper, Script { steps: [:sleep(1s)] })
     phones: List<Text> = [abebe, "251911000002"]
     screens = phones.map(phone => number_of(follow(dial("a", phone), "1 1", phone)))
     replies =
@@ -272,7 +293,7 @@ test "customers who each send Buy twice at once are each charged once" {
 
 test "a purchase that finds every helper busy for a minute fails without a charge" {
   with_daemon(flags: "--helper-timeout 10m", () => {
-    set_helper(Script { steps: [:sleep(5m)] })
+    set_helper(buy_helper, Script { steps: [:sleep(5m)] })
     _ = tasks.map_index(64, i => follow(dial("a", "2512{i}"), "1 1 1", "2512{i}"))
     expect follow(dial("a"), "1 1 1").stdout.contains("In progress.")
     wait(70s)
@@ -284,7 +305,7 @@ test "a purchase that finds every helper busy for a minute fails without a charg
 
 test "a purchase that's queued at a power cut is run once, unless it's then too late" {
   with_daemon(() => {
-    set_helper(Script { steps: [:sleep(20s)] })
+    set_helper(buy_helper, Script { steps: [:sleep(20s)] })
     _ = tasks.map_index(64, i => follow(dial("a", "2512{i}"), "1 1 1", "2512{i}"))
     receipt = press(number_of(follow(dial("a"), "1 1")), "1")
     expect receipt.stdout.contains("In progress.")
@@ -302,7 +323,7 @@ test "a purchase that's queued at a power cut is run once, unless it's then too 
 test "overdue purchases are ended at the next sweep, however many there are" {
   set_time_limit(120s)
   with_daemon(() => {
-    set_helper(Script { steps: [:sleep(1h)] })
+    set_helper(buy_helper, Script { steps: [:sleep(1h)] })
     var shown = dial_many(2 * ledger.sweep_batch + 200, "a")
     for _ in 0..3 {
       screens = shown.map(display => display.screen else panic("the call is continuing"))
@@ -323,8 +344,7 @@ test "overdue purchases are ended at the next sweep, however many there are" {
 test "each bundle is sold by its own helper" {
   with_daemon(() => {
     edit_menu(`17.50, "helper": "buy-bundle"`, `17.50, "helper": "other"`)
-    set_helper(Script {})
-    Exec.register("/helpers/other", Script {})
+    set_helper("other", Script {})
     _ = follow(dial("a"), "1 2 1")
     _ = follow(dial("b"), "0 1 1 1")
     expect Exec.calls.map(call => "{call[0]} {call[3]}")
@@ -333,9 +353,7 @@ test "each bundle is sold by its own helper" {
 }
 
 test "a customer reads and buys in Amharic, which is the sample's default" {
-  scenarios.run(main, autostart: false, files: [("menu.json", sample.bytes)], () => {
-    main_host().start_service(serve_command)
-    set_helper(Script {})
+  with_daemon(sample, () => {
     offered = follow(dial("a"), "1 9 1")
     expect offered.stdout == "continue 4 ucs2\nሳምንታዊ 1GB\nዋጋ 60 ብር\n1. ግዛ\n0. ተመለስ\n"
     expect follow(offered, "1").stdout == "end - ucs2\nሳምንታዊ 1GB\nግዢው ተሳክቷል።\n"
@@ -345,7 +363,6 @@ test "a customer reads and buys in Amharic, which is the sample's default" {
 
 test "a Buy that races a redial is charged once" {
   with_daemon(() => {
-    set_helper(Script {})
     _ = follow(dial("a"), "1 1")
     _ = simulate(only: [], () => tasks.all(() => press(3, "1"), () => dial("b")))
     expect follow(dial("c"), "1 1").stdout.contains("Purchase complete.") and Exec.calls.size == 1
@@ -355,7 +372,7 @@ test "a Buy that races a redial is charged once" {
 test "whatever fails, a repeated Buy runs one helper at most, and the receipt is true" {
   // Minutes may pass while a simulated fault clears, and the session has to outlast them.
   with_daemon(flags: "--idle-timeout 1h", () => {
-    set_helper(Script { steps: [:sleep(1s)] })
+    set_helper(buy_helper, Script { steps: [:sleep(1s)] })
     _ = follow(dial("a"), "1 1")
     simulate(() => { _ = press(3, "1") })
     _ = press(3, "1")
@@ -409,8 +426,7 @@ test "check refuses a character that UCS-2 lacks, and says where it is" {
     ("ለመግዛት", "items[2].text.am"),
   )
 
-  scenarios.run(main, autostart: false, () => {
-    write_file("menu.json", sample.replace(before, "Hot 🔥"))
+  with_machine(sample.replace(before, "Hot 🔥"), () => {
     checked = run_command("check --menu menu.json")
     expect checked.exit_code == 1 and checked.stdout.is_empty()
     expect checked.stderr.contains(place) and checked.stderr.contains("above U+FFFF")
@@ -428,22 +444,16 @@ test "a reload with an emoji is refused, and one with a star is sent as UCS-2" {
   })
 }
 
-// A data folder that was saved by a release which accepted emoji, and when it was saved.
-const old_data = embed "old_data/"
-const old_data_saved_at = Moment.from_seconds(1_799_251_916)
+// This was saved when a menu could still have emoji and blank pages.
+const files_with_emoji = embed "data_with_emoji/"
 
-fn with_old_data(menu_text: Str, scene: fn()) {
-  scenarios.run(main, autostart: false, files: [("menu.json", menu_text.bytes)], () => {
-    for (name, contents) in old_data { write_file("data/{name}", contents) }
-    main_host().move_clock(old_data_saved_at - Clock.now())
-    main_host().start_service(serve_command)
-    scene()
-  })
+const data_with_emoji = SavedData {
+  files: files_with_emoji,
+  saved_at: Moment.from_seconds(1_799_251_916),
 }
 
 test "a Buy screen that was saved with an emoji still buys, and just once" {
-  with_old_data(english_sample.replace("Daily 100MB", "Hot"), () => {
-    set_helper(Script {})
+  with_daemon(english_sample.replace("Daily 100MB", "Hot"), data: data_with_emoji, () => {
     expect press(2, "1").stdout == "continue 3 ucs2\nHot 🔥\nPrice 5 Br\n1. Buy\n0. Back\n"
     for _ in 0..2 {
       expect press(3, "1").stdout == "end - ucs2\nHot 🔥\nPurchase complete.\n"
@@ -454,7 +464,7 @@ test "a Buy screen that was saved with an emoji still buys, and just once" {
 }
 
 test "a purchase that was saved with an emoji is still told to its customer" {
-  with_old_data(english_sample, () => {
+  with_daemon(english_sample, data: data_with_emoji, () => {
     expect dial("b", phone: "251911000002").stdout
       == "continue 15 ucs2\nYour last purchase:\nHot 🔥\nPurchase complete.\n0. Main menu\n"
   })
@@ -462,33 +472,20 @@ test "a purchase that was saved with an emoji is still told to its customer" {
 
 test "a reader whose text now has other pages starts it again, and so skips nothing" {
   gap = `\n`.repeat(400)
-  with_old_data(english_sample.replace("To buy", "a{gap}b{gap}To buy"), () => {
+  with_daemon(english_sample.replace("To buy", "a{gap}b{gap}To buy"), data: data_with_emoji, () => {
     // They were on the blank page after "a". The page with the next number now comes after "b".
     expect press(10, "9", phone: "251911000003").stdout == "continue 15 gsm7\na\n9. More\n0. Back\n"
   })
 }
 
 test "a reader of any other text keeps the place that an earlier release saved" {
-  with_old_data(english_sample, () => {
+  with_daemon(english_sample, data: data_with_emoji, () => {
     expect press(14, "9", phone: "251911000004").stdout.starts_with("continue 15 ucs2\nካቆሙበት")
   })
 }
 
 const mother = "251911000002"
 const gift_receipt = "end - gsm7\nDaily\nFor 0911000002\nPurchase complete.\n"
-
-// Runs the daemon on a menu whose one bundle has a gift helper.
-fn with_gifts(flags: Str = "", menu_text: Str = gift_menu(), scene: fn()) {
-  scenarios.run(main, autostart: false, files: [("menu.json", menu_text.bytes)], () => {
-    main_host().start_service("{serve_command} {flags}")
-    exit_with(0)
-    scene()
-  })
-}
-
-fn exit_with(code: Int) {
-  for helper in [buy_helper, gift_helper] { Exec.register("/helpers/{helper}", Script { code }) }
-}
 
 // Makes a new call, takes Main menu if it's offered, and presses the keys.
 fn from_main_menu(keys: Str, phone: Str = abebe) -> CommandResult {
@@ -502,7 +499,7 @@ fn give(phone: Str = abebe) -> CommandResult { from_main_menu("1 2 0911000002 1"
 fn helper_runs() -> List<Text> { Exec.calls.map(call => "{call[0]} {call[2..].join(" ")}") }
 
 test "a gift is sent once, by the gift helper, and leaves its recipient's session alone" {
-  with_gifts(() => {
+  with_daemon(gift_menu(), () => {
     expect from_main_menu("1").stdout
       == "continue 2 gsm7\nDaily\nPrice 5 Br\n1. Buy\n2. Gift\n0. Back\n"
     expect press(2, "2").stdout
@@ -518,14 +515,14 @@ test "a gift is sent once, by the gift helper, and leaves its recipient's sessio
 }
 
 test "the gateway can pass an empty answer, or one with a space, as a key" {
-  with_gifts(() => {
+  with_daemon(gift_menu(), () => {
     expect press(number_of(from_main_menu("1 2")), each("''", "'0911 000002'")).stdout
       == "continue 4 gsm7\nDaily\nEnter a number like 09xxxxxxxx.\n0. Back\n"
   })
 }
 
 test "a resumed Send screen shows the current price, and then sells what it shows" {
-  with_gifts(() => {
+  with_daemon(gift_menu(), () => {
     _ = from_main_menu("1 2 0911000002")
     main_host().send_sigterm()
     write_file("menu.json", gift_menu(price: 6))
@@ -543,15 +540,15 @@ test "a resumed Send screen shows the current price, and then sells what it show
 }
 
 test "202 is a refusal for gifts alone, and an unconfirmed gift is listed with its recipient" {
-  with_gifts(() => {
+  with_daemon(gift_menu(), () => {
     opening = "end - gsm7\nDaily\nFor 0911000002\n"
-    exit_with(202)
+    set_helper(gift_helper, Script { code: 202 })
     expect give().stdout == "{opening}That number can't receive it. You were not charged.\n"
-    exit_with(1)
+    set_helper(gift_helper, Script { code: 1 })
     expect give().stdout == "{opening}Not confirmed. Check your balance.\n"
-    exit_with(202)
+    set_helper(buy_helper, Script { code: 202 })
     expect from_main_menu("1 1").stdout == "end - gsm7\nDaily\nNot confirmed. Check your balance.\n"
-    expect run_command("unconfirmed --socket menud.sock").stdout.lines() == [
+    expect list_unconfirmed().lines() == [
       "{Exec.calls[1][1]} 251911000001 day 5.00 251911000002",
       "{Exec.calls[2][1]} 251911000001 day 5.00",
     ]
@@ -559,7 +556,7 @@ test "202 is a refusal for gifts alone, and an unconfirmed gift is listed with i
 }
 
 test "a gift's last screen leaves out a long label, and keeps the number" {
-  with_gifts(menu_text: gift_menu(amharic_letters: 44), () => {
+  with_daemon(gift_menu(amharic_letters: 44), () => {
     label = "ሀ".repeat(44)
     expect from_main_menu("1 2 0911000002").stdout
       == "continue 4 ucs2\n{label}\nለ 0911000002\nዋጋ 5 ብር\n1. ላክ\n0. ተመለስ\n"
@@ -569,8 +566,7 @@ test "a gift's last screen leaves out a long label, and keeps the number" {
 }
 
 test "check refuses a label that's too long only for a gift's screens" {
-  scenarios.run(main, autostart: false, () => {
-    write_file("menu.json", gift_menu(amharic_letters: 45))
+  with_machine(gift_menu(amharic_letters: 45), () => {
     checked = run_command("check --menu menu.json")
     expect checked.exit_code == 1 and checked.stderr.contains(" day ")
     write_file("menu.json", gift_menu(can_be_given: false, amharic_letters: 45))
@@ -578,18 +574,17 @@ test "check refuses a label that's too long only for a gift's screens" {
   })
 }
 
-// A data folder that was saved by the last release without gifts, and when it was saved.
-const data_before_gifts = embed "data_before_gifts/"
-const data_before_gifts_saved_at = Moment.from_seconds(1_799_307_662)
+// This was saved just before gifts were added.
+const files_before_gifts = embed "data_before_gifts/"
+
+const data_before_gifts = SavedData {
+  files: files_before_gifts,
+  saved_at: Moment.from_seconds(1_799_307_662),
+}
 
 test "a purchase and a Buy screen that were saved before there were gifts work as they did" {
-  scenarios.run(main, autostart: false, files: [("menu.json", gift_menu().bytes)], () => {
-    for (name, contents) in data_before_gifts { write_file("data/{name}", contents) }
-    main_host().move_clock(data_before_gifts_saved_at - Clock.now())
-    main_host().start_service(serve_command)
-    exit_with(0)
-    expect run_command("unconfirmed --socket menud.sock").stdout
-      == "1799307661121-2 251911000001 day 5.00\n"
+  with_daemon(gift_menu(), data: data_before_gifts, () => {
+    expect list_unconfirmed() == "1799307661121-2 251911000001 day 5.00\n"
 
     expect press(5, "2", "251911000003").stdout
       == "continue 6 gsm7\nDaily\nPrice 5 Br\n1. Buy\n2. Gift\n0. Back\n"
@@ -603,16 +598,16 @@ fn is_over_limit(shown: CommandResult) -> Bool {
 }
 
 test "only gifts that may have been charged count toward the limit, even after a restart" {
-  with_gifts(flags: "--gift-limit 10", () => {
+  with_daemon(gift_menu(), flags: "--gift-limit 10", () => {
     _ = from_main_menu("1 1")
     for code in [200, 202, 0, 1] {
-      exit_with(code)
+      set_helper(gift_helper, Script { code })
       _ = give()
     }
 
     expect Exec.calls.size == 5
     cut_power_and_restart()
-    exit_with(0)
+    set_helper(gift_helper, Script { code: 0 })
     expect is_over_limit(give()) and Exec.calls.size == 5
     expect dial("b").stdout.ends_with("\nWelcome\n1. Daily 5 Br\n")
     expect from_main_menu("1 1").stdout == "end - gsm7\nDaily\nPurchase complete.\n"
@@ -629,7 +624,7 @@ fn skip(time: Duration) {
 }
 
 test "the limit is on any 24 hours, and not on each day" {
-  with_gifts(flags: "--gift-limit 10", () => {
+  with_daemon(gift_menu(), flags: "--gift-limit 10", () => {
     expect give().stdout == gift_receipt
     skip(12h)
     expect give().stdout == gift_receipt
@@ -652,20 +647,20 @@ test "the limit is written like a price, is 1000 by default, and can be reached 
     ("", 1000.01, false),
   )
 
-  with_gifts(flags, gift_menu(price: price), () => {
+  with_daemon(gift_menu(price: price), flags, () => {
     expect is_over_limit(give()) != is_allowed and Exec.calls.is_empty() != is_allowed
   })
 }
 
 test "serve refuses a limit that isn't a price" {
-  scenarios.run(main, autostart: false, files: [("menu.json", gift_menu().bytes)], () => {
+  with_machine(gift_menu(), () => {
     refused = run_command("{serve_command} --gift-limit {each("-1", "1.005", "ten")}")
     expect refused.exit_code == 2 and refused.stderr.contains("--gift-limit")
   })
 }
 
 test "givers who each press Send twice at once, and redial, give once and stay within the limit" {
-  with_gifts(flags: "--gift-limit 5", () => {
+  with_daemon(gift_menu(), flags: "--gift-limit 5", () => {
     phones: List<Text> = [abebe, "251911000003"]
     screens = phones.map(phone => number_of(from_main_menu("1 2 0911000002", phone)))
     _ = simulate(only: [], () => tasks.map_index(6, i => {
@@ -685,7 +680,7 @@ test "givers who each press Send twice at once, and redial, give once and stay w
 }
 
 test "two numbers that race for one screen leave a Send screen for just the one that's shown" {
-  with_gifts(() => {
+  with_daemon(gift_menu(), () => {
     _ = from_main_menu("1 2")
     replies = simulate(only: [], () => tasks.map_index(2, i => press(3, "091100000{i + 2}")))
     expect replies.map(reply => reply.exit_code).sorted() == [0, 3]
@@ -697,8 +692,8 @@ test "two numbers that race for one screen leave a Send screen for just the one 
 }
 
 test "whatever fails, a gift that may have been sent counts toward the limit" {
-  with_gifts(flags: "--gift-limit 5 --idle-timeout 1h", () => {
-    Exec.register("/helpers/gift-bundle", Script { steps: [:sleep(1s)] })
+  with_daemon(gift_menu(), flags: "--gift-limit 5 --idle-timeout 1h", () => {
+    set_helper(gift_helper, Script { steps: [:sleep(1s)] })
     _ = from_main_menu("1 2 0911000002")
     simulate(() => { _ = press(4, "1") })
     _ = press(4, "1")
@@ -714,21 +709,12 @@ test "whatever fails, a gift that may have been sent counts toward the limit" {
 const amharic_main_menu = "እንኳን ደህና መጡ\n1. ኢንተርኔት\n2. ድምፅ\n3. እገዛ\n4. Language\n"
 const amharic_voice = "ድምፅ\n1. ዕለታዊ 20 ደቂቃ 5 ብር\n2. ሳምንታዊ 100 ደቂቃ 25 ብር\n0. ተመለስ\n"
 
-// Runs the daemon on the sample menu as it is, in Amharic.
-fn with_sample(flags: Str = "", scene: fn()) {
-  scenarios.run(main, autostart: false, files: [("menu.json", sample.bytes)], () => {
-    main_host().start_service("{serve_command} {flags}")
-    set_helper(Script {})
-    scene()
-  })
-}
-
 fn dial_keys(call: Str, keys: Str, phone: Str = abebe) -> CommandResult {
   run_command("dial --socket menud.sock --phone {phone} --call {call} --keys '{keys}'")
 }
 
 test "a dial string opens one screen, and Back leads to the page that has its bundle" {
-  with_sample(() => {
+  with_daemon(sample, () => {
     expect dial_keys("a", "1*9*9*3").stdout
       == "continue 1 ucs2\nወርሃዊ 50GB\nዋጋ 1200 ብር\n1. ግዛ\n0. ተመለስ\n"
     expect press(1, "0").stdout.lines() == [
@@ -743,7 +729,7 @@ test "a dial string opens one screen, and Back leads to the page that has its bu
 }
 
 test "a dial string chooses a language, and a later one gives way to the purchase that was made" {
-  with_sample(() => {
+  with_daemon(sample, () => {
     expect dial_keys("a", each("4*2*2*2", "4*2*2*2*1")).stdout
       == "continue 1 gsm7\nWeekly 100 min\nPrice 25 Br\n1. Buy\n0. Back\n"
     wait(10s)
@@ -758,7 +744,7 @@ test "a dial string chooses a language, and a later one gives way to the purchas
 }
 
 test "a dial string gives a gift's number, or is asked for it again" {
-  with_sample(() => {
+  with_daemon(sample, () => {
     expect dial_keys("a", "4*2*1*5*2*0911000002").stdout
       == "continue 1 gsm7\nMonthly 2GB\nFor 0911000002\nPrice 130 Br\n1. Send\n0. Back\n"
     expect dial_keys("b", "1*5*2*0811").stdout
@@ -767,7 +753,7 @@ test "a dial string gives a gift's number, or is asked for it again" {
 }
 
 test "a dial string shows the screen where it stopped, with no message" {
-  with_sample(() => {
+  with_daemon(sample, () => {
     expect dial_keys("a", each("2*7*1", "2**1", "2*0*2")).stdout
       == "continue 1 ucs2\n{amharic_voice}"
     expect dial_keys("b", each("8*2", "--help", "-1")).stdout
@@ -776,7 +762,7 @@ test "a dial string shows the screen where it stopped, with no message" {
 }
 
 test "a dial string replaces the place to resume at, and empty keys resume there after a restart" {
-  with_sample(() => {
+  with_daemon(sample, () => {
     second_page = "ካቆሙበት መቀጠል ይችላሉ። ለአንድ ግዢ ሁለት ጊዜ አይከፍሉም።\n0. ተመለስ\n"
     _ = dial_keys("a", "2")
     expect dial_keys("b", "3*9").stdout == "continue 2 ucs2\n{second_page}"
@@ -787,7 +773,7 @@ test "a dial string replaces the place to resume at, and empty keys resume there
 }
 
 test "a repeated dial is known by its call id, whatever its keys" {
-  with_sample(() => {
+  with_daemon(sample, () => {
     for keys in ["2", "3"] {
       expect dial_keys("a", keys).stdout == "continue 1 ucs2\n{amharic_voice}"
     }
@@ -798,7 +784,7 @@ test "a repeated dial is known by its call id, whatever its keys" {
 }
 
 test "a dial string of more than 160 bytes is malformed, and leaves the session alone" {
-  with_sample(() => {
+  with_daemon(sample, () => {
     longest = "2*0*".repeat(40)
     expect dial_keys("a", longest).stdout == "continue 1 ucs2\n{amharic_main_menu}"
     expect dial_keys("b", each("{longest}2", "፩".repeat(54))).exit_code == 2
@@ -807,7 +793,7 @@ test "a dial string of more than 160 bytes is malformed, and leaves the session 
 }
 
 test "a dial string follows the menu that was last reloaded" {
-  with_sample(() => {
+  with_daemon(sample, () => {
     expect dial_keys("a", "1*2").stdout.contains("ዋጋ 17.50 ብር")
     edit_menu("17.50", "19")
     expect dial_keys("b", "1*2").stdout.contains("ዋጋ 19 ብር")
@@ -816,7 +802,6 @@ test "a dial string follows the menu that was last reloaded" {
 
 test "two dial strings that race leave just the later one's screen taking keys" {
   with_daemon(() => {
-    set_helper(Script {})
     shown = simulate(only: [], () => tasks.map_index(2, i => dial_keys("call-{i}", "2*{i + 1}*1")))
     expect shown[0].stdout.contains("Price 5 Br") and shown[1].stdout.contains("Price 25 Br")
     expect press(1, "1").exit_code == 3 and Exec.calls.is_empty()
@@ -828,7 +813,6 @@ test "two dial strings that race leave just the later one's screen taking keys" 
 
 test "a Buy that races a dial string for the same bundle is charged once" {
   with_daemon(() => {
-    set_helper(Script {})
     _ = dial_keys("a", "1*1")
     (bought, dialed) =
       simulate(only: [], () => tasks.all(() => press(1, "1"), () => dial_keys("b", "1*1*1")))
@@ -840,7 +824,7 @@ test "a Buy that races a dial string for the same bundle is charged once" {
 }
 
 test "whatever fails, a repeated dial string shows one screen, and its language is kept" {
-  with_sample(flags: "--idle-timeout 1h", () => {
+  with_daemon(sample, flags: "--idle-timeout 1h", () => {
     simulate(() => { _ = dial_keys("a", "4*2*2*2*1") })
     expect dial_keys("a", "4*2*2*2*1").stdout
       == "continue 1 gsm7\nWeekly 100 min\nPrice 25 Br\n1. Buy\n0. Back\n"
@@ -848,10 +832,6 @@ test "whatever fails, a repeated dial string shows one screen, and its language 
     expect press(1, "0").stdout.starts_with("continue 2 gsm7\nVoice\n") and Exec.calls.is_empty()
   })
 }
-
-fn set_gift_helper(script: Script) { Exec.register("/helpers/gift-bundle", script) }
-
-fn list_unconfirmed() -> Text { run_command("unconfirmed --socket menud.sock").stdout }
 
 // Opens the Send screen for 750 Br, in English, and returns its number.
 fn offer_large_gift() -> Int { number_of(dial_keys("a", "4*2*1*7*2*0911000002")) }
@@ -877,8 +857,8 @@ fn press_before_fault(screen: Int, delay: Duration, length: Duration, fault: Dis
 
 test "a helper's answer is saved once a disk fault is over" {
   (exit, length) = each((Exit.no_balance, 1.5s), (Exit.bought, 1m))
-  with_sample(() => {
-    set_gift_helper(Script { steps: [:sleep(1s)], code: exit.code })
+  with_daemon(sample, () => {
+    set_helper(gift_helper, Script { steps: [:sleep(1s)], code: exit.code })
     press_before_fault(offer_large_gift(), 900ms, length, each(DiskFault.error, DiskFault.full))
     wait(10s)
 
@@ -975,8 +955,7 @@ fn fail_next_start(failure: system.FsError, error_number: Int?) {
 }
 
 test "a helper that's open for writing has charged nobody, and leaves the gift limit free" {
-  with_sample(() => {
-    set_gift_helper(Script {})
+  with_daemon(sample, () => {
     screen = offer_large_gift()
     fail_next_start(:busy, error_number: 26)  // This is ETXTBSY.
     expect press(screen, "1").stdout
