@@ -1,76 +1,28 @@
 // These tests run the real main on a simulated machine.
 import exec { Script }
-import json
-import net
 import sim
-import streams
 import tasks
 import unix
 import server/scenarios {
   CommandResult, DiskFault, checkpoint, main_host, power_loss, read_file, run_command, send_sigterm,
   start, stored_rows, wait, write_file,
 }
+import ./daemon_tests/gateway {
+  abebe, ask_for_each, dial, dial_keys, dial_many, follow, from_main_menu, give, is_over_limit,
+  list_unconfirmed, mother, number_of, press,
+}
+import ./daemon_tests/machine {
+  Exit, SavedData, cut_power_and_restart, edit_menu, helper_runs, reload, serve_command, set_helper,
+  with_daemon,
+}
 import ./ledger
 import ./test_menus { buy_helper, english_sample, gift_helper, gift_menu, sample }
-
-const abebe = "251911000001"
-const serve_command = "serve --socket menud.sock --menu menu.json --data data --helpers /helpers"
 
 with scenarios
 
 // Runs a scene on a machine that has this menu file, where the daemon hasn't been started.
-fn with_machine(menu_text: Str, scene: fn()) {
+pub fn with_machine(menu_text: Str, scene: fn()) {
   scenarios.run(main, autostart: false, files: [("menu.json", menu_text.bytes)], scene)
-}
-
-// A data folder that an earlier version of the program left, and when it did.
-data SavedData { files: [(Str, [u8])], saved_at: Moment }
-
-// Runs a scene once the daemon has started. Both helpers sell at once, unless the scene sets them.
-fn with_daemon(
-  menu_text: Str = english_sample,
-  flags: Str = "",
-  data: SavedData? = none,
-  scene: fn(),
-) {
-  with_machine(menu_text, () => {
-    if data is some(saved) {
-      for (name, contents) in saved.files { write_file("data/{name}", contents) }
-      main_host().move_clock(saved.saved_at - Clock.now())
-    }
-
-    main_host().start_service("{serve_command} {flags}")
-    for name in [buy_helper, gift_helper] { set_helper(name, Script {}) }
-    scene()
-  })
-}
-
-fn set_helper(name: Str, script: Script) { Exec.register("/helpers/{name}", script) }
-
-fn cut_power_and_restart() {
-  main_host().power_loss()
-  main_host().start()
-}
-
-fn dial(call: Str, phone: Str = abebe) -> CommandResult {
-  run_command("dial --socket menud.sock --phone {phone} --call {call}")
-}
-
-fn press(screen: Int, key: Str, phone: Str = abebe) -> CommandResult {
-  run_command("press --socket menud.sock --phone {phone} --screen {screen} --key={key}")
-}
-
-fn list_unconfirmed() -> Text { run_command("unconfirmed --socket menud.sock").stdout }
-
-fn number_of(shown: CommandResult) -> Int {
-  shown.stdout.words().get(1)?.to_int() else panic("the call isn't continuing: {shown}")
-}
-
-// Presses each of the keys, which have spaces between them, and returns the last screen.
-fn follow(first: CommandResult, keys: Str, phone: Str = abebe) -> CommandResult {
-  var shown = copy first
-  for key in keys.words() { shown = press(number_of(shown), key, phone) }
-  shown
 }
 
 test "check prints a menu's screens, or its mistake" {
@@ -144,33 +96,6 @@ test "a silent session expires, and is later forgotten" {
   })
 }
 
-// Sends a request for each of many phones, over a few connections, and returns their screens.
-fn ask_for_each(
-  count: Size,
-  request_for: pure fn(Size) -> protocol.Request,
-) -> List<protocol.Display> {
-  main_host().run_function(() => {
-    batches = tasks.map_index(count.ceil_div(10), batch => {
-      connection = net.connect_at("menud.sock")
-      var lines = streams.LineReader.new(system.no_limit), shown = List<protocol.Display>()
-      for index in batch * 10..min(batch * 10 + 10, count) {
-        connection.add("{json.encode(request_for(index))}\n")
-        expect connection.next_line(edit lines)
-        :display(display) = json.decode<protocol.Reply>(lines.line()) else panic("it has a screen")
-        shown.push(display)
-      }
-
-      shown
-    })
-
-    batches.flat_map(batch => copy batch)
-  })
-}
-
-fn dial_many(count: Size, call: Str) -> List<protocol.Display> {
-  ask_for_each(count, index => :dial(protocol.Dial { phone: "2512{index}", call }))
-}
-
 test "old sessions are forgotten at the next sweep, however many there are" {
   set_time_limit(120s)
   with_daemon(flags: "--idle-timeout 1s --resume-within 1s", () => {
@@ -178,13 +103,6 @@ test "old sessions are forgotten at the next sweep, however many there are" {
     wait(7s)
     expect dial_many(3500, "a").count(shown => shown.text.starts_with("Welcome")) == 3500
   })
-}
-
-table Exit   | code: Int | news: Str {
-  bought     | 0         | "Purchase complete."
-  no_balance | 200       | "Your balance is too low."
-  declined   | 201       | "Purchase failed. You were not charged."
-  broken     | 1         | "Not confirmed. Check your balance."
 }
 
 test "a helper is told what to sell, and its exit code is the receipt" {
@@ -389,16 +307,6 @@ test "whatever fails, a repeated Buy runs one helper at most, and the receipt is
   })
 }
 
-// Writes the menu file, and waits until the daemon has noticed.
-fn reload(menu_text: Str) {
-  write_file("menu.json", menu_text)
-  wait(5s)
-}
-
-fn edit_menu(before: Str, after: Str) {
-  reload((read_file("menu.json") else panic("there's a menu")).replace(before, after))
-}
-
 test "a caller resumes in a menu that has been reloaded" {
   with_daemon(() => {
     _ = follow(dial("a"), "1 2")
@@ -484,19 +392,7 @@ test "a reader of any other text keeps the place that an earlier release saved" 
   })
 }
 
-const mother = "251911000002"
 const gift_receipt = "end - gsm7\nDaily\nFor 0911000002\nPurchase complete.\n"
-
-// Makes a new call, takes Main menu if it's offered, and presses the keys.
-fn from_main_menu(keys: Str, phone: Str = abebe) -> CommandResult {
-  first = dial("call-{Random.below(1 << 60)}", phone)
-  follow(first, if first.stdout.contains("0. Main menu") { "0 {keys}" } else { keys }, phone)
-}
-
-fn give(phone: Str = abebe) -> CommandResult { from_main_menu("1 2 0911000002 1", phone) }
-
-// Returns each helper that has run, and what it was told after the reference.
-fn helper_runs() -> List<Text> { Exec.calls.map(call => "{call[0]} {call[2..].join(" ")}") }
 
 test "a gift is sent once, by the gift helper, and leaves its recipient's session alone" {
   with_daemon(gift_menu(), () => {
@@ -591,10 +487,6 @@ test "a purchase and a Buy screen that were saved before there were gifts work a
     expect press(6, "1", "251911000003").stdout == "end - gsm7\nDaily\nPurchase complete.\n"
     expect helper_runs() == ["/helpers/buy-bundle 251911000003 day 5.00"]
   })
-}
-
-fn is_over_limit(shown: CommandResult) -> Bool {
-  shown.stdout.ends_with("gsm7\nThat is over your daily gift limit.\n0. Main menu\n")
 }
 
 test "only gifts that may have been charged count toward the limit, even after a restart" {
@@ -708,10 +600,6 @@ test "whatever fails, a gift that may have been sent counts toward the limit" {
 
 const amharic_main_menu = "እንኳን ደህና መጡ\n1. ኢንተርኔት\n2. ድምፅ\n3. እገዛ\n4. Language\n"
 const amharic_voice = "ድምፅ\n1. ዕለታዊ 20 ደቂቃ 5 ብር\n2. ሳምንታዊ 100 ደቂቃ 25 ብር\n0. ተመለስ\n"
-
-fn dial_keys(call: Str, keys: Str, phone: Str = abebe) -> CommandResult {
-  run_command("dial --socket menud.sock --phone {phone} --call {call} --keys '{keys}'")
-}
 
 test "a dial string opens one screen, and Back leads to the page that has its bundle" {
   with_daemon(sample, () => {
