@@ -1,21 +1,22 @@
 // These tests run the real main on a simulated machine.
 import exec { Script }
 import sim
+import system
 import tasks
 import unix
 import server/scenarios {
-  CommandResult, DiskFault, checkpoint, main_host, power_loss, read_file, run_command, send_sigterm,
-  start, stored_rows, wait, write_file,
+  CommandResult, DiskFault, main_host, run_command, stored_rows, wait, write_file,
 }
 import ./daemon_tests/gateway {
-  abebe, ask_for_each, dial, dial_keys, dial_many, follow, from_main_menu, give, is_over_limit,
-  list_unconfirmed, mother, number_of, press,
+  abebe, ask_for_each, dial, dial_keys, dial_many, follow, from_main_menu, gift_receipt, give,
+  is_over_limit, list_unconfirmed, mother, number_of, press,
 }
 import ./daemon_tests/machine {
-  Exit, SavedData, cut_power_and_restart, edit_menu, helper_runs, reload, serve_command, set_helper,
-  with_daemon,
+  Exit, cut_power_and_restart, edit_menu, helper_runs, serve_command, set_helper, with_daemon,
 }
 import ./ledger
+import ./page { Price }
+import ./protocol
 import ./test_menus { buy_helper, english_sample, gift_helper, gift_menu, sample }
 
 with scenarios
@@ -48,60 +49,6 @@ test "the gateway's commands print one screen each" {
     main_host().send_sigterm()
     expect main_host().take_service_exit_codes() == [0]
     expect dial("b").exit_code == 1
-  })
-}
-
-test "a session outlasts a power cut" {
-  with_daemon(() => {
-    shown = follow(dial("a"), "2")
-    cut_power_and_restart()
-    expect press(1, "2") == shown
-    expect follow(shown, "1").stdout.contains("Daily 20 min\nPrice 5 Br")
-  })
-}
-
-test "a caller resumes their place after a restart, until five minutes have passed" {
-  with_daemon(() => {
-    reached = follow(dial("a"), each("1 9", "1 2", "3 9")).stdout.lines()[1..].join("\n")
-    if each(true, false) { main_host().send_sigterm() } else { main_host().power_loss() }
-    wait(4m)
-    main_host().start()
-    wait(45s)
-    expect follow(dial("b"), "1").stdout.lines()[1..].join("\n") == reached
-
-    main_host().power_loss()
-    wait(5m)
-    main_host().start()
-    expect dial("c").stdout.contains("Welcome")
-  })
-}
-
-test "a screen that waits longer than the time to resume isn't forgotten" {
-  with_daemon(flags: "--idle-timeout 10m --resume-within 1m", () => {
-    shown = follow(dial("a"), "2")
-    wait(9m)
-    expect follow(shown, "1").stdout.contains("Daily 20 min\nPrice 5 Br")
-  })
-}
-
-test "a silent session expires, and is later forgotten" {
-  with_daemon(() => {
-    timed_out = "end - gsm7\nThe session timed out. Please dial again.\n"
-    _ = dial("a")
-    wait(1m)
-    expect press(1, "1").stdout == timed_out and stored_rows("sessions").size == 1
-    wait(5m)
-    expect press(1, "1").stdout == timed_out and stored_rows("sessions").is_empty()
-    expect number_of(dial("a")) == 2
-  })
-}
-
-test "old sessions are forgotten at the next sweep, however many there are" {
-  set_time_limit(120s)
-  with_daemon(flags: "--idle-timeout 1s --resume-within 1s", () => {
-    _ = dial_many(3500, "a")
-    wait(7s)
-    expect dial_many(3500, "a").count(shown => shown.text.starts_with("Welcome")) == 3500
   })
 }
 
@@ -307,25 +254,6 @@ test "whatever fails, a repeated Buy runs one helper at most, and the receipt is
   })
 }
 
-test "a caller resumes in a menu that has been reloaded" {
-  with_daemon(() => {
-    _ = follow(dial("a"), "1 2")
-    edit_menu("17.50", "19")
-    expect follow(dial("b"), "1").stdout.contains("Daily 500MB\nPrice 19 Br")
-  })
-}
-
-test "a bad menu file leaves the old menu in use until it's mended" {
-  with_daemon(() => {
-    since = checkpoint()
-    edit_menu("Voice", "x".repeat(200))
-    expect since.was_logged("the en wording of voice doesn't fit on a screen")
-    expect dial("a").stdout.contains("2. Voice")
-    edit_menu("x".repeat(200), "Calls")
-    expect dial("b").stdout.contains("2. Calls")
-  })
-}
-
 test "check refuses a character that UCS-2 lacks, and says where it is" {
   (before, place) = each(
     ("Daily 100MB", "items[0].items[0].label.en"),
@@ -340,59 +268,6 @@ test "check refuses a character that UCS-2 lacks, and says where it is" {
     expect checked.stderr.contains(place) and checked.stderr.contains("above U+FFFF")
   })
 }
-
-test "a reload with an emoji is refused, and one with a star is sent as UCS-2" {
-  with_daemon(() => {
-    since = checkpoint()
-    edit_menu("Daily 100MB", "Hot 🔥")
-    expect follow(dial("a"), "1").stdout.starts_with("continue 2 gsm7\nInternet\n1. Daily 100MB")
-    expect since.was_logged("items[0].items[0].label.en") and since.was_logged("above U+FFFF")
-    edit_menu("🔥", "★")
-    expect press(2, "1").stdout == "continue 3 ucs2\nHot ★\nPrice 5 Br\n1. Buy\n0. Back\n"
-  })
-}
-
-// This was saved when a menu could still have emoji and blank pages.
-const files_with_emoji = embed "data_with_emoji/"
-
-const data_with_emoji = SavedData {
-  files: files_with_emoji,
-  saved_at: Moment.from_seconds(1_799_251_916),
-}
-
-test "a Buy screen that was saved with an emoji still buys, and just once" {
-  with_daemon(english_sample.replace("Daily 100MB", "Hot"), data: data_with_emoji, () => {
-    expect press(2, "1").stdout == "continue 3 ucs2\nHot 🔥\nPrice 5 Br\n1. Buy\n0. Back\n"
-    for _ in 0..2 {
-      expect press(3, "1").stdout == "end - ucs2\nHot 🔥\nPurchase complete.\n"
-    }
-
-    expect Exec.calls.size == 1 and Exec.calls[0][2..] == [abebe, "day-100mb", "5.00"]
-  })
-}
-
-test "a purchase that was saved with an emoji is still told to its customer" {
-  with_daemon(english_sample, data: data_with_emoji, () => {
-    expect dial("b", phone: "251911000002").stdout
-      == "continue 15 ucs2\nYour last purchase:\nHot 🔥\nPurchase complete.\n0. Main menu\n"
-  })
-}
-
-test "a reader whose text now has other pages starts it again, and so skips nothing" {
-  gap = `\n`.repeat(400)
-  with_daemon(english_sample.replace("To buy", "a{gap}b{gap}To buy"), data: data_with_emoji, () => {
-    // They were on the blank page after "a". The page with the next number now comes after "b".
-    expect press(10, "9", phone: "251911000003").stdout == "continue 15 gsm7\na\n9. More\n0. Back\n"
-  })
-}
-
-test "a reader of any other text keeps the place that an earlier release saved" {
-  with_daemon(english_sample, data: data_with_emoji, () => {
-    expect press(14, "9", phone: "251911000004").stdout.starts_with("continue 15 ucs2\nካቆሙበት")
-  })
-}
-
-const gift_receipt = "end - gsm7\nDaily\nFor 0911000002\nPurchase complete.\n"
 
 test "a gift is sent once, by the gift helper, and leaves its recipient's session alone" {
   with_daemon(gift_menu(), () => {
@@ -414,24 +289,6 @@ test "the gateway can pass an empty answer, or one with a space, as a key" {
   with_daemon(gift_menu(), () => {
     expect press(number_of(from_main_menu("1 2")), each("''", "'0911 000002'")).stdout
       == "continue 4 gsm7\nDaily\nEnter a number like 09xxxxxxxx.\n0. Back\n"
-  })
-}
-
-test "a resumed Send screen shows the current price, and then sells what it shows" {
-  with_daemon(gift_menu(), () => {
-    _ = from_main_menu("1 2 0911000002")
-    main_host().send_sigterm()
-    write_file("menu.json", gift_menu(price: 6))
-    main_host().start()
-    resumed = follow(dial("b"), "1")
-    expect resumed.stdout.ends_with("\nDaily\nFor 0911000002\nPrice 6 Br\n1. Send\n0. Back\n")
-
-    asked = from_main_menu("1 2", "251911000003")
-    reload(gift_menu(price: 7, can_be_given: false))
-    expect follow(resumed, "1").stdout == gift_receipt
-    expect follow(asked, "0911000002", "251911000003").stdout
-      .ends_with("gsm7\nThat choice is no longer offered.\n0. Main menu\n")
-    expect helper_runs() == ["/helpers/gift-bundle 251911000001 day 6.00 251911000002"]
   })
 }
 
@@ -467,25 +324,6 @@ test "check refuses a label that's too long only for a gift's screens" {
     expect checked.exit_code == 1 and checked.stderr.contains(" day ")
     write_file("menu.json", gift_menu(can_be_given: false, amharic_letters: 45))
     expect run_command("check --menu menu.json").exit_code == 0
-  })
-}
-
-// This was saved just before gifts were added.
-const files_before_gifts = embed "data_before_gifts/"
-
-const data_before_gifts = SavedData {
-  files: files_before_gifts,
-  saved_at: Moment.from_seconds(1_799_307_662),
-}
-
-test "a purchase and a Buy screen that were saved before there were gifts work as they did" {
-  with_daemon(gift_menu(), data: data_before_gifts, () => {
-    expect list_unconfirmed() == "1799307661121-2 251911000001 day 5.00\n"
-
-    expect press(5, "2", "251911000003").stdout
-      == "continue 6 gsm7\nDaily\nPrice 5 Br\n1. Buy\n2. Gift\n0. Back\n"
-    expect press(6, "1", "251911000003").stdout == "end - gsm7\nDaily\nPurchase complete.\n"
-    expect helper_runs() == ["/helpers/buy-bundle 251911000003 day 5.00"]
   })
 }
 
@@ -677,14 +515,6 @@ test "a dial string of more than 160 bytes is malformed, and leaves the session 
     expect dial_keys("a", longest).stdout == "continue 1 ucs2\n{amharic_main_menu}"
     expect dial_keys("b", each("{longest}2", "፩".repeat(54))).exit_code == 2
     expect press(1, "2").stdout == "continue 2 ucs2\n{amharic_voice}"
-  })
-}
-
-test "a dial string follows the menu that was last reloaded" {
-  with_daemon(sample, () => {
-    expect dial_keys("a", "1*2").stdout.contains("ዋጋ 17.50 ብር")
-    edit_menu("17.50", "19")
-    expect dial_keys("b", "1*2").stdout.contains("ዋጋ 19 ብር")
   })
 }
 

@@ -46,6 +46,8 @@ pub fn from_main_menu(keys: Str, phone: Str = abebe) -> CommandResult {
 // Sends the bundle of `gift_menu` to `mother`.
 pub fn give(phone: Str = abebe) -> CommandResult { from_main_menu("1 2 0911000002 1", phone) }
 
+pub const gift_receipt = "end - gsm7\nDaily\nFor 0911000002\nPurchase complete.\n"
+
 pub fn is_over_limit(shown: CommandResult) -> Bool {
   shown.stdout.ends_with("gsm7\nThat is over your daily gift limit.\n0. Main menu\n")
 }
