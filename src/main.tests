@@ -1,23 +1,16 @@
 // These tests run the real main on a simulated machine.
 import exec { Script }
-import sim
-import system
 import tasks
-import unix
-import server/scenarios {
-  CommandResult, DiskFault, main_host, run_command, stored_rows, wait, write_file,
-}
+import server/scenarios { CommandResult, main_host, run_command, wait, write_file }
 import ./daemon_tests/gateway {
-  abebe, ask_for_each, dial, dial_keys, dial_many, follow, from_main_menu, gift_receipt, give,
-  is_over_limit, list_unconfirmed, mother, number_of, press,
+  abebe, dial, dial_keys, from_main_menu, gift_receipt, give, is_over_limit, mother, number_of,
+  press,
 }
 import ./daemon_tests/machine {
-  Exit, cut_power_and_restart, edit_menu, helper_runs, serve_command, set_helper, with_daemon,
+  cut_power_and_restart, helper_runs, serve_command, set_helper, with_daemon,
 }
-import ./ledger
 import ./page { Price }
-import ./protocol
-import ./test_menus { buy_helper, english_sample, gift_helper, gift_menu, sample }
+import ./test_menus { gift_helper, gift_menu, sample }
 
 with scenarios
 
@@ -49,208 +42,6 @@ test "the gateway's commands print one screen each" {
     main_host().send_sigterm()
     expect main_host().take_service_exit_codes() == [0]
     expect dial("b").exit_code == 1
-  })
-}
-
-test "a helper is told what to sell, and its exit code is the receipt" {
-  with_daemon(() => {
-    exit = each(Exit.all)
-    set_helper(buy_helper, Script { code: exit.code })
-    expect follow(dial("a"), "1 2 1").stdout == "end - gsm7\nDaily 500MB\n{exit.news}\n"
-    expect Exec.calls.size == 1 and Exec.calls[0][2..] == [abebe, "day-500mb", "17.50"]
-    expect list_unconfirmed().is_empty() == (exit is not :broken)
-  })
-}
-
-test "a helper that's missing has charged nobody" {
-  with_daemon(english_sample.replace(buy_helper, "missing"), () => {
-    Exec.only_scripts = true
-    expect follow(dial("a"), "1 1 1").stdout.contains("You were not charged.")
-  })
-}
-
-test "a helper that can't start for want of descriptors has charged nobody" {
-  with_daemon(() => {
-    Exec.spawn.answer_next(:failed(:too_many))
-    expect follow(dial("a"), "1 1 1").stdout.contains("You were not charged.")
-    expect list_unconfirmed().is_empty()
-  })
-}
-
-test "a start that fails is unconfirmed just if the helper may have run" (cause: system.FsError) {
-  with_daemon(() => {
-    Exec.spawn.answer_next(:failed(cause))
-    may_have_run = cause is :busy | :canceled | :other  // See `stet doc exec.ExitStatus`.
-    news = if may_have_run { Exit.broken.news } else { Exit.declined.news }
-    expect follow(dial("a"), "1 1 1").stdout == "end - gsm7\nDaily 100MB\n{news}\n"
-    expect list_unconfirmed().is_empty() != may_have_run
-    expect Exec.spawn.calls.size == 1
-  })
-}
-
-test "a helper that hangs holds nobody else up, and isn't run again" {
-  with_daemon(() => {
-    set_helper(buy_helper, Script { steps: [:sleep(1h)], ignores_signals: true })
-    expect follow(dial("a"), "1 1 1").stdout.contains("In progress.")
-    expect dial("b").stdout.contains("In progress.")
-    expect dial("c", phone: "251911000002").stdout.contains("Welcome")
-    wait(30s)
-    expect dial("d").stdout.contains("Not confirmed.")
-    expect Exec.calls.size == 1 and Exec.signals.has(:kill)
-  })
-}
-
-test "a helper that outlasts the time to resume keeps the menu shut, and its result is told" {
-  with_daemon(flags: "--helper-timeout 10m --resume-within 1m", () => {
-    set_helper(buy_helper, Script { steps: [:sleep(5m)] })
-    _ = follow(dial("a"), "1 1 1")
-    wait(3m)
-    if each(true, false) { expect dial("b").stdout.contains("In progress.") }
-    wait(150s)
-    expect dial("c").stdout.contains("Purchase complete.") and Exec.calls.size == 1
-    wait(70s)
-    expect stored_rows("sessions").is_empty()
-  })
-}
-
-test "a shutdown lets a running helper finish" {
-  with_daemon(() => {
-    set_helper(buy_helper, Script { steps: [:sleep(20s)] })
-    _ = follow(dial("a"), "1 1 1")
-    main_host().send_sigterm()
-    main_host().start()
-    expect dial("b").stdout.contains("Purchase complete.") and Exec.calls.size == 1
-  })
-}
-
-test "a purchase that a power cut interrupts is unconfirmed, and isn't run again" {
-  with_daemon(() => {
-    set_helper(buy_helper, Script { steps: [:sleep(20s)] })
-    _ = follow(dial("a"), "1 1 1")
-    cut_power_and_restart()
-    wait(1m)
-    expect press(3, "1").stdout.contains("Not confirmed.") and Exec.calls.size == 1
-    expect list_unconfirmed() == Exec.calls[0][1..].join(" ") + "\n"
-  })
-}
-
-test "customers who each send Buy twice at once are each charged once" {
-  // A simulation may hold up a save for seconds, and a reply then rightly says "In progress".
-  is_prompt = each(true, false)
-  if is_prompt { sim.set_max_delay(50ms) }
-  with_daemon(() => {
-    set_helper(buy_helper, Script { steps: [:sleep(1s)] })
-    phones: List<Text> = [abebe, "251911000002"]
-    screens = phones.map(phone => number_of(follow(dial("a", phone), "1 1", phone)))
-    replies =
-      simulate(only: [], () => tasks.map_index(4, i => press(screens[i % 2], "1", phones[i % 2])))
-    if is_prompt {
-      expect replies.all(reply => reply.stdout.contains("Purchase complete."))
-    }
-
-    for i, phone in phones {
-      expect press(screens[i], "1", phone).stdout.contains("Purchase complete.")
-    }
-
-    expect Exec.calls.map(call => copy call[2]).sorted() == phones
-  })
-}
-
-test "a purchase that finds every helper busy for a minute fails without a charge" {
-  with_daemon(flags: "--helper-timeout 10m", () => {
-    set_helper(buy_helper, Script { steps: [:sleep(5m)] })
-    _ = tasks.map_index(64, i => follow(dial("a", "2512{i}"), "1 1 1", "2512{i}"))
-    expect follow(dial("a"), "1 1 1").stdout.contains("In progress.")
-    wait(70s)
-    expect dial("b").stdout.contains("You were not charged.")
-    wait(5m)
-    expect Exec.calls.size == 64 and Exec.calls.all(call => call[2] != abebe)
-  })
-}
-
-test "a purchase that's queued at a power cut is run once, unless it's then too late" {
-  with_daemon(() => {
-    set_helper(buy_helper, Script { steps: [:sleep(20s)] })
-    _ = tasks.map_index(64, i => follow(dial("a", "2512{i}"), "1 1 1", "2512{i}"))
-    receipt = press(number_of(follow(dial("a"), "1 1")), "1")
-    expect receipt.stdout.contains("In progress.")
-
-    (outage, exit, runs) = each((30s, Exit.bought, 1), (1m, Exit.declined, 0))
-    main_host().power_loss()
-    wait(outage)
-    main_host().start()
-    wait(1m)
-    expect dial("b").stdout.contains(exit.news)
-    expect Exec.calls.count(call => call[2] == abebe) == runs and Exec.calls.size == 64 + runs
-  })
-}
-
-test "overdue purchases are ended at the next sweep, however many there are" {
-  set_time_limit(120s)
-  with_daemon(() => {
-    set_helper(buy_helper, Script { steps: [:sleep(1h)] })
-    var shown = dial_many(2 * ledger.sweep_batch + 200, "a")
-    for _ in 0..3 {
-      screens = shown.map(display => display.screen else panic("the call is continuing"))
-      shown = ask_for_each(screens.size, index => {
-        :press(protocol.Press { phone: "2512{index}", screen: screens[index], key: "1" })
-      })
-    }
-
-    expect shown.all(receipt => receipt.text.contains("In progress."))
-    main_host().power_loss()
-    wait(2m)
-    main_host().start()
-    wait(7s)
-    expect dial_many(shown.size, "b").all(told => told.text.starts_with("Your last purchase:"))
-  })
-}
-
-test "each bundle is sold by its own helper" {
-  with_daemon(() => {
-    edit_menu(`17.50, "helper": "buy-bundle"`, `17.50, "helper": "other"`)
-    set_helper("other", Script {})
-    _ = follow(dial("a"), "1 2 1")
-    _ = follow(dial("b"), "0 1 1 1")
-    expect Exec.calls.map(call => "{call[0]} {call[3]}")
-      == ["/helpers/other day-500mb", "/helpers/buy-bundle day-100mb"]
-  })
-}
-
-test "a customer reads and buys in Amharic, which is the sample's default" {
-  with_daemon(sample, () => {
-    offered = follow(dial("a"), "1 9 1")
-    expect offered.stdout == "continue 4 ucs2\nሳምንታዊ 1GB\nዋጋ 60 ብር\n1. ግዛ\n0. ተመለስ\n"
-    expect follow(offered, "1").stdout == "end - ucs2\nሳምንታዊ 1GB\nግዢው ተሳክቷል።\n"
-    expect Exec.calls.size == 1 and Exec.calls[0][2..] == [abebe, "week-1gb", "60.00"]
-  })
-}
-
-test "a Buy that races a redial is charged once" {
-  with_daemon(() => {
-    _ = follow(dial("a"), "1 1")
-    _ = simulate(only: [], () => tasks.all(() => press(3, "1"), () => dial("b")))
-    expect follow(dial("c"), "1 1").stdout.contains("Purchase complete.") and Exec.calls.size == 1
-  })
-}
-
-test "whatever fails, a repeated Buy runs one helper at most, and the receipt is true" {
-  // Minutes may pass while a simulated fault clears, and the session has to outlast them.
-  with_daemon(flags: "--idle-timeout 1h", () => {
-    set_helper(buy_helper, Script { steps: [:sleep(1s)] })
-    _ = follow(dial("a"), "1 1")
-    simulate(() => { _ = press(3, "1") })
-    _ = press(3, "1")
-    cut_power_and_restart()
-    wait(70s)
-
-    receipt = press(3, "1").stdout
-    expect Exec.calls.size <= 1
-    match receipt.strip_prefix("end - gsm7\nDaily 100MB\n") {
-      some("Purchase complete.\n") => expect Exec.calls.size == 1
-      some("Purchase failed. You were not charged.\n") => expect Exec.calls.is_empty()
-      news => expect news == "Not confirmed. Check your balance.\n"
-    }
   })
 }
 
@@ -289,22 +80,6 @@ test "the gateway can pass an empty answer, or one with a space, as a key" {
   with_daemon(gift_menu(), () => {
     expect press(number_of(from_main_menu("1 2")), each("''", "'0911 000002'")).stdout
       == "continue 4 gsm7\nDaily\nEnter a number like 09xxxxxxxx.\n0. Back\n"
-  })
-}
-
-test "202 is a refusal for gifts alone, and an unconfirmed gift is listed with its recipient" {
-  with_daemon(gift_menu(), () => {
-    opening = "end - gsm7\nDaily\nFor 0911000002\n"
-    set_helper(gift_helper, Script { code: 202 })
-    expect give().stdout == "{opening}That number can't receive it. You were not charged.\n"
-    set_helper(gift_helper, Script { code: 1 })
-    expect give().stdout == "{opening}Not confirmed. Check your balance.\n"
-    set_helper(buy_helper, Script { code: 202 })
-    expect from_main_menu("1 1").stdout == "end - gsm7\nDaily\nNot confirmed. Check your balance.\n"
-    expect list_unconfirmed().lines() == [
-      "{Exec.calls[1][1]} 251911000001 day 5.00 251911000002",
-      "{Exec.calls[2][1]} 251911000001 day 5.00",
-    ]
   })
 }
 
@@ -548,156 +323,5 @@ test "whatever fails, a repeated dial string shows one screen, and its language 
       == "continue 1 gsm7\nWeekly 100 min\nPrice 25 Br\n1. Buy\n0. Back\n"
     cut_power_and_restart()
     expect press(1, "0").stdout.starts_with("continue 2 gsm7\nVoice\n") and Exec.calls.is_empty()
-  })
-}
-
-// Opens the Send screen for 750 Br, in English, and returns its number.
-fn offer_large_gift() -> Int { number_of(dial_keys("a", "4*2*1*7*2*0911000002")) }
-
-// Goes from "Your last purchase" to a gift of 480 Br, which is over the limit if the first counts.
-fn send_second_gift(told: CommandResult) -> CommandResult {
-  _ = follow(told, "0")
-  follow(dial_keys("c", "1*6*2*0911000002"), "1")
-}
-
-// Presses 1, and has the disk fail from a time after that.
-fn press_before_fault(screen: Int, delay: Duration, length: Duration, fault: DiskFault = :error) {
-  _ = tasks.all(
-    () => press(screen, "1"),
-    () => {
-      wait(delay)
-      main_host().set_disk_fault(fault)
-      wait(length)
-      main_host().set_disk_fault(:ok)
-    },
-  )
-}
-
-test "a helper's answer is saved once a disk fault is over" {
-  (exit, length) = each((Exit.no_balance, 1.5s), (Exit.bought, 1m))
-  with_daemon(sample, () => {
-    set_helper(gift_helper, Script { steps: [:sleep(1s)], code: exit.code })
-    press_before_fault(offer_large_gift(), 900ms, length, each(DiskFault.error, DiskFault.full))
-    wait(10s)
-
-    told = dial("b")
-    expect told.stdout.lines()[1..]
-      == ["Your last purchase:", "Monthly 20GB", "For 0911000002", exit.news, "0. Main menu"]
-    expect list_unconfirmed().is_empty() and Exec.calls.size == 1
-    expect is_over_limit(send_second_gift(told)) == (exit is :bought)
-    expect Exec.calls.size == if exit is :bought { 1 } else { 2 }
-  })
-}
-
-// Two customers press Buy at once, and this returns 3 seconds later. Both helpers exit in this way,
-// the first after 4 seconds.
-fn start_two_purchases(exit: Exit, second_takes: Duration) {
-  for time in [4s, second_takes] {
-    Exec.register_once("/helpers/buy-bundle", Script { steps: [:sleep(time)], code: exit.code })
-  }
-
-  phones: List<Text> = [abebe, mother]
-  screens = phones.map(phone => number_of(dial_keys("a", "1*1", phone)))
-  _ = tasks.map_index(2, i => press(screens[i], "1", phones[i]))
-}
-
-fn expect_both_told(exit: Exit) {
-  for phone in [abebe, mother] {
-    expect dial("b", phone).stdout.lines()[1..]
-      == ["Your last purchase:", "Daily 100MB", exit.news, "0. Main menu"]
-  }
-
-  expect Exec.calls.size == 2
-}
-
-type FaultSeconds = Int where 0 <= it <= 400
-
-test "however long the disk fails, each answer is on it ten seconds after it works" (
-  exit: Exit,
-  fault_seconds: FaultSeconds,
-  is_full: Bool,
-  working_syncs: u8,
-) {
-  set_time_limit(120s)
-  with_daemon(flags: "--resume-within 1h", () => {
-    start_two_purchases(exit, second_takes: 6s)
-    main_host().set_disk_fault(if is_full { :full } else { :error_after(working_syncs % 3) })
-    wait(1s * fault_seconds)
-    main_host().set_disk_fault(:ok)
-    wait(10s)
-    cut_power_and_restart()
-    expect_both_told(exit)
-  })
-}
-
-test "a daemon that's stopping still saves an answer, if the disk works before it has stopped" {
-  (second_takes, length) = each((4s, 2.5s), (25s, 12s))
-  with_daemon(() => {
-    start_two_purchases(:bought, second_takes)
-    main_host().set_disk_fault(:error)
-    _ = tasks.all(
-      () => main_host().send_sigterm(),
-      () => {
-        wait(length)
-        main_host().set_disk_fault(:ok)
-      },
-    )
-
-    main_host().start()
-    expect_both_told(:bought)
-  })
-}
-
-test "SIGTERM stops a daemon whose disk stays broken, and its purchases are then unconfirmed" {
-  with_daemon(() => {
-    start_two_purchases(:bought, second_takes: 6s)
-    main_host().set_disk_fault(:error)
-    wait(each(0s, 2m))
-    signaled_at = Clock.now()
-    main_host().send_sigterm()
-    expect Clock.now() - signaled_at < 10s and main_host().take_service_exit_codes() == [0]
-
-    main_host().power_loss()
-    main_host().set_disk_fault(:ok)
-    main_host().start()
-    wait(1m)
-    expect_both_told(:broken)
-    expect list_unconfirmed().lines().size == 2
-  })
-}
-
-// The next start of a helper fails with this error of Linux's, or with none behind it.
-fn fail_next_start(failure: system.FsError, error_number: Int?) {
-  Exec.spawn.answer_next(:failed(failure))
-  FileInfo.take_cause.answer_next(error_number.map(number => unix.SystemError { number }))
-}
-
-test "a helper that's open for writing has charged nobody, and leaves the gift limit free" {
-  with_daemon(sample, () => {
-    screen = offer_large_gift()
-    fail_next_start(:busy, error_number: 26)  // This is ETXTBSY.
-    expect press(screen, "1").stdout
-      == "end - gsm7\nMonthly 20GB\nFor 0911000002\nPurchase failed. You were not charged.\n"
-    expect list_unconfirmed().is_empty()
-    expect send_second_gift(dial("b")).stdout.ends_with("Purchase complete.\n")
-  })
-}
-
-test "whatever error is behind a failed start, it's uncharged just if Linux refused it" {
-  set_time_limit(120s)
-  with_daemon(() => {
-    // Each of these may also mean that the helper started, and was then killed.
-    failure = each(system.FsError.busy, system.FsError.canceled, system.FsError.other)
-    for number in 0..=133 {
-      phone = "2512{number}"
-      screen = number_of(dial_keys("a", "1*1", phone))
-      fail_next_start(failure, if number == 0 { none } else { number })
-
-      // These say that the file is open for writing, and that there can be no new process.
-      was_refused =
-        failure is :busy and unix.SystemError { number }.name() is some("ETXTBSY" | "EAGAIN")
-      news = if was_refused { Exit.declined.news } else { Exit.broken.news }
-      expect press(screen, "1", phone).stdout == "end - gsm7\nDaily 100MB\n{news}\n"
-    }
   })
 }

@@ -78,3 +78,12 @@ pub fn ask_for_each(
 pub fn dial_many(count: Size, call: Str) -> List<protocol.Display> {
   ask_for_each(count, index => :dial(protocol.Dial { phone: "2512{index}", call }))
 }
+
+// Opens the Send screen for 750 Br, in English, and returns its number.
+pub fn offer_large_gift() -> Int { number_of(dial_keys("a", "4*2*1*7*2*0911000002")) }
+
+// Goes from "Your last purchase" to a gift of 480 Br, which is over the limit if the first counts.
+pub fn send_second_gift(told: CommandResult) -> CommandResult {
+  _ = follow(told, "0")
+  follow(dial_keys("c", "1*6*2*0911000002"), "1")
+}
