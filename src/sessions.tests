@@ -1,3 +1,5 @@
+// A handset that calls sessions.stet directly, with no daemon or disk. The tests that use it are in
+// src/session_tests/, with a file for each subject.
 import random
 import ./drawn_menu { DrawnMenu, first_word }
 import ./test_menus {
@@ -5,21 +7,50 @@ import ./test_menus {
   text_menu,
 }
 
-const phone = "251911000001"
+pub const phone = "251911000001"
 
-fn context_with(loaded: Frozen<Menu>) -> Context {
+// Screens of the gift menu and the sample that several subjects' tests expect.
+pub const buy_screen = "Daily\nPrice 5 Br\n1. Buy\n2. Gift\n0. Back"
+pub const number_screen = "Daily\nEnter the recipient's number.\n0. Back"
+pub const second_number_screen = "Daily\nEnter a number like 09xxxxxxxx.\n0. Back"
+pub const send_screen = "Daily\nFor 0911000002\nPrice 5 Br\n1. Send\n0. Back"
+pub const withdrawn_screen = "That choice is no longer offered.\n0. Main menu"
+pub const over_limit_screen = "That is over your daily gift limit.\n0. Main menu"
+pub const voice_screen = "Voice\n1. Daily 20 min 5 Br\n2. Weekly 100 min 25 Br\n0. Back"
+
+// The tests in src/session_tests/ can't see sessions.stet's private names.
+pub const remembered_call_count = remembered_calls
+
+pub fn empty_state() -> State { State {} }
+
+pub fn context_with(loaded: Frozen<Menu>) -> Context {
   now = Moment.from_seconds(1_800_000_000)
   Context { menu: loaded, idle_timeout: 1m, resume_within: 5m, gift_limit: 1000, now }
 }
 
 // One customer's phone, and the daemon's state.
-type Handset { state: State = State {}, context: Context, calls: Int = 0, screen: Int = 0 }
+pub data Handset { state: State = empty_state(), context: Context, calls: Int = 0, screen: Int = 0 }
 
-fn Handset.new(menu_text: Str = english_sample) -> Handset {
+pub fn Handset.new(menu_text: Str = english_sample) -> Handset {
   Handset { context: context_with(load(menu_text)) }
 }
 
-fn Handset.reload(edit self, menu_text: Str) { @context.menu = load(menu_text) }
+pub fn after_pressing(keys: Str, menu_text: Str = english_sample) -> Handset {
+  var handset = Handset.new(menu_text)
+  _ = handset.dial()
+  _ = handset.press(keys)
+  handset
+}
+
+// Returns a handset that has confirmed a purchase with these keys, which has reached this status.
+pub fn with_purchase(status: Status, keys: Str = "1 1 1") -> Handset {
+  var handset = after_pressing(keys)
+  if status is not :queued { _ = handset.state.ledger.launch(3, handset.context.now) }
+  if status is :ended(outcome) { handset.state.ledger.end(3, outcome, handset.context.now) }
+  handset
+}
+
+pub fn Handset.reload(edit self, menu_text: Str) { @context.menu = load(menu_text) }
 
 fn Handset.display(edit self, answer: Answer) -> Text {
   match answer {
@@ -33,35 +64,40 @@ fn Handset.display(edit self, answer: Answer) -> Text {
   }
 }
 
-fn Handset.dial_as(edit self, call: Int, keys: Str = "") -> Text {
+pub fn Handset.dial_as(edit self, call: Int, keys: Str = "") -> Text {
   @display(@state.dial(phone, "call-{call}", @context, keys))
 }
 
-fn Handset.dial(edit self, keys: Str = "") -> Text {
+pub fn Handset.dial(edit self, keys: Str = "") -> Text {
   @calls += 1
   @dial_as(@calls, keys)
 }
 
-fn Handset.press_on(edit self, screen: Int, key: Str) -> Text {
+pub fn Handset.press_on(edit self, screen: Int, key: Str) -> Text {
   @display(@state.press(phone, Keypress { screen, key }, @context))
 }
 
 // Presses each of the keys, which have spaces between them, and returns the last screen.
-fn Handset.press(edit self, keys: Str) -> Text {
+pub fn Handset.press(edit self, keys: Str) -> Text {
   var text = ""
   for key in keys.words() { text = @press_on(@screen, key) }
   text
 }
 
-fn Handset.bought(self) -> List<Text> {
+pub fn Handset.bought(self) -> List<Text> {
   @state.ledger.purchases.all().values().map(row => "{row.offer.product} {row.offer.price}")
 }
 
-fn after_pressing(keys: Str, menu_text: Str = english_sample) -> Handset {
-  var handset = Handset.new(menu_text)
-  _ = handset.dial()
-  _ = handset.press(keys)
-  handset
+// Returns each purchase's helper, and what it's told after the reference and the payer.
+pub fn Handset.orders(self) -> List<Text> {
+  purchases = @state.ledger.purchases.all().values()
+  purchases.map(row => "{row.offer.helper} {row.arguments()[2..].join(" ")}")
+}
+
+pub fn Handset.chosen_language(self) -> Language? { @state.languages.get(phone) }
+
+pub fn Handset.choose_language(edit self, language: Language) {
+  @state.languages.put(phone, language)
 }
 
 test "a customer pages to a bundle and buys it" {
@@ -177,7 +213,7 @@ test "a Buy that was delayed past a redial doesn't add to the resumed one" {
 
 test "a dial that's repeated after it's forgotten interrupts the call, and buys nothing" {
   var handset = after_pressing("1 1")
-  for _ in 0..remembered_calls { _ = handset.dial() }
+  for _ in 0..remembered_call_count { _ = handset.dial() }
   expect handset.press("1").contains("1. Buy") and handset.dial_as(2) == "(stale)"
   offered_on = handset.screen
   expect handset.dial_as(1).starts_with("Continue where you left off?")
@@ -267,7 +303,7 @@ test "on a bad network, what's bought is just what the customer read and confirm
         _ = handset.state.ledger.launch(number, handset.context.now)
         handset.state.ledger.end(number, :bought, handset.context.now)
       }
-      3 => _ = handset.dial_as(max(1, handset.calls - rng.below(remembered_calls)))
+      3 => _ = handset.dial_as(max(1, handset.calls - rng.below(remembered_call_count)))
       4 => for earlier in sent { _ = handset.press_on(earlier.screen, earlier.key) }
       else => {
         key = ["1", "1", "1", "2", "9", "0"][rng.below(6)]
@@ -365,7 +401,7 @@ fn Customer.check_purchases(self, state: State) {
 test "on a bad network, several customers in both languages each get what their screens said" (
   seed: u32,
 ) {
-  var rng = random.new(seed), state = State {}
+  var rng = random.new(seed), state = empty_state()
   var drawn = drawn_menu.draw(edit rng)
   var context = context_with(drawn.loaded)
   var customers = List.filled_by(3, i => Customer { phone: "25191100000{i}" })
@@ -549,18 +585,6 @@ test "however a list is reloaded, paging to its end shows each entry that it had
   expect throughout.all(letter => seen.contains("{letter}"))
 }
 
-const buy_screen = "Daily\nPrice 5 Br\n1. Buy\n2. Gift\n0. Back"
-const number_screen = "Daily\nEnter the recipient's number.\n0. Back"
-const second_number_screen = "Daily\nEnter a number like 09xxxxxxxx.\n0. Back"
-const send_screen = "Daily\nFor 0911000002\nPrice 5 Br\n1. Send\n0. Back"
-const withdrawn_screen = "That choice is no longer offered.\n0. Main menu"
-
-// Returns each purchase's helper, and what it's told after the reference and the payer.
-fn Handset.orders(self) -> List<Text> {
-  purchases = @state.ledger.purchases.all().values()
-  purchases.map(row => "{row.offer.helper} {row.arguments()[2..].join(" ")}")
-}
-
 test "either number screen takes a number in any of its spellings" {
   var handset = after_pressing(each("1 2", "1 2 x"), gift_menu())
   expect handset.press(each("0911000002", "911000002", "251911000002", "+251911000002"))
@@ -643,8 +667,6 @@ test "a screen that says a gift is gone takes no number, though the gift comes b
   handset.reload(gift_menu())
   expect handset.press("0911000002") == number_screen
 }
-
-const over_limit_screen = "That is over your daily gift limit.\n0. Main menu"
 
 test "a Send that's over the limit buys nothing, however it's repeated or resumed" {
   var handset = after_pressing("1 2 0911000002", gift_menu())
@@ -744,7 +766,7 @@ test "on a bad network, givers send just what their screens said, and all that t
     :not_started,
     :cannot_receive,
   ]
-  var rng = random.new(seed), state = State {}, context = context_with(menus[0])
+  var rng = random.new(seed), state = empty_state(), context = context_with(menus[0])
   var customers = List.filled_by(2, i => Customer { phone: "25191100000{i}" })
   var gifts = List<SentGift>()
   context.gift_limit = 10
@@ -782,8 +804,6 @@ test "on a bad network, givers send just what their screens said, and all that t
     expect cost_of(gifts, gift.payer, gift.at, gift.at + 24h) <= 10
   }
 }
-
-const voice_screen = "Voice\n1. Daily 20 min 5 Br\n2. Weekly 100 min 25 Br\n0. Back"
 
 test "a dial string takes the place of the offer to resume, even if no key can be followed" {
   var handset = after_pressing("1 9")
@@ -823,7 +843,7 @@ test "a dial that tells of a purchase follows none of its keys" {
 
   var handset = with_purchase(status)
   for _ in 0..2 { expect handset.dial("4*1*2").starts_with(told) }
-  expect handset.state.languages.get(phone) is none
+  expect handset.chosen_language() is none
 
   handset.context.now += 5m
   expect handset.dial("2").starts_with(if status is :ended(_) { voice_screen } else { told })
@@ -846,7 +866,7 @@ test "a repeated dial follows none of its keys" {
   expect handset.dial("2") == voice_screen
   expect handset.dial_as(1, each("", "2", "4*1")) == voice_screen and handset.screen == 1
   expect handset.press("0").starts_with("Welcome") and handset.dial_as(1, "4*1") == "(stale)"
-  expect handset.state.languages.get(phone) is none
+  expect handset.chosen_language() is none
 }
 
 test "a language is kept just if the string chose it" {
@@ -900,9 +920,7 @@ test "a dial string and its keys pressed one at a time lead to one screen, and g
   for _ in 0..10 {
     pressing = Handset.new()
     pressing.context.menu = menus[rng.below(4)]
-    if rng.below(2) == 0 {
-      pressing.state.languages.put(phone, Language.all[rng.below(2)])
-    }
+    if rng.below(2) == 0 { pressing.choose_language(Language.all[rng.below(2)]) }
 
     var dialing = copy pressing, screen = pressing.dial(), keys = List<Text>(), has_stopped = false
     for _ in 0..=rng.below(14) {
@@ -929,89 +947,6 @@ test "a dial string and its keys pressed one at a time lead to one screen, and g
 
     expect dialing.orders() == pressing.orders()
   }
-}
-
-// The tests below break the store's rules on purpose. The daemon never does, so nothing else would
-// notice if one were loosened.
-
-// Returns the rule that's broken by going from one state to the other, at the second one's time.
-fn broken_rule(before: Handset, after: Handset) -> Text? {
-  var tx = saved_state.fake_tx("", after.context.now)
-  saved_state.run_rules(before.state, after.state, edit tx)
-  tx.broken_rule.map(problem => "{problem.text()}")
-}
-
-// Returns a handset that has confirmed a purchase with these keys, which has reached this status.
-fn with_purchase(status: Status, keys: Str = "1 1 1") -> Handset {
-  var handset = after_pressing(keys)
-  if status is not :queued { _ = handset.state.ledger.launch(3, handset.context.now) }
-  if status is :ended(outcome) { handset.state.ledger.end(3, outcome, handset.context.now) }
-  handset
-}
-
-fn may_become(earlier: Status, later: Status) -> Bool {
-  broken_rule(with_purchase(earlier), with_purchase(later)) is none
-}
-
-test may_become {
-  :queued, :launched                    => true
-  :queued, :ended(:not_started)         => true
-  :queued, :ended(:bought)              => false
-  :launched, :queued                    => false
-  :launched, :ended(:declined)          => true
-  :ended(:bought), :launched            => false
-  :ended(:bought), :ended(:not_started) => false
-  :ended(:not_started), :queued         => false
-  :ended(:declined), :ended(:bought)    => false
-  :ended(:unconfirmed), :launched       => false
-  :ended(:unconfirmed), :ended(:bought) => true
-}
-
-test "the store refuses a change to a purchase's terms, or a status that's backdated" {
-  refusal = "a purchase keeps its terms, and only moves forward"
-  expect broken_rule(with_purchase(:queued), with_purchase(:launched, "1 2 1")) == refusal
-
-  var backdated = with_purchase(:launched)
-  backdated.context.now += 1s
-  expect broken_rule(with_purchase(:queued), backdated) == refusal
-
-  // A backdated gift would stop counting toward the limit too soon.
-  var late = after_pressing("1 1 1")
-  late.context.now += 1s
-  expect broken_rule(after_pressing("1 1"), late) == refusal
-}
-
-fn may_remove(status: Status, age: Duration) -> Bool {
-  before = with_purchase(status)
-  var after = copy before
-  after.state.ledger = Ledger.new()
-  after.context.now += age
-  broken_rule(before, after) is none
-}
-
-test may_remove {
-  :queued, 24h * 99                   => false
-  :launched, 24h * 99                 => false
-  :ended(:bought), 24h                => false
-  :ended(:bought), 24h + 1s           => true
-  :ended(:unconfirmed), 24h * 30      => false
-  :ended(:unconfirmed), 24h * 30 + 1s => true
-}
-
-test "the store refuses a purchase that wasn't offered, or that leaves its screen in use" {
-  refusal = "a new purchase uses up a screen that offered it"
-  offered = after_pressing("1 1")
-  expect broken_rule(offered, after_pressing("1 1 1")) is none
-  expect broken_rule(offered, after_pressing("1 2 1")) == refusal
-
-  var unused = copy offered
-  unused.state.ledger = after_pressing("1 1 1").state.ledger
-  expect broken_rule(offered, unused) == refusal
-}
-
-test "the store refuses a screen's number that has been used" {
-  expect broken_rule(after_pressing("1 1"), after_pressing(each("1", "1 2")))
-    == "a screen's number is never used again"
 }
 
 // Shows the customer's place again, by resuming or by a key that no page offers.
