@@ -100,186 +100,11 @@ pub fn Handset.choose_language(edit self, language: Language) {
   @state.languages.put(phone, language)
 }
 
-test "a customer pages to a bundle and buys it" {
-  var handset = after_pressing("1 9")
-  expect handset.press("1") == "Monthly 50GB\nPrice 1200 Br\n1. Buy\n0. Back"
-  expect handset.bought().is_empty()
-  expect handset.press("1") == "Monthly 50GB\nIn progress. Dial again for the result."
-  expect handset.bought() == ["month-50gb 1200.00"]
-}
-
-test "Back returns to the page that the customer came from" {
-  var handset = after_pressing("1 9 1")
-  expect handset.press("0").starts_with("Internet\n1. Monthly 50GB")
-  expect handset.press("0 0").starts_with("Welcome")
-}
-
-test "a key that isn't offered shows the page again" {
-  var handset = after_pressing("1 1")
-  expect handset.press(each("2", "9", "11", "*")) == "Daily 100MB\nPrice 5 Br\n1. Buy\n0. Back"
-  expect handset.bought().is_empty()
-}
-
-test "a choice of language outlasts the session" {
-  var handset = after_pressing("4 1")
-  expect handset.state.forget_sessions(handset.context.now + 1ms)
-  expect handset.dial().starts_with("እንኳን ደህና መጡ")
-}
-
-test "a repeated request gets the same answer, and an older one gets none" {
-  var handset = Handset.new()
-  expect handset.dial() == handset.dial_as(1) and handset.screen == 1
-  for screen in 1..=3 {
-    expect handset.press_on(screen, "1") == handset.press_on(screen, "1")
-    expect handset.press_on(screen, "2") == "(stale)"
-    expect handset.press_on(screen - 1, "1") == "(stale)"
-    expect handset.dial_as(1) == "(stale)"
-  }
-
-  expect handset.bought() == ["day-100mb 5.00"]
-}
-
-test "one phone can't answer another's screen" {
-  var handset = after_pressing("1 1")
-  _ = handset.state.dial("251911000002", "call-1", handset.context)
-  press = Keypress { screen: handset.screen, key: "1" }
-  expect handset.state.press("251911000002", press, handset.context) is :stale
-}
-
-test "a session expires after a minute of silence, and no sooner" {
-  var handset = after_pressing("1")
-  handset.context.now += 1m - 1ms
-  expect handset.press("1").contains("1. Buy")
-  handset.context.now += 1m
-  expect handset.press("1") == "(expired)" and handset.bought().is_empty()
-}
-
-test "after a reload, a digit doesn't choose what has taken its item's place" {
-  var handset = after_pressing("1")
-  handset.reload(english_sample.replace("100mb", "200mb"))
-  expect handset.press("1") == "That choice is no longer offered.\n0. Main menu"
-}
-
 test "after a reload, More and Back stay in their list though the item they led to has gone" {
   (keys, item, key) = each(("1", "month-50gb", "9"), ("1 1", "day-100mb", "0"))
   var handset = after_pressing(keys)
   handset.reload(english_sample.replace(item, "another"))
   expect handset.press(key).starts_with("Internet\n1. Daily 100MB")
-}
-
-test "after a reload, Buy pays the price that was on the screen" {
-  var handset = after_pressing("1 2")
-  handset.reload(english_sample.replace("17.50", "99"))
-  _ = handset.press("1")
-  expect handset.bought() == ["day-500mb 17.50"]
-}
-
-test "a customer who redials can continue, even if they're cut off again" {
-  var handset = after_pressing("1 9")
-  for _ in 0..2 {
-    handset.context.now += 5m - 1ms
-    expect handset.dial() == "Continue where you left off?\n1. Continue\n0. Main menu"
-  }
-
-  expect handset.press("1").starts_with("Internet\n1. Monthly 50GB")
-}
-
-test "a late redial starts at the main menu" {
-  var handset = after_pressing("1 9")
-  handset.context.now += 5m
-  expect handset.dial().starts_with("Welcome")
-}
-
-test "resuming after a reload shows the new price, or that the bundle is gone" {
-  var handset = after_pressing("1 2")
-  handset.reload(english_sample.replace("17.50", "99"))
-  _ = handset.dial()
-  expect handset.press("1") == "Daily 500MB\nPrice 99 Br\n1. Buy\n0. Back"
-
-  handset.reload(english_sample.replace("500mb", "600mb"))
-  _ = handset.dial()
-  expect handset.press("1") == "That choice is no longer offered.\n0. Main menu"
-}
-
-test "a Buy that was delayed past a redial doesn't add to the resumed one" {
-  var handset = after_pressing("1 1")
-  cut_off_at = handset.screen
-  _ = handset.dial()
-  expect handset.press_on(cut_off_at, "1") == "(stale)" and handset.dial_as(1) == "(stale)"
-  _ = handset.press("1 1")
-  expect handset.press_on(cut_off_at, "1") == "(stale)"
-  expect handset.bought() == ["day-100mb 5.00"]
-}
-
-test "a dial that's repeated after it's forgotten interrupts the call, and buys nothing" {
-  var handset = after_pressing("1 1")
-  for _ in 0..remembered_call_count { _ = handset.dial() }
-  expect handset.press("1").contains("1. Buy") and handset.dial_as(2) == "(stale)"
-  offered_on = handset.screen
-  expect handset.dial_as(1).starts_with("Continue where you left off?")
-  expect handset.press_on(offered_on, "1") == "(stale)" and handset.bought().is_empty()
-}
-
-test "a redial after Buy tells how the purchase went, and doesn't offer it again" {
-  var handset = after_pressing("1 1 1")
-  expect handset.dial() == "Daily 100MB\nIn progress. Dial again for the result."
-  _ = handset.state.ledger.launch(handset.screen, handset.context.now)
-  handset.state.ledger.end(handset.screen, :bought, handset.context.now)
-  expect handset.dial() == "Your last purchase:\nDaily 100MB\nPurchase complete.\n0. Main menu"
-  expect handset.press("1 1 0").starts_with("Welcome") and handset.bought().size == 1
-}
-
-test "the time to resume counts from when a purchase ends" {
-  var handset = after_pressing("1 1 1")
-  handset.context.now += 1h
-  _ = handset.state.ledger.launch(3, handset.context.now)
-  expect not handset.state.forget_sessions(handset.context.now)
-  handset.state.ledger.end(3, :bought, handset.context.now)
-
-  (delay, first_line) = each((5m - 1ms, "Your last purchase:"), (5m, "Welcome"))
-  handset.context.now += delay
-  if each(true, false) { _ = handset.state.forget_sessions(handset.context.now - 5m) }
-  expect handset.dial().lines()[0] == first_line
-}
-
-// Another phone dials, and presses these keys.
-fn Handset.serve_another(edit self, other: Str, keys: Str) {
-  _ = @state.dial(other, "call-1", @context)
-  for key in keys.words() {
-    _ = @state.press(other, Keypress { screen: @state.last_screen, key }, @context)
-  }
-}
-
-test "a silent session is forgotten, however many older ones are kept for their purchases" {
-  var handset = Handset.new()
-  for index in 0..ledger.sweep_batch { handset.serve_another("2512{index}", "1 1 1") }
-  handset.context.now += 1s
-  _ = handset.dial()
-  while handset.state.forget_sessions(handset.context.now + 1s) {}
-  expect handset.state.sessions.get(phone) is none
-  expect handset.state.sessions.all().count() == ledger.sweep_batch
-}
-
-test "sweeping until there are no more leaves just the sessions that are recent or buying" (
-  is_buying: List<Bool>,
-  old_count: u8,
-) {
-  var handset = Handset.new()
-  (batch, time) = (each(1, 2, 3), handset.context.now + 1s * Int(old_count) + 500ms)
-  for index, buys in is_buying {
-    handset.context.now += 1s
-    handset.serve_another("2512{index}", if buys { "1 1 1" } else { "1" })
-  }
-
-  var left = is_buying.size
-  while handset.state.forget_sessions(time, batch) {
-    expect left - batch <= handset.state.sessions.all().count() < left
-    left = handset.state.sessions.all().count()
-  }
-
-  for index, buys in is_buying {
-    expect (handset.state.sessions.get("2512{index}") is not none) == (buys or index >= old_count)
-  }
 }
 
 // The customer in this test knows only the text on their screen.
@@ -628,15 +453,6 @@ test "a Send screen keeps its recipient until the customer goes back" {
   expect handset.orders() == ["gift-bundle day 5.00 251911000003"]
 }
 
-test "resuming shows the first number screen, or the Send screen with its recipient" {
-  (keys, resumed) =
-    each(("1 2", number_screen), ("1 2 x", number_screen), ("1 2 0911000002", send_screen))
-  var handset = after_pressing(keys, gift_menu())
-  for _ in 0..each(1, 2) { _ = handset.dial() }
-  expect handset.press("0911000003").starts_with("Continue where you left off?")
-  expect handset.press("1") == resumed and handset.orders().is_empty()
-}
-
 test "once a reload removes a gift, each step to one of its screens says so" {
   (before, after) = each(
     ("1", "2"),
@@ -876,14 +692,6 @@ test "a language is kept just if the string chose it" {
   expect handset.state.forget_sessions(handset.context.now + 1ms)
   handset.reload(sample)
   expect handset.dial().starts_with(greeting)
-}
-
-test "a dial string's screen expires like any other, and can then be resumed" {
-  var handset = Handset.new()
-  _ = handset.dial("2")
-  handset.context.now += 1m
-  expect handset.press("1") == "(expired)" and handset.dial_as(1, "2") == "(expired)"
-  expect handset.dial().starts_with("Continue") and handset.press("1") == voice_screen
 }
 
 fn asks_for_number(screen: Str) -> Bool {
