@@ -62,6 +62,32 @@ test "the gateway's commands print one screen each" {
   })
 }
 
+test "dial takes a phone of up to 15 digits, and a call id of 1 to 256 bytes" {
+  with_daemon(sample, () => {
+    expect dial("c".repeat(256), phone: "251911000001234").stdout
+      == "continue 1 ucs2\nእንኳን ደህና መጡ\n1. ኢንተርኔት\n2. ድምፅ\n3. እገዛ\n4. Language\n"
+    for phone in ["2519110000012345", "+251911000001"] { expect dial("a", phone).exit_code == 2 }
+    for call in ["c".repeat(257), "''"] { expect dial(call).exit_code == 2 }
+  })
+}
+
+const timeout_options = ["--idle-timeout", "--resume-within", "--helper-timeout"]
+
+test "serve refuses a timeout below 1s or above 12h" {
+  with_machine(sample, () => {
+    option = each(timeout_options)
+    refused = run_command("{serve_command} {option} {each("999ms", "721m")}")
+    expect refused.exit_code == 2 and refused.stderr.contains(option)
+    expect refused.stderr.contains("must be 1s to 12h")
+  })
+}
+
+test "serve starts with a timeout of 1s, or of 12h" {
+  with_daemon(flags: "{each(timeout_options)} {each("1s", "12h")}", () => {
+    expect dial("a").stdout.starts_with("continue 1 gsm7\nWelcome\n")
+  })
+}
+
 test "serve refuses a limit that isn't a price" {
   with_machine(gift_menu(), () => {
     refused = run_command("{serve_command} --gift-limit {each("-1", "1.005", "ten")}")

@@ -40,11 +40,11 @@ pub fn sample_with_help(language: Language, help: Str) -> Text {
   sample.replace(json.encode(copy notice.text.text_in(language)), json.encode(copy help))
 }
 
-// Returns the sample with more bundles at the start and the end of its data list.
-pub fn sample_with_bundles(first: [Item] = [], last: [Item] = []) -> Text {
+// Returns the sample with other items in its list of data bundles.
+pub fn sample_with_data(new_items: fn([Item]) -> List<Item>) -> Text {
   var file = sample_file()
   :menu(list) = copy file.items[0] else panic("the sample begins with a list")
-  file.items[0] = :menu(Submenu { ..list, items: first + list.items + last })
+  file.items[0] = :menu(Submenu { ..list, items: new_items(list.items) })
   text_of(file)
 }
 

@@ -3,11 +3,12 @@ import exec { Script }
 import tasks
 import server/scenarios { main_host, wait }
 import ../page { Price }
-import ../test_menus { gift_helper, gift_menu }
+import ../test_menus { english_sample, gift_helper, gift_menu }
 import ./gateway {
-  abebe, dial, from_main_menu, gift_receipt, give, is_over_limit, mother, number_of, press,
+  abebe, dial, dial_keys, follow, from_main_menu, gift_receipt, give, is_over_limit, mother,
+  number_of, press,
 }
-import ./machine { cut_power_and_restart, helper_runs, set_helper, with_daemon }
+import ./machine { cut_power_and_restart, helper_runs, serve_command, set_helper, with_daemon }
 
 with scenarios
 
@@ -63,6 +64,29 @@ test "the limit is written like a price, is 1000 by default, and can be reached 
 
   with_daemon(gift_menu(price: price), flags, () => {
     expect is_over_limit(give()) != is_allowed and Exec.calls.is_empty() != is_allowed
+  })
+}
+
+// Starting another service would bring back the first too, so this starts a plain command.
+fn restart_with_limit(limit: Str) {
+  main_host().send_sigterm()
+  _ = main_host().start_command("{serve_command} --gift-limit {limit}")
+  wait(1s)
+}
+
+test "a phone that's above a lowered limit can't send a free gift, but one that's at it can" {
+  with_daemon(english_sample.replace(`"price": 480`, `"price": 0`), () => {
+    _ = follow(dial_keys("a", "1*5*2*0911000002"), "1")
+    _ = follow(dial("b"), "0")
+    restart_with_limit("129.99")
+    expect is_over_limit(follow(dial_keys("c", "1*6*2*0911000002"), "1"))
+    restart_with_limit("130")
+    expect follow(dial_keys("d", "1*6*2*0911000002"), "1").stdout
+      == "end - gsm7\nMonthly 10GB\nFor 0911000002\nPurchase complete.\n"
+    expect helper_runs() == [
+      "/helpers/gift-bundle {abebe} month-2gb 130.00 {mother}",
+      "/helpers/gift-bundle {abebe} month-10gb 0.00 {mother}",
+    ]
   })
 }
 

@@ -1,7 +1,9 @@
 // Sessions across restarts, redials and silences.
 import server/scenarios { main_host, stored_rows, wait, write_file }
-import ../test_menus { gift_menu }
-import ./gateway { dial, dial_many, follow, from_main_menu, gift_receipt, number_of, press }
+import ../test_menus { gift_menu, sample, sample_with_data }
+import ./gateway {
+  dial, dial_keys, dial_many, follow, from_main_menu, gift_receipt, number_of, press,
+}
 import ./machine { cut_power_and_restart, edit_menu, helper_runs, reload, with_daemon }
 
 with scenarios
@@ -36,6 +38,19 @@ test "a caller resumes in a menu that has been reloaded" {
     _ = follow(dial("a"), "1 2")
     edit_menu("17.50", "19")
     expect follow(dial("b"), "1").stdout.contains("Daily 500MB\nPrice 19 Br")
+  })
+}
+
+test "after Back, a list's page is resumed by its first entry, and not the one that was opened" {
+  (removed, entries) = each(
+    ("month-2gb", "1. ሳምንታዊ 1GB 60 ብር\n2. ሳምንታዊ 3GB 150 ብር\n3. ወርሃዊ 10GB 480 ብር"),
+    ("week-1gb", "1. ዕለታዊ 100MB 5 ብር\n2. ዕለታዊ 500MB 17.50 ብር"),
+  )
+
+  with_daemon(sample, () => {
+    _ = dial_keys("a", "1*9*3*0")
+    reload(sample_with_data(items => items.filter(item => item.id() != removed)))
+    expect follow(dial("b"), "1").stdout == "continue 3 ucs2\nኢንተርኔት\n{entries}\n9. ቀጣይ\n0. ተመለስ\n"
   })
 }
 

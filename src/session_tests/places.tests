@@ -2,7 +2,7 @@
 import random
 import ../sessions { Handset, after_pressing, withdrawn_screen }
 import ../test_menus {
-  bundle, english_sample, gift_menu, list_menu, load, sample, sample_with_bundles, text_menu,
+  bundle, english_sample, gift_menu, list_menu, load, sample, sample_with_data, text_menu,
 }
 import ../words { Language }
 
@@ -102,11 +102,11 @@ test "a reload from before a list's page was shown doesn't lose that page" {
   (first, last) = (bundle("a", "አዲስ a", price: 9), bundle("z", "አዲስ z", price: 9))
   var handset = Handset.new(sample)
   _ = handset.dial("1")
-  handset.reload(sample_with_bundles(last: [last]))
+  handset.reload(sample_with_data(items => items + [last]))
   shown = handset.press("9")
   expect shown
     == "ኢንተርኔት\n1. ሳምንታዊ 1GB 60 ብር\n2. ሳምንታዊ 3GB 150 ብር\n3. ወርሃዊ 2GB 130 ብር\n9. ቀጣይ\n0. ተመለስ"
-  handset.reload(sample_with_bundles([first], [last]))
+  handset.reload(sample_with_data(items => [first] + items + [last]))
   expect handset.show_again(by_redial: each(true, false)) == shown
 }
 
