@@ -1,7 +1,7 @@
 // The format of a menu file. README.md describes it, and sample/menu.json is an example.
 import json { Json }
-import ./page { Price, apparent_digit }
-import ./paging
+import ./false_choice
+import ./page { Price }
 import ./words { Language }
 
 // A name is safe as a file's name and as a command's argument.
@@ -38,15 +38,14 @@ pub type Label = Translated
   where is_label(it.am) and is_label(it.en),
     "must be one line, and not one that would pass for a choice"
 
-fn is_label(text: Str) -> Bool { not text.has('\n') and apparent_digit(text) is none }
+fn is_label(text: Str) -> Bool {
+  not text.has('\n') and not false_choice.passes_for_any_choice(text)
+}
 
-// A text's pages take only 9 and 0, so it may number its own lines from 1 to 8.
 pub type Prose = Translated
   where is_prose(it.am) and is_prose(it.en), "has a line that would pass for More or Back"
 
-fn is_prose(text: Str) -> Bool {
-  not text.lines().any(line => paging.passes_for_navigation(line))
-}
+fn is_prose(text: Str) -> Bool { not false_choice.any_line_passes_for_navigation(text) }
 
 pub type Items = List<Item> where it.size > 0, "can't be empty"
 

@@ -1,6 +1,5 @@
 // A page is a screen together with what each of its digits does. Both are made from one list of
 // choices, so they can't disagree.
-import unicode
 import server/store
 import ./recipient { Recipient }
 import ./screen { Screen }
@@ -104,19 +103,6 @@ fn Choice.line(self) -> Text {
 
   "\n{@digit}. {@label}"
 }
-
-// Returns the digit that a customer would take this line to be offering.
-pub fn apparent_digit(line: Str) -> Int? {
-  shown = without_indent(line)
-  [digit, '.', ..] = shown.bytes else return none
-  if shown[2..].chars.first() is some(next) and not is_white_space(next) { return none }
-  digit.to_digit(10)
-}
-
-pub fn without_indent(line: Str) -> Str { unicode.split_prefix_where(line, is_white_space).1 }
-
-// Unlike Char.is_space, this includes the zero-width spaces.
-pub fn is_white_space(char: Char) -> Bool { "{char}".is_blank() }
 
 // Returns none if it doesn't all fit. Nothing is ever shortened.
 pub fn Page.of(heading: Str, choices: [Choice], gift_of: Text? = none) -> Page? {

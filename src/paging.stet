@@ -1,15 +1,13 @@
 // Splits a long list or a long text into pages.
 import fnv
 import unicode
-import ./page {
-  Action, Choice, Fingerprint, Neighbors, Page, Spot, apparent_digit, is_white_space,
-  without_indent,
-}
+import ./false_choice { is_white_space, without_indent }
+import ./page { Action, Choice, Fingerprint, Neighbors, Page, Spot }
 import ./words { Language }
 
 // 9 and 0 always mean More and Back, which leaves 1 to 8 for a list's entries.
-const more_digit = 9
-const back_digit = 0
+pub const more_digit = 9
+pub const back_digit = 0
 const max_entries_per_page = 8
 
 // No screen's UTF-8 is larger than 182 of é. This only shortens the search for a page's end.
@@ -95,10 +93,6 @@ pub fn navigation(language: Language, more: Spot?, back: Spot?) -> List<Choice> 
   }
 
   choices
-}
-
-pub fn passes_for_navigation(line: Str) -> Bool {
-  apparent_digit(line) is some(digit) and (digit == more_digit or digit == back_digit)
 }
 
 // This takes Back's place on a page that's outside the menu.
@@ -300,15 +294,17 @@ fn Article.keep_outer_spaces(self, edit parts: [Extent]) {
   if @fits(last, has_more: false) { parts[parts.size - 1] = last }
 }
 
-// A break in "dial 9. Then wait" mustn't leave a line that reads as the choice for 9.
-fn Article.may_begin_page(self, parts: [Extent]) -> Bool {
-  first = parts.first() else return true
-  not passes_for_navigation(@text[first.start..])
+// A page that began at the 9 of "dial 9. Then wait" would seem to offer it.
+fn Article.starts_with_false_choice(self, parts: [Extent]) -> Bool {
+  first = parts.first() else return false
+  false_choice.first_line_passes_for_navigation(@text[first.start..])
 }
 
-// Nor must a break inside a long word, such as one that begins a line with "0.5".
-fn Article.may_be_page(self, parts: [Extent]) -> Bool {
-  not @text_at(across(parts)).lines().any(passes_for_navigation)
+// A break can make a false choice on either side of it. The next page may start with one, or this
+// page may end with one, if it cuts a long word that begins a line with "0.5".
+fn Article.break_makes_false_choice(self, parts: [Extent], span: Span) -> Bool {
+  @starts_with_false_choice(parts[span.end..])
+    or false_choice.any_line_passes_for_navigation(@text_at(across(parts[span.start..span.end])))
 }
 
 // Returns how many of these a page has room for. Only the last page does without More.
@@ -332,15 +328,11 @@ pub fn Article.pages(self) -> List<Page> {
   }
 
   parts = @parts()
-  if not @may_begin_page(parts) { fail TooLong { at: 0 } }
+  if @starts_with_false_choice(parts) { fail TooLong { at: 0 } }
   spans = split(
     parts.size,
     start => @room_for(parts[start..]),
-    span => {
-      @may_begin_page(parts[span.end..])
-        and @may_be_page(parts[span.start..span.end])
-        and @page_of(parts, span, 0) is not none
-    },
+    span => not @break_makes_false_choice(parts, span) and @page_of(parts, span, 0) is not none,
   )
 
   List.filled_by(spans.size, number => {

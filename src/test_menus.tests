@@ -3,7 +3,7 @@
 import json
 import ./menu { Menu }
 import ./menu_file { Bundle, Item, Items, MenuFile, Name, Notice, Submenu, Translated }
-import ./page { Price }
+import ./page { Price, Spot }
 import ./words { Language }
 
 const sample_bytes: [u8] = embed "../sample/menu.json"
@@ -38,6 +38,18 @@ fn sample_file() -> MenuFile {
 pub fn sample_with_help(language: Language, help: Str) -> Text {
   [_, _, :text(notice), ..] = sample_file().items else panic("the sample has a help")
   sample.replace(json.encode(copy notice.text.text_in(language)), json.encode(copy help))
+}
+
+// Returns each screen of that help, by following More.
+pub fn help_screens(language: Language, help: Str) -> List<Text> {
+  loaded = menu.parse(sample_with_help(language, help))
+  var screens = List<Text>(), spot = Spot.inside("help", 0)
+  loop {
+    page = loaded.page(language, spot)
+    screens.push(page.screen.text)
+    some(:go(more)) = page.action_for("9") else return screens
+    spot = more
+  }
 }
 
 // Returns the sample with other items in its list of data bundles.
