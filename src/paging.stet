@@ -3,6 +3,7 @@ import fnv
 import unicode
 import ./false_choice { is_white_space, without_indent }
 import ./page { Action, Choice, Fingerprint, Neighbors, Page, Spot }
+import ./text_words { Extent, across, is_closing_mark, is_ethiopic_mark }
 import ./words { Language }
 
 // 9 and 0 always mean More and Back, which leaves 1 to 8 for a list's entries.
@@ -212,72 +213,21 @@ pub fn Article.spot(self, number: Int) -> Spot {
 fn Article.page(self, body: Extent, number: Int, has_more: Bool) -> Page? {
   more: Spot? = if has_more { @spot(number + 1) } else { none }
   back: Spot = if number == 0 { @parent } else { @spot(number - 1) }
-  Page.of(@text_at(body).trim(), navigation(@language, more, back))
+  Page.of(body.within(@text).trim(), navigation(@language, more, back))
 }
-
-// Where a character, a word or a page's body is in its text, in bytes.
-data Extent { start: Size, end: Size }
-
-// Returns the extent from the first of these to the last, with whatever is between them.
-fn across(extents: [Extent]) -> Extent {
-  Extent { start: extents[0].start, end: extents[extents.size - 1].end }
-}
-
-fn Article.text_at(self, extent: Extent) -> Str { @text[extent.start..extent.end] }
 
 fn Article.fits(self, body: Extent, has_more: Bool) -> Bool {
   body.end - body.start <= max_screen_size and @page(body, 0, has_more) is not none
-}
-
-// Returns the characters that a person sees. A letter with its marks is one, and so is a full stop
-// that's typed as two word separators.
-fn Article.characters(self) -> List<Extent> {
-  var characters = List<Extent>(), start: Size = 0
-  for grapheme in unicode.graphemes(@text) {
-    end = start + grapheme.size
-    if grapheme.starts_with("፡") and characters.last() is some(last) and @text_at(last) == "፡" {
-      characters[characters.size - 1].end = end
-    } else {
-      characters.push(Extent { start, end })
-    }
-
-    start = end
-  }
-
-  characters
-}
-
-fn is_ethiopic_mark(char: Char) -> Bool { char is '፡'..='፨' }
-
-// Straight quotes aren't here, since they could be opening ones.
-fn is_closing_mark(char: Char) -> Bool { char is '”' | '’' | '»' | '›' | ')' | ']' }
-
-// Amharic may be written with no spaces, and then its word separator or punctuation ends a word.
-// That's after any closing marks, and never between two digits, as in the time 12፡30.
-fn Article.ends_word(self, character: Extent) -> Bool {
-  written = @text_at(character)
-  next = @text[character.end..].chars.first() else return true
-  if written is " " | "\n" { return true }
-  if is_closing_mark(next) { return false }
-  if written.chars.all(is_ethiopic_mark) {
-    return not (next.is_digit() and @text.get(character.start - 1)?.is_digit() == true)
-  }
-
-  closed = unicode.split_suffix_where(@text[..character.end], is_closing_mark).0
-  closed.chars.next_back() is some(last) and is_ethiopic_mark(last)
 }
 
 // Returns the parts that a page may end after. They're whole words, except that a word too long
 // for any page comes as its characters. White space is never a part, so a page only shows what's
 // between two of its own.
 fn Article.parts(self) -> List<Extent> {
-  var parts = List<Extent>(), word = List<Extent>()
-  for character in @characters() {
-    if not @text_at(character).is_blank() { word.push(character) }
-    if word.is_empty() or not @ends_word(character) { continue }
+  var parts = List<Extent>()
+  text_words.for_each_word(@text, word => {
     if @fits(across(word), has_more: true) { parts.push(across(word)) } else { parts.extend(word) }
-    word.clear()
-  }
+  })
 
   @keep_outer_spaces(edit parts)
   parts
@@ -304,7 +254,9 @@ fn Article.starts_with_false_choice(self, parts: [Extent]) -> Bool {
 // page may end with one, if it cuts a long word that begins a line with "0.5".
 fn Article.break_makes_false_choice(self, parts: [Extent], span: Span) -> Bool {
   @starts_with_false_choice(parts[span.end..])
-    or false_choice.any_line_passes_for_navigation(@text_at(across(parts[span.start..span.end])))
+    or false_choice.any_line_passes_for_navigation(
+      across(parts[span.start..span.end]).within(@text)
+    )
 }
 
 // Returns how many of these a page has room for. Only the last page does without More.
