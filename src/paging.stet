@@ -1,9 +1,9 @@
 // Splits a long list or a long text into pages.
 import fnv
-import unicode
-import ./false_choice { is_white_space, without_indent }
+import ./edition { edition_of }
+import ./false_choice
 import ./page { Action, Choice, Fingerprint, Neighbors, Page, Spot }
-import ./text_words { Extent, across, is_closing_mark, is_ethiopic_mark }
+import ./text_words { Extent, across }
 import ./words { Language }
 
 // 9 and 0 always mean More and Back, which leaves 1 to 8 for a list's entries.
@@ -168,42 +168,7 @@ pub fn Listing.pages(self) -> List<ListPage> {
 pub type Article { language: Language, item: Text, text: Text, parent: Spot, edition: Fingerprint }
 
 pub fn Article.new(language: Language, item: Str, text: Str, parent: Spot) -> Article {
-  // The language counts too, since the size of More and Back decides where a page ends.
-  var edition = fnv.hash_64("{language.name} {text}")
-  if may_have_new_breaks(text) { edition = fnv.hash_64("new breaks", edition) }
-  if may_have_newer_breaks(text.trim()) { edition = fnv.hash_64("newer breaks", edition) }
-  Article { language, item, text: text.trim(), parent, edition }
-}
-
-// An earlier release may have broken such a text in other places, so a page number that it saved
-// could skip words. It only dropped plain white space at a break, and was only sure to drop 16.
-fn may_have_new_breaks(text: Str) -> Bool {
-  var run = 0
-  for grapheme in unicode.graphemes(text) {
-    run = if grapheme.is_blank() { run + 1 } else { 0 }
-    if run > 16 or (run > 0 and not grapheme.is_ascii()) { return true }
-  }
-
-  text.contains("፡፡")
-}
-
-// The same goes for a later release. It only kept "9." and "0." from a page's start if a plain
-// space followed, and could end a page just after those that begin a line. It also ended a word at
-// every Ethiopic mark.
-fn may_have_newer_breaks(text: Str) -> Bool {
-  chars = text.char_list()
-  for at in 0..chars.size {
-    match chars[at..] {
-      ['9' | '0', '.'] => return true
-      ['9' | '0', '.', next, ..] if next != ' ' and is_white_space(next) => return true
-      ['0'..='9', '፡'..='፨', '0'..='9', ..] => return true
-      ['0'..='9', '፡', '፡', '0'..='9', ..] => return true
-      [mark, next, ..] if is_ethiopic_mark(mark) and is_closing_mark(next) => return true
-      else => {}
-    }
-  }
-
-  text.lines().any(line => without_indent(line).bytes is ['9' | '0', '.', ..])
+  Article { language, item, text: text.trim(), parent, edition: edition_of(language, text) }
 }
 
 pub fn Article.spot(self, number: Int) -> Spot {

@@ -1,4 +1,5 @@
 import random
+import unicode
 import ./screen
 
 fn listing_of(language: Language, labels: [Text]) -> Listing {
@@ -172,26 +173,6 @@ test "a text of several pages keeps the wide spaces at its two ends" {
 test "a text is refused if dropping white space would leave a line that passes for More" {
   gap = "\u{a0}".repeat(400)
   expect bodies_of(:en, each("a{gap}9. b", "{gap}9. b")) fails TooLong { .. }
-}
-
-test may_have_new_breaks {
-  "ሀ፡ለ። a\n\nb"              => false
-  "a" + " ".repeat(16) + "b" => false
-  "a" + " ".repeat(17) + "b" => true
-  "a\u{a0}b"                 => true
-  "ሀ፡፡"                      => true
-}
-
-test may_have_newer_breaks {
-  "dial 9. Then pay 0.50 Br\n1. Or not." => false
-  "dial 9.\u{a0}Then"                    => true
-  "dial 9.\nThen"                        => true
-  "dial 0."                              => true
-  "a\n\u{a0}0.5"                         => true
-  "ቀን፡12፡ሰዓት። “ሀ” (ለ)።"                  => false
-  "12፡30"                                => true
-  "12፡፡30"                               => true
-  "“ሀ።”"                                 => true
 }
 
 // Returns a run of white space, which may be empty or longer than a page.
