@@ -4,11 +4,13 @@ import error
 import io
 import json
 import system
+import ./list_paging { Entry, Listing }
 import ./meaning
 import ./menu_file { Bundle, Item, Items, Label, MenuFile }
 import ./page { Action, Choice, Neighbors, Offer, Page, Price, Spot, start_of }
-import ./paging { Article, Entry, Listing }
+import ./paging
 import ./recipient { Recipient }
+import ./text_paging { Article }
 import ./words { Language, Phrase }
 
 // Every number takes the same room, so a Send screen is laid out for this one, and is drawn again
@@ -209,7 +211,7 @@ fn Menu.add_list_pages(
     (page, spot) => meaning.is_list_page(page, language, spot, id, title, items),
   )
 
-  neighbors = paging.neighbors_of(items.map(item => copy item.id()))
+  neighbors = list_paging.neighbors_of(items.map(item => copy item.id()))
   entries = List.filled_by(items.size, at => entry_for(language, items[at], neighbors[at]))
   for entry in entries { @neighbors[entry.item] = entry.neighbors }
   listing = Listing { language, id, title: title.text_in(language), entries, parent }

@@ -1,7 +1,6 @@
-import fnv
 import random
 import ./drawn_menu { first_word }
-import ./test_menus { gift_helper, gift_menu, help_screens, sample, sample_with_help, verdict_on }
+import ./test_menus { gift_helper, gift_menu, sample, verdict_on }
 
 fn screen_at(language: Language, spot: Spot) -> Text {
   parse(sample).page(language, spot).screen.text
@@ -157,25 +156,4 @@ test "a gift's screens go with its helper, and don't give way to the Buy screen"
   spot = each(Spot.ask_number("day"), Spot.ask_again("day"), Spot.send_gift("day", "251911000002"))
   menu = parse(each(gift_menu(can_be_given: false), gift_menu(id: "night")))
   expect menu.page(:en, spot).screen.text == "That choice is no longer offered.\n0. Main menu"
-}
-
-const night_terms = "ውድ የሌሊት ጥቅል ከቀሪ ሂሳብዎ ላይ ይቀነሳል። ጥቅሉ የሚያገለግለው ከምሽቱ 5፡30 እስከ ንጋቱ 12፡30 ድረስ ብቻ ነው።"
-
-test "a page doesn't break inside a time of day, whether or not the text has spaces" {
-  gap = each(" ", "፡")
-  screens = help_screens(:am, night_terms.replace(" ", gap))
-  expect screens[0].lines()[0].ends_with("እስከ{gap}ንጋቱ{gap}".trim())
-  expect screens[1..] == ["12፡30 ድረስ ብቻ ነው።".replace(" ", gap) + "\n0. ተመለስ"]
-}
-
-test "a closing quote or bracket stays with the full stop before it" {
-  (opening, closing) = each(("“", "”"), ("«", "»"), ("(", ")"))
-  (first, second) = ("ሀ".repeat(59), "{opening}ሰላም።{closing} {"ለ".repeat(20)}")
-  expect help_screens(:am, "{first} {second}") == ["{first}\n9. ቀጣይ\n0. ተመለስ", "{second}\n0. ተመለስ"]
-}
-
-test "a reader who was past a time of day before its page break moved starts again" {
-  // This is where the last release had saved the second page.
-  spot = Spot.text_page("help", 1, fnv.hash_64("am {night_terms}"))
-  expect parse(sample_with_help(:am, night_terms)).page(:am, spot).screen.text.starts_with("ውድ")
 }

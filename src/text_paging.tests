@@ -1,25 +1,10 @@
+import fnv
 import random
 import unicode
+import ./drawn_words { Letter, Word }
+import ./menu
 import ./screen
-
-fn listing_of(language: Language, labels: [Text]) -> Listing {
-  ids = List.filled_by(labels.size, i => "item-{i}")
-  neighbors = neighbors_of(ids)
-  entries = List.filled_by(labels.size, i => {
-    Entry {
-      item: ids[i],
-      label: labels[i],
-      action: :go(:inside(ids[i], 0)),
-      neighbors: neighbors[i],
-    }
-  })
-
-  Listing { language, id: "data", title: "Data", entries, parent: :top }
-}
-
-fn screens_of(listing: Listing) -> List<Text> {
-  listing.pages().map(listed => copy listed.page.screen.text)
-}
+import ./test_menus { help_screens, sample_with_help }
 
 fn text_screens(language: Language, text: Str) -> List<Text> {
   Article(language, "terms", text, parent: :top).pages().map(page => copy page.screen.text)
@@ -31,70 +16,6 @@ fn bodies_of(language: Language, text: Str) -> List<Text> {
     lines = page.screen.text.lines()
     lines[..lines.size - page.choices.size].join("\n")
   })
-}
-
-test "a page lists at most eight entries" {
-  expect screens_of(listing_of(:en, ["a", "b", "c", "d", "e", "f", "g", "h", "i"])) == [
-    "Data\n1. a\n2. b\n3. c\n4. d\n5. e\n6. f\n7. g\n8. h\n9. More\n0. Back",
-    "Data\n1. i\n0. Back",
-  ]
-}
-
-test "an Amharic entry moves to the next page if it would halve this one" {
-  long = "x".repeat(100)
-  expect screens_of(listing_of(:en, [long, "አማርኛ"]))
-    == ["Data\n1. {long}\n9. More\n0. Back", "Data\n1. አማርኛ\n0. Back"]
-}
-
-test "the last page uses the room that More would take" {
-  expect screens_of(listing_of(:en, ["x".repeat(161), "y"])).map(text => text.size) == [182]
-}
-
-test "an entry that can't fit is refused, and not shortened" {
-  expect listing_of(:am, ["ሀ", "ለ".repeat(70)]).pages() fails TooLong { at: 1 }
-}
-
-table Letter | text: Str {
-  latin      | "x"
-  escaped    | "€"
-  ethiopic   | "ሀ"
-  marked     | "ለ\u{135f}"
-  flag       | "🇪🇹"
-}
-
-type Length = Int where 1 <= it <= 12
-data Word { letter: Letter, length: Length }
-
-fn Word.text(self) -> Text { @letter.text.repeat(@length) }
-
-test "following More reads every entry once, beside the digit that opens it" (
-  language: Language,
-  labels: List<Word>,
-) {
-  listing = listing_of(language, labels.map(Word.text))
-  pages = listing.pages()
-  var seen = 0
-  for number, listed in pages {
-    for line in listed.page.screen.text.lines()[1..] {
-      (key, label) = line.cut_text(". ")
-      action = listed.page.action_for(key)
-      match key {
-        "9" => expect action
-          == :go(:list_page("data", "item-{seen}", listing.entries[seen].neighbors))
-        "0" if number == 0 => expect action == :go(:top)
-        "0" => expect action is some(:go(:list_page(some("data"), item, _)))
-          and item == "item-{pages[number - 1].span.end - 1}"
-        else => {
-          expect label == labels[seen].text() and action == :go(:inside("item-{seen}", 0))
-          seen += 1
-        }
-      }
-    }
-
-    expect (listed.page.action_for("9") is none) == (seen == labels.size)
-  }
-
-  expect seen == labels.size
 }
 
 test "a text keeps every word whole and in order" (language: Language, written: List<Word>) {
@@ -236,6 +157,29 @@ test "every page of a text has something to read, and no white space where it br
     if number > 0 { expect is_blank.first() == false }
     if number < bodies.size - 1 { expect is_blank.last() == false }
   }
+}
+
+const night_terms = "ውድ የሌሊት ጥቅል ከቀሪ ሂሳብዎ ላይ ይቀነሳል። ጥቅሉ የሚያገለግለው ከምሽቱ 5፡30 እስከ ንጋቱ 12፡30 ድረስ ብቻ ነው።"
+
+test "a page doesn't break inside a time of day, whether or not the text has spaces" {
+  gap = each(" ", "፡")
+  screens = help_screens(:am, night_terms.replace(" ", gap))
+  expect screens[0].lines()[0].ends_with("እስከ{gap}ንጋቱ{gap}".trim())
+  expect screens[1..] == ["12፡30 ድረስ ብቻ ነው።".replace(" ", gap) + "\n0. ተመለስ"]
+}
+
+test "a closing quote or bracket stays with the full stop before it" {
+  (opening, closing) = each(("“", "”"), ("«", "»"), ("(", ")"))
+  (first, second) = ("ሀ".repeat(59), "{opening}ሰላም።{closing} {"ለ".repeat(20)}")
+  expect help_screens(:am, "{first} {second}") == ["{first}\n9. ቀጣይ\n0. ተመለስ", "{second}\n0. ተመለስ"]
+}
+
+test "a reader who was past a time of day before its page break moved starts again" {
+  // This is where an earlier version saved the second page.
+  spot = Spot.text_page("help", 1, fnv.hash_64("am {night_terms}"))
+  expect menu.parse(sample_with_help(:am, night_terms))
+    .page(:am, spot).screen.text
+    .starts_with("ውድ")
 }
 
 // Returns the words of an Amharic text, each with any space after it. None is longer than a page.
