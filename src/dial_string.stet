@@ -7,7 +7,7 @@ import ./words { Language }
 pub data Destination { spot: Spot = :top, chosen: Language? = none }
 
 // What the key at this position does at a spot, or none if there's no such key. Only claims use
-// this. It's ordinary code because a spec function can't call Menu.page, which may panic.
+// this. It's ordinary code because a spec function can't call Menu.page_to_show, which may panic.
 fn action_of(
   keys: Str,
   at: Int,
@@ -16,7 +16,7 @@ fn action_of(
   language: Language,
   current: Menu,
 ) -> Action? {
-  current.page(language, spot).response_to(try keys.split('*').list().get(at), caller)
+  current.page_to_show(language, spot).response_to(try keys.split('*').list().get(at), caller)
 }
 
 // Where the keys from this position on lead from here. Each does what State.press claims for a key
@@ -50,7 +50,7 @@ pub fn follow(keys: Str, caller: Str, language: Language, current: Menu) -> Dest
   for at, key in keys.split('*').list() {
     invariant reached.after(keys, at, caller, language, current) == expected
 
-    shown = current.page(reached.chosen else language, reached.spot)
+    shown = current.page_to_show(reached.chosen else language, reached.spot)
     match shown.response_to(key, caller) {
       some(:go(spot)) => reached.spot = spot
       some(:speak(chosen)) => reached = Destination { spot: :top, chosen }

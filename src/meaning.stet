@@ -54,7 +54,7 @@ pub spec fn is_spot_in(spot: Spot, list: Text?, items: [Item], span: Span) -> Bo
   match spot {
     :top => list is none and span.start == 0
     :inside(id, number) => list == id and number == 0 and span.start == 0
-    :listing(id, item) => list == id
+    :entry_key(id, item) => list == id
       and any at in span.start..min(span.end, items.size) { id_of(items[at]) == item }
     :list_page(_, _, _) | :text_page(_, _, _) | :ask_number(_) | :ask_again(_) | :send_gift(_, _) =>
       false

@@ -22,9 +22,13 @@ const stand_in: Recipient = "251900000000"
 pub type Menu {
   pub readonly default_language: Language,
   pub readonly pages: List<Page> = [],
+  // Where each spot's page is. A page of a list is here under the `entry_key` of each entry on it.
   positions: Map<(Language, Spot), Size> = Map(),
+  // For each item's id, what's on each side of it. That tells whether a `list_page` has survived.
   neighbors: Map<Text, Neighbors> = Map(),
-  first_items: Map<Size, Text> = Map(),  // for the position of each page of a list
+  // For the position of each page of a list, the id of its first entry. That gives the page's
+  // place.
+  first_entries: Map<Size, Text> = Map(),
 }
   claim every _, at in @positions { at < @pages.size }
 

@@ -3,11 +3,11 @@ import ./drawn_menu { first_word }
 import ./test_menus { gift_helper, gift_menu, sample, verdict_on }
 
 fn screen_at(language: Language, spot: Spot) -> Text {
-  parse(sample).page(language, spot).screen.text
+  parse(sample).page_to_show(language, spot).screen.text
 }
 
 test "the same list takes more pages in Amharic" {
-  expect screen_at(:en, :listing("data", "month-50gb"))
+  expect screen_at(:en, :entry_key("data", "month-50gb"))
     == "Internet\n1. Monthly 50GB 1200 Br\n0. Back"
   expect screen_at(:am, :inside("data", 0))
     == "ኢንተርኔት\n1. ዕለታዊ 100MB 5 ብር\n2. ዕለታዊ 500MB 17.50 ብር\n9. ቀጣይ\n0. ተመለስ"
@@ -24,7 +24,7 @@ test "the sample has a bundle that can be given" {
 
 test "a spot that's gone says so, and a page past a text's end is its first" {
   expect screen_at(:en, :inside("gone", 0)) == "That choice is no longer offered.\n0. Main menu"
-  expect screen_at(:am, :listing("gone", "day-100mb")) == "ይህ ምርጫ አሁን አይገኝም።\n0. ዋና ማውጫ"
+  expect screen_at(:am, :entry_key("gone", "day-100mb")) == "ይህ ምርጫ አሁን አይገኝም።\n0. ዋና ማውጫ"
   expect screen_at(:en, :inside("help", 7)) == screen_at(:en, :inside("help", 0))
 }
 
@@ -32,7 +32,7 @@ test "every choice leads to a page of the menu" {
   menu = parse(sample)
   for (language, _), at in menu.positions {
     for choice in menu.pages[at].choices {
-      if choice.action is :go(spot) { expect menu.position(language, spot) is not none }
+      if choice.action is :go(spot) { expect menu.surviving_position(language, spot) is not none }
     }
   }
 }
@@ -85,19 +85,19 @@ test "wherever a character is written, it reaches a screen just if UCS-2 has it 
 
 // Reads a list to its end, and opens each entry on the way. Returns the ids that were listed.
 fn Menu.explore(self, language: Language, start: Spot) -> List<Text> {
-  var ids = List<Text>(), page = @page(language, start)
+  var ids = List<Text>(), page = @page_to_show(language, start)
   loop {
     for choice in page.choices.filter(choice => 1 <= choice.digit <= 8) {
       ids.push(first_word(choice.label))
       :go(spot) = choice.action else continue
-      opened = @page(language, spot)
+      opened = @page_to_show(language, spot)
       expect first_word(opened.screen.text) == first_word(choice.label)
-      expect opened.action_for("0") is some(:go(back)) and @page(language, back) == page
+      expect opened.action_for("0") is some(:go(back)) and @page_to_show(language, back) == page
       if opened.action_for("1") is not some(:buy(_)) { ids.append(@explore(language, spot)) }
     }
 
     some(:go(more)) = page.action_for("9") else return ids
-    page = @page(language, more)
+    page = @page_to_show(language, more)
   }
 }
 
@@ -145,7 +145,7 @@ test "a gift helper is named like a helper" {
 test "the fullest Send screen can be drawn for any number" (number: u32) {
   digits = "{each(7, 9)}{(number % 100_000_000).zero_pad(8)}"
   to = recipient.read(digits) else panic("it's a number")
-  page = parse(gift_menu(price: 50, amharic_letters: 44)).page(:am, :send_gift("day", to))
+  page = parse(gift_menu(price: 50, amharic_letters: 44)).page_to_show(:am, :send_gift("day", to))
   expect page.screen.text.char_count() == 80 and page.screen.text.lines()[1] == "ለ 0{digits}"
   expect page.action_for("1") is some(:buy(gift))
     and gift.recipient == to
@@ -155,5 +155,6 @@ test "the fullest Send screen can be drawn for any number" (number: u32) {
 test "a gift's screens go with its helper, and don't give way to the Buy screen" {
   spot = each(Spot.ask_number("day"), Spot.ask_again("day"), Spot.send_gift("day", "251911000002"))
   menu = parse(each(gift_menu(can_be_given: false), gift_menu(id: "night")))
-  expect menu.page(:en, spot).screen.text == "That choice is no longer offered.\n0. Main menu"
+  expect menu.page_to_show(:en, spot).screen.text
+    == "That choice is no longer offered.\n0. Main menu"
 }

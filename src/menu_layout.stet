@@ -17,7 +17,9 @@ fn lay_out(file: MenuFile) -> Menu fails error.Error {
 spec fn Menu.follows(self, file: MenuFile) -> Bool {
   every language: Language {
     every spot: Spot {
-      if @page_at(language, spot) is some(page) { meaning.is_page_at(page, language, spot, file) }
+      if @laid_out_page(language, spot) is some(page) {
+        meaning.is_page_at(page, language, spot, file)
+      }
     }
   }
 }
@@ -31,8 +33,8 @@ spec fn Menu.only_gained(
 ) -> Bool {
   every asked: Language {
     every spot: Spot {
-      if @page_at(asked, spot) is some(page) {
-        earlier.page_at(asked, spot) == page or (asked == language and is_right(page, spot))
+      if @laid_out_page(asked, spot) is some(page) {
+        earlier.laid_out_page(asked, spot) == page or (asked == language and is_right(page, spot))
       }
     }
   }
@@ -93,12 +95,12 @@ fn Menu.add_list_pages(
     )
 
     var spots =
-      entries[listed.span.start..listed.span.end].map(entry => Spot.listing(id, entry.item))
+      entries[listed.span.start..listed.span.end].map(entry => Spot.entry_key(id, entry.item))
     if listed.span.start == 0 { spots.push(start_of(id)) }
     prove meaning.lists(listed.page.choices, language, items, listed.span)
     prove every spot in spots { meaning.is_spot_in(spot, id, items, listed.span) }
     @add_page(language, spots, listed.page)
-    @first_items[@pages.size - 1] = entries[listed.span.start].item
+    @first_entries[@pages.size - 1] = entries[listed.span.start].item
   }
 }
 
@@ -146,11 +148,11 @@ fn Menu.add_gift_pages(edit self, language: Language, bundle: Bundle, helper: St
 fn Menu.add_page(edit self, language: Language, spots: [Spot], take page: Page) {
   claim every asked: Language {
     every spot: Spot {
-      @page_at(asked, spot)
+      @laid_out_page(asked, spot)
         == if asked == language and spots.has(spot) {
           some(page)
         } else {
-          (old self).page_at(asked, spot)
+          (old self).laid_out_page(asked, spot)
         }
     }
   }
@@ -224,12 +226,6 @@ fn send_page(language: Language, offer: Offer, number: Recipient) -> Page? {
     heading,
     [send] + paging.navigation(language, more: none, back: :ask_number(offer.product)),
   )
-}
-
-// Returns the same Send screen for another number.
-fn readdressed(language: Language, page: Page, number: Recipient) -> Page {
-  some(:buy(offer)) = page.action_for("1") else panic("a Send screen has an offer")
-  send_page(language, offer, number) else panic("every number takes the same room")
 }
 
 fn price_line(language: Language, price: Price) -> Text {

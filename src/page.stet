@@ -28,15 +28,18 @@ pub fn Neighbors.share_a_side(self, other: Neighbors) -> Bool {
   @earlier == other.earlier or @later == other.later
 }
 
-// A place in the menu. It names items by id and not by position, so it outlasts a reload.
+// Where a choice leads. It names items by id, so it outlasts a reload. menu_lookup.stet finds its
+// page, and says how a spot differs from a place and a position.
 pub type Spot =
   | top
-  // the page of a list that has an item. The main menu has no id. No new choice leads here, since
-  // a reload could move the item past entries that the customer hasn't seen
-  | listing(list: Text?, item: Text)
+  // the key by which a Menu looks up the page of a list that has this item. The main menu has no
+  // id. Only a session that an early version saved leads straight here, since a reload could move
+  // the item past entries that the customer hasn't seen
+  | entry_key(list: Text?, item: Text)
   // what choosing an item shows. The page is 0, except in a session that an earlier release saved
   | inside(item: Text, page: Int)
-  // the page of a list that More or Back leads to, unless that could now skip an entry
+  // where More or Back leads in a list, and the place of that page. It's looked up by the item's
+  // `entry_key`, unless its neighbors show that this could now skip an entry
   | list_page(list: Text?, item: Text, neighbors: Neighbors)
   // a later page of a text. Its number only means something while the text is unchanged
   | text_page(item: Text, page: Int, edition: Fingerprint)
@@ -45,6 +48,9 @@ pub type Spot =
   | ask_again(item: Text)
   // the screen that offers to send a bundle to this number
   | send_gift(item: Text, recipient: Recipient)
+
+// Saved sessions know the case by its first name.
+pub Spot is store.Row { entry_key as "listing" }
 
 pub fn start_of(list: Text?) -> Spot {
   if list is some(id) { :inside(id, 0) } else { :top }
@@ -55,7 +61,7 @@ pub fn start_of(list: Text?) -> Spot {
 pub fn Spot.first_page(self) -> Spot {
   match self {
     :top => :top
-    :listing(list, _) | :list_page(list, _, _) => start_of(list)
+    :entry_key(list, _) | :list_page(list, _, _) => start_of(list)
     :inside(item, _) | :text_page(item, _, _) => :inside(item, 0)
     :ask_number(_) | :ask_again(_) | :send_gift(_, _) => self
   }

@@ -150,7 +150,7 @@ spec fn State.has_shown(self, phone: Str, view: View, answer: Answer, context: C
   session = @sessions.row(phone) else return false
   language = @languages.row(phone) else context.menu.default_language
   is_its_page = match view {
-    :menu(spot) => session.page == context.menu.page(language, spot)
+    :menu(spot) => session.page == context.menu.page_to_show(language, spot)
     :offer_to_resume(spot) => session.page.action_for("1") == :go(spot)
       and meaning.only_moves(session.page.choices)
       and session.page.gift_of is none
@@ -160,7 +160,7 @@ spec fn State.has_shown(self, phone: Str, view: View, answer: Answer, context: C
     :last_purchase(number) => match @ledger.purchases.row(number) {
       some(purchase) => session.page == messages.last_purchase(language, purchase)
         and meaning.only_moves(session.page.choices)
-      none => session.page == context.menu.page(language, :top)
+      none => session.page == context.menu.page_to_show(language, :top)
     }
   }
 
@@ -409,11 +409,11 @@ fn State.show(
 
 pub fn State.draw(self, view: View, language: Language, current: Menu) -> Page {
   match view {
-    :menu(spot) => current.page(language, spot)
+    :menu(spot) => current.page_to_show(language, spot)
     :offer_to_resume(spot) => messages.offer_to_resume(language, spot)
     :over_limit => messages.over_limit(language)
     :last_purchase(number) => {
-      purchase = @ledger.purchases.get(number) else return current.page(language, :top)
+      purchase = @ledger.purchases.get(number) else return current.page_to_show(language, :top)
       messages.last_purchase(language, purchase)
     }
     :receipt(number) => {

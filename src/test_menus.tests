@@ -45,7 +45,7 @@ pub fn help_screens(language: Language, help: Str) -> List<Text> {
   loaded = menu.parse(sample_with_help(language, help))
   var screens = List<Text>(), spot = Spot.inside("help", 0)
   loop {
-    page = loaded.page(language, spot)
+    page = loaded.page_to_show(language, spot)
     screens.push(page.screen.text)
     some(:go(more)) = page.action_for("9") else return screens
     spot = more

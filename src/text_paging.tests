@@ -178,7 +178,7 @@ test "a reader who was past a time of day before its page break moved starts aga
   // This is where an earlier version saved the second page.
   spot = Spot.text_page("help", 1, fnv.hash_64("am {night_terms}"))
   expect menu.parse(sample_with_help(:am, night_terms))
-    .page(:am, spot).screen.text
+    .page_to_show(:am, spot).screen.text
     .starts_with("ውድ")
 }
 
