@@ -1,4 +1,5 @@
 // Runs the helper command of each queued purchase.
+import error
 import exec
 import tasks
 import server/rules
@@ -19,6 +20,8 @@ const max_last_tries = 6
 const purchase_queued = tasks.Notify.new()
 const purchase_ended = tasks.Notify.new()
 
+// Counts the helpers that are running, so that `save_outcome` can tell when it alone is holding up
+// a shutdown.
 shared port RunningHelpers = Tally { add, is_zero }
 type Tally { count: Int = 0 }
 
@@ -82,20 +85,27 @@ fn Helpers.process_next(self) {
   purchase_ended.derive(number).wake_all()
 }
 
-// Nothing else knows the outcome, so this only fails if the daemon has nothing left to do but stop.
+// Nothing else knows the outcome, so this retries for as long as the daemon runs. A shutdown has to
+// wait for the running helpers anyway, so the last tries only begin once they have all ended.
 fn save_outcome(number: Int, outcome: Outcome) {
   var last_tries = 0
-  loop {
-    return tasks.uncanceled(forever, () => database.change(rules.no_caller(), (state, tx) => {
-      tx.allow_when_full()
-      state.ledger.end(number, outcome, tx.now)
-    })) catch e {
-      if tasks.is_canceled() and RunningHelpers.is_zero() { last_tries += 1 }
-      if last_tries == max_last_tries { fail e }
-      _ = tasks.uncanceled(forever, () => tasks.sleep(save_retry_interval))
-      continue
-    }
+  while try_to_save(number, outcome) is some(problem) {
+    if tasks.is_canceled() and RunningHelpers.is_zero() { last_tries += 1 }
+    if last_tries == max_last_tries { fail problem }
+    _ = tasks.uncanceled(forever, () => tasks.sleep(save_retry_interval))
   }
+}
+
+// Returns what went wrong, or none once the outcome is on disk.
+fn try_to_save(number: Int, outcome: Outcome) -> error.Error? {
+  tasks.uncanceled(forever, () => database.change(rules.no_caller(), (state, tx) => {
+    tx.allow_when_full()
+    state.ledger.end(number, outcome, tx.now)
+  })) catch e {
+    return e
+  }
+
+  none
 }
 
 fn save_launch() -> (Int, Purchase)? {
@@ -145,28 +155,26 @@ fn Helpers.run(self, purchase: Purchase) -> Outcome {
   FileInfo.forget_causes()  // An earlier error mustn't be taken for this start's.
   result = exec.run(command, options, timeout: @timeout) catch e {
     Log.line("purchase {purchase.reference}: {e}")
-    if e.result.status is :failed(:busy) and was_start_refused() { return :not_started }
     e.result
   }
 
-  outcome_of(result.status, is_gift: purchase.offer.recipient is not none)
-}
-
-// A start is "busy" if it timed out, and also if Linux refused it because the file is open for
-// writing or there can be no new process. Only the system's own error tells them apart.
-fn was_start_refused() -> Bool {
-  FileInfo.take_cause(:busy) is some(cause) and cause.name() is some("ETXTBSY" | "EAGAIN")
+  busy_cause = FileInfo.take_cause(:busy)?.name()
+  outcome_of(result.status, busy_cause, is_gift: purchase.offer.recipient is not none)
 }
 
 // A customer is only told that they weren't charged if that's certain. A script that breaks halfway
-// usually exits with 1 or 2, so those don't count as refusals.
-table outcome_of(status: exec.ExitStatus, is_gift: Bool) -> Outcome {
-  :exited(0)                  | _    => :bought
-  :exited(200)                | _    => :no_balance
-  :exited(201)                | _    => :declined
-  :exited(202)                | true => :cannot_receive
-  // A start that fails in one of these ways may have run the helper for a moment.
-  :failed(:busy) or :failed(:canceled) or :failed(:other) | _ => :unconfirmed
-  :failed(_) or :not_runnable | _    => :not_started
-  else                               => :unconfirmed
+// usually exits with 1 or 2, so those don't count as refusals. `busy_cause` is Linux's own error
+// behind a start that failed as busy.
+table outcome_of(status: exec.ExitStatus, busy_cause: Str?, is_gift: Bool) -> Outcome {
+  :exited(0)                  | _                                 | _ => :bought
+  :exited(200)                | _                                 | _ => :no_balance
+  :exited(201)                | _                                 | _ => :declined
+  :exited(202)                | _                                 | true => :cannot_receive
+  // Linux refused the start, since the file is open for writing or there can be no new process.
+  :failed(:busy)              | some("ETXTBSY") or some("EAGAIN") | _ => :not_started
+  // Any other busy start may have timed out. Like these two, it may have run the helper for a
+  // moment.
+  :failed(:busy) or :failed(:canceled) or :failed(:other) | _     | _ => :unconfirmed
+  :failed(_) or :not_runnable | _                                 | _ => :not_started
+  else => :unconfirmed
 }
