@@ -9,8 +9,9 @@ import server/listener
 import server/rules
 import server/saved_state
 import ./helpers { Helpers }
+import ./limits { Limits }
 import ./menu
-import ./requests { CurrentMenu, Menus, Limits }
+import ./requests { CurrentMenu, Menus }
 import ./sessions { database }
 
 const reload_check_interval = 2s
@@ -71,6 +72,6 @@ fn sweep(runner: Helpers, limits: Limits) -> Bool {
   database.change(rules.no_caller(), (state, tx) => {
     tx.allow_when_full()
     state.ledger.sweep(runner.max_run_time(), tx.now)
-      or state.forget_sessions(tx.now - max(limits.idle, limits.resume))
+      or state.forget_sessions(tx.now - max(limits.idle_timeout, limits.resume_within))
   })
 }

@@ -4,24 +4,20 @@ import system
 import ./client
 import ./daemon
 import ./helpers { Helpers }
+import ./limits { Limits, Timeout }
 import ./menu
-import ./page { Price }
 import ./protocol { CallId, DialString, Phone }
-import ./requests { Limits }
 
 // There is no way to start a helper but the one that first saves its launch.
 claim never uses programs except [helpers.Helpers.process_next]
 
 // Holds keypad menu sessions for a mobile carrier.
 type Command =
-  | serve(Serve)              // run the daemon
+  | serve(Serve, Limits)      // run the daemon
   | dial(Dial)                // begin a call, and print its first screen
   | press(Press)              // answer a screen, and print the next
   | unconfirmed(Unconfirmed)  // list the purchases that may or may not have been charged
   | check(Check)              // check a menu file, and print each of its screens
-
-// A purchase has to stay in the ledger for longer than its session can ask about it.
-type Timeout = Duration where 1s <= it <= 12h
 
 data Serve {
   socket: cli.File,
@@ -29,9 +25,6 @@ data Serve {
   data: cli.File,                 // the folder to keep sessions and purchases in
   helpers: cli.File,              // the folder of the commands that make purchases
   helper_timeout: Timeout = 30s,  // how long one of those may run
-  idle_timeout: Timeout = 1m,     // how long a screen waits for a key
-  resume_within: Timeout = 5m,    // how long after its last activity a session can be resumed
-  gift_limit: Price = 1000,       // how many birr one phone may give in any 24 hours
 }
 
 data Dial {
@@ -53,23 +46,15 @@ data Check { menu: cli.File }
 
 Command is cli.Cli
 
-Serve is cli.Cli {
-  data as "--data FOLDER", helpers as "--helpers FOLDER", gift_limit as "--gift-limit BIRR"
-}
+Serve is cli.Cli { data as "--data FOLDER", helpers as "--helpers FOLDER" }
 
 Dial is cli.Cli
 Press is cli.Cli
 Unconfirmed is cli.Cli
 Check is cli.Cli
 
-fn serve(options: Serve) -> u8 {
+fn serve(options: Serve, limits: Limits) -> u8 {
   system.private_file_modes()  // The data has phone numbers in it.
-  limits = Limits {
-    idle: options.idle_timeout,
-    resume: options.resume_within,
-    gifts: options.gift_limit,
-  }
-
   runner = Helpers { folder: options.helpers.path(), timeout: options.helper_timeout }
   daemon.serve(options.socket.path(), options.menu.path(), options.data.path(), runner, limits)
   0
@@ -93,7 +78,7 @@ fn print_screens(file: Path) -> u8 {
 
 fn main() -> u8 {
   match cli.read<Command>("menud") {
-    :serve(options) => serve(options)
+    :serve(options, limits) => serve(options, limits)
     :dial(options) => begin_call(options)
     :press(Press { socket, phone, screen, key }) => {
       client.run(socket.path(), :press(protocol.Press { phone, screen, key }))

@@ -4,16 +4,14 @@ import net
 import server/listener
 import server/rules
 import ./helpers
+import ./limits { Limits }
 import ./menu { Menu }
 import ./messages
-import ./page { Price }
 import ./protocol { Display, Problem, Purchases, Reply, Request }
 import ./sessions { Answer, Context, Keypress, database }
 
 // The network drops a call whose screen is late, so a slow purchase is shown as in progress.
 const receipt_wait = 3s
-
-pub data Limits { idle: Duration, resume: Duration, gifts: Price }
 
 pub shared port Menus = CurrentMenu { current, replace }
 pub type CurrentMenu { pub loaded: Frozen<Menu> }
@@ -51,16 +49,13 @@ pub fn send_goodbye(socket: net.Conn, reason: listener.EndReason) {
 
 fn line_for(reply: Reply) -> Text { "{json.encode(reply)}\n" }
 
-fn Limits.context(self, current: Frozen<Menu>, now: Moment) -> Context {
-  Context { menu: current, idle_timeout: @idle, resume_within: @resume, gift_limit: @gifts, now }
-}
-
 fn respond(request: Request, limits: Limits) -> Reply {
   current = Menus.current()
   match request {
     :dial(dial) => {
       answer = database.change(rules.no_caller(), (state, tx) => {
-        state.dial(dial.phone, dial.call, limits.context(current, tx.now), dial.keys else "")
+        context = Context { menu: current, limits, now: tx.now }
+        state.dial(dial.phone, dial.call, context, dial.keys else "")
       })
 
       reply_for(answer, dial.phone, current)
@@ -68,7 +63,7 @@ fn respond(request: Request, limits: Limits) -> Reply {
     :press(press) => {
       keypress = Keypress { screen: press.screen, key: press.key }
       answer = database.change(rules.no_caller(), (state, tx) => {
-        state.press(press.phone, keypress, limits.context(current, tx.now))
+        state.press(press.phone, keypress, Context { menu: current, limits, now: tx.now })
       })
 
       reply_for(answer, press.phone, current)

@@ -7,20 +7,15 @@ import server/saved_state
 import server/store
 import ./dial_string { Destination }
 import ./ledger { Ledger, Purchase, Status }
+import ./limits { Limits }
 import ./meaning
 import ./menu { Menu }
 import ./messages
-import ./page { Page, Price, Spot }
+import ./page { Page, Spot }
 import ./words { Language }
 
 // What a request's answer depends on, apart from the State.
-pub data Context {
-  menu: Frozen<Menu>,
-  idle_timeout: Duration,
-  resume_within: Duration,
-  gift_limit: Price,
-  now: Moment,
-}
+pub data Context { menu: Frozen<Menu>, limits: Limits, now: Moment }
 
 pub data Keypress { screen: Int, key: Text }
 
@@ -130,7 +125,7 @@ pub fn State.language(self, phone: Str, current: Menu) -> Language {
 }
 
 fn Session.is_live(self, context: Context) -> Bool {
-  context.now < @shown_at + context.idle_timeout
+  context.now < @shown_at + context.limits.idle_timeout
 }
 
 fn Session.answer(self, context: Context) -> Answer {
@@ -168,7 +163,7 @@ spec fn State.has_shown(self, phone: Str, view: View, answer: Answer, context: C
   is_answered = match view {
     :receipt(number) => answer == :receipt(number)
     else => answer == :show(session.screen, session.page)
-      or context.now + context.idle_timeout <= context.now
+      or context.now + context.limits.idle_timeout <= context.now
   }
 
   is_its_place = match view {
@@ -188,7 +183,7 @@ spec fn State.is_recent(self, session: Session, time: Moment) -> Bool {
 }
 
 spec fn State.resumed_view(self, was: Session, context: Context) -> View {
-  if not @is_recent(was, context.now - context.resume_within) { return :menu(:top) }
+  if not @is_recent(was, context.now - context.limits.resume_within) { return :menu(:top) }
   match was.view {
     :menu(:top) | :over_limit => :menu(:top)
     :menu(:ask_again(item)) => :offer_to_resume(:ask_number(item))
@@ -203,7 +198,7 @@ spec fn State.resumed_view(self, was: Session, context: Context) -> View {
 
 spec fn State.page_answered(self, phone: Str, press: Keypress, context: Context) -> Page? {
   session = try @sessions.row(phone)
-  is_in_time = context.now < session.shown_at + context.idle_timeout
+  is_in_time = context.now < session.shown_at + context.limits.idle_timeout
   if session.screen == press.screen and is_in_time and session.view is not :receipt(_) {
     session.page
   } else {
@@ -299,7 +294,10 @@ fn State.was_active_after(self, session: Session, time: Moment) -> Bool {
 // Resuming draws the page afresh from the current menu. A session that has confirmed a purchase
 // has no spot left to go back to, so it can only be told how that went.
 fn State.view_on_redial(self, session: Session, context: Context) -> View {
-  if not @was_active_after(session, context.now - context.resume_within) { return :menu(:top) }
+  if not @was_active_after(session, context.now - context.limits.resume_within) {
+    return :menu(:top)
+  }
+
   match session.view {
     :menu(:top) | :over_limit => :menu(:top)
     :menu(spot) => :offer_to_resume(spot.resumed())
@@ -325,7 +323,7 @@ pub fn State.press(edit self, phone: Str, press: Keypress, context: Context) -> 
       some(:speak(language)) =>
         @languages.row(phone) == language and @has_shown(phone, :menu(:top), result, context)
       some(:buy(offer))
-        if (old @ledger).is_over_limit(phone, offer, context.gift_limit, context.now) =>
+        if (old @ledger).is_over_limit(phone, offer, context.limits.gift_limit, context.now) =>
           identical(@ledger, old @ledger) and @has_shown(phone, :over_limit, result, context)
       some(:buy(offer)) => {
         @ledger.purchases.row(press.screen) is some(made)
@@ -339,7 +337,7 @@ pub fn State.press(edit self, phone: Str, press: Keypress, context: Context) -> 
   // No key takes anyone's gifts of the last 24 hours above the limit, or further above it.
   claim every payer: Text {
     had_given = (old @ledger).given_since(payer, context.now - 24h)
-    @ledger.given_since(payer, context.now - 24h) <= max(had_given, context.gift_limit.units)
+    @ledger.given_since(payer, context.now - 24h) <= max(had_given, context.limits.gift_limit.units)
   }
 
   // It leaves other phones alone.
@@ -366,8 +364,8 @@ pub fn State.press(edit self, phone: Str, press: Keypress, context: Context) -> 
       @languages.put(phone, language)
       :menu(:top)
     }
-    some(:buy(offer)) if @ledger.is_over_limit(phone, offer, context.gift_limit, context.now) =>
-      :over_limit
+    some(:buy(offer))
+      if @ledger.is_over_limit(phone, offer, context.limits.gift_limit, context.now) => :over_limit
     some(:buy(offer)) => {
       @ledger.add(session.screen, phone, offer, context.now)
       :receipt(session.screen)

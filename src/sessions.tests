@@ -20,7 +20,8 @@ pub fn empty_state() -> State { State {} }
 
 pub fn context_with(loaded: Frozen<Menu>) -> Context {
   now = Moment.from_seconds(1_800_000_000)
-  Context { menu: loaded, idle_timeout: 1m, resume_within: 5m, gift_limit: 1000, now }
+  limits = Limits { idle_timeout: 1m, resume_within: 5m, gift_limit: 1000 }
+  Context { menu: loaded, limits, now }
 }
 
 // One customer's phone, and the daemon's state.

@@ -191,7 +191,7 @@ fn Customer.press_in_gift(
   if key == "1" and before.lines() is [_, for_line, price_line, "1. Send", _] {
     price =
       page.Birr.read(price_line.trim_prefix("Price ").trim_suffix(" Br")) else panic("it's a price")
-    if cost_of(gifts, @phone, context.now - 24h, context.now) + price > context.gift_limit {
+    if cost_of(gifts, @phone, context.now - 24h, context.now) + price > context.limits.gift_limit {
       expect @text == over_limit_screen and state.ledger.purchases.size() == purchases
       return
     }
@@ -251,7 +251,7 @@ test "on a bad network, givers send just what their screens said, and all that t
   var rng = random.new(seed), state = empty_state(), context = context_with(menus[0])
   var customers = List.filled_by(2, i => Customer { phone: "25191100000{i}" })
   var gifts = List<SentGift>()
-  context.gift_limit = 10
+  context.limits.gift_limit = 10
   for _ in 0..500 {
     edit customer = customers[rng.below(2)]
     match rng.below(30) {

@@ -30,7 +30,7 @@ test "a dial string leaves Buy and Send to the customer, who pays the price on t
 
 test "a dial string stops at a Send that's over the limit, and the limit still holds there" {
   var handset = after_pressing("", gift_menu())
-  handset.context.gift_limit = 4
+  handset.context.limits.gift_limit = 4
   expect handset.dial("1*2*0911000002*1*0") == send_screen
   expect handset.press("1") == over_limit_screen
   expect handset.dial("1") == buy_screen and handset.orders().is_empty()
@@ -54,7 +54,7 @@ test "a dial that tells of a purchase follows none of its keys" {
 
 test "a dial string is followed once the purchase that redials told of is forgotten" {
   var handset = with_purchase(:ended(:bought))
-  handset.context.resume_within = 12h
+  handset.context.limits.resume_within = 12h
   for _ in 0..3 {
     handset.context.now += 11h
     expect handset.dial("2").starts_with("Your last purchase:")

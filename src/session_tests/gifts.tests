@@ -81,11 +81,11 @@ test "a screen that says a gift is gone takes no number, though the gift comes b
 
 test "a Send that's over the limit buys nothing, however it's repeated or resumed" {
   var handset = after_pressing("1 2 0911000002", gift_menu())
-  handset.context.gift_limit = 4.99
+  handset.context.limits.gift_limit = 4.99
   sent_on = handset.screen
   expect handset.press("1") == over_limit_screen
 
-  handset.context.gift_limit = 5
+  handset.context.limits.gift_limit = 5
   expect handset.press_on(sent_on, "1") == over_limit_screen
   expect handset.press("1") == over_limit_screen
   expect (if each(true, false) { handset.dial() } else { handset.press("0") }).starts_with(
