@@ -63,9 +63,11 @@ fn serve(options: Serve, limits: Limits) -> u8 {
 fn begin_call(options: Dial) -> u8 {
   var request = protocol.Dial { phone: options.phone, call: options.call }
   if options.keys is some(typed) {
-    keys = DialString.of(typed.text())
-      else return cli.report(cli.invalid("menud", "--keys must be at most 160 bytes"))
-    request.keys = keys
+    request.keys = DialString.of(typed.text())
+    if request.keys is none {
+      limit = protocol.max_dial_string_bytes
+      return cli.report(cli.invalid("menud", "--keys must be at most {limit} bytes"))
+    }
   }
 
   client.run(options.socket.path(), :dial(request))

@@ -14,7 +14,8 @@ fn is_phone(text: Str) -> Bool {
 
 pub type CallId = Text where 1 <= it.size <= 256, "must be 1 to 256 bytes"
 
-pub type DialString = Text where it.size <= 160, "must be at most 160 bytes"
+pub const max_dial_string_bytes = 160
+pub type DialString = Text where it.size <= max_dial_string_bytes, "must be at most 160 bytes"
 
 pub data Dial { phone: Phone, call: CallId, keys: DialString? = none }
 pub data Press { phone: Phone, screen: Int, key: Text }

@@ -1,6 +1,6 @@
 // Calls that begin with keys, as in *999*1*9*9*3#.
 import tasks
-import server/scenarios { wait }
+import server/scenarios { CommandResult, wait }
 import ../test_menus { sample }
 import ./gateway { abebe, dial_keys, number_of, press }
 import ./machine { cut_power_and_restart, helper_runs, with_daemon }
@@ -84,7 +84,11 @@ test "a dial string of more than 160 bytes is malformed, and leaves the session 
   with_daemon(sample, () => {
     longest = "2*0*".repeat(40)
     expect dial_keys("a", longest).stdout == "continue 1 ucs2\n{amharic_main_menu}"
-    expect dial_keys("b", each("{longest}2", "፩".repeat(54))).exit_code == 2
+    expect dial_keys("b", each("{longest}2", "፩".repeat(54))) == CommandResult {
+      exit_code: 2,
+      stderr: "menud: --keys must be at most 160 bytes (see --help)\n",
+    }
+
     expect press(1, "2").stdout == "continue 2 ucs2\n{amharic_voice}"
   })
 }
