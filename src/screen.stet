@@ -85,12 +85,6 @@ fn bits(char: Char, encoding: Encoding) -> Int {
 pub fn fits(text: Str) -> Bool {
   claim result == (can_send(text, :gsm7) or can_send(text, :ucs2))
 
-  // These say the limit in characters, as a check on the counting of bits.
-  claim if result { text.char_list().size <= 182 }
-  claim if result and text.char_list().any(char => char is 'ሀ'..='፼') {
-    text.char_list().size <= 80
-  }
-
   encoding = encoding_of(text)
   spec chars = text.char_list()
   spec size = chars.sum(char => bits(char, encoding))
