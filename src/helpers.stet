@@ -166,15 +166,17 @@ fn Helpers.run(self, purchase: Purchase) -> Outcome {
 // usually exits with 1 or 2, so those don't count as refusals. `busy_cause` is Linux's own error
 // behind a start that failed as busy.
 table outcome_of(status: exec.ExitStatus, busy_cause: Str?, is_gift: Bool) -> Outcome {
-  :exited(0)                  | _                                 | _ => :bought
-  :exited(200)                | _                                 | _ => :no_balance
-  :exited(201)                | _                                 | _ => :declined
-  :exited(202)                | _                                 | true => :cannot_receive
+  :exited(0)                  | _               | _ => :bought
+  :exited(200)                | _               | _ => :no_balance
+  :exited(201)                | _               | _ => :declined
+  :exited(202)                | _               | true => :cannot_receive
   // Linux refused the start, since the file is open for writing or there can be no new process.
-  :failed(:busy)              | some("ETXTBSY") or some("EAGAIN") | _ => :not_started
-  // Any other busy start may have timed out. Like these two, it may have run the helper for a
-  // moment.
-  :failed(:busy) or :failed(:canceled) or :failed(:other) | _     | _ => :unconfirmed
-  :failed(_) or :not_runnable | _                                 | _ => :not_started
+  :failed(:busy)              | some("ETXTBSY") | _ => :not_started
+  :failed(:busy)              | some("EAGAIN")  | _ => :not_started
+  // These starts may have run the helper for a moment. One that times out is busy too.
+  :failed(:busy)              | _               | _ => :unconfirmed
+  :failed(:canceled)          | _               | _ => :unconfirmed
+  :failed(:other)             | _               | _ => :unconfirmed
+  :failed(_) or :not_runnable | _               | _ => :not_started
   else => :unconfirmed
 }
