@@ -7,7 +7,6 @@ pub const phone = "251911000001"
 // Screens of the gift menu and the sample that several subjects' tests expect.
 pub const buy_screen = "Daily\nPrice 5 Br\n1. Buy\n2. Gift\n0. Back"
 pub const number_screen = "Daily\nEnter the recipient's number.\n0. Back"
-pub const second_number_screen = "Daily\nEnter a number like 09xxxxxxxx.\n0. Back"
 pub const send_screen = "Daily\nFor 0911000002\nPrice 5 Br\n1. Send\n0. Back"
 pub const withdrawn_screen = "That choice is no longer offered.\n0. Main menu"
 pub const over_limit_screen = "That is over your daily gift limit.\n0. Main menu"

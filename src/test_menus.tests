@@ -2,7 +2,7 @@
 // A valid menu is built from menu_file's types, and a mistake is made by editing a menu's text.
 import json
 import ./menu { Menu }
-import ./menu_file { Bundle, Item, Items, MenuFile, Name, Notice, Submenu, Translated }
+import ./menu_file { Bundle, Item, MenuFile, Name, Notice, Submenu, Translated }
 import ./page { Price, Spot }
 import ./words { Language }
 

@@ -1,9 +1,10 @@
 // A gift's number and Send screens.
 import ../sessions {
-  after_pressing, buy_screen, number_screen, over_limit_screen, second_number_screen, send_screen,
-  withdrawn_screen,
+  after_pressing, buy_screen, number_screen, over_limit_screen, send_screen, withdrawn_screen,
 }
 import ../test_menus { gift_menu }
+
+const second_number_screen = "Daily\nEnter a number like 09xxxxxxxx.\n0. Back"
 
 test "either number screen takes a number in any of its spellings" {
   var handset = after_pressing(each("1 2", "1 2 x"), gift_menu())
